@@ -1,0 +1,58 @@
+const sea_level = Curve.new(101_325)
+
+// A stream at sea level, from kilograms of dry air a second, degrees and percent.
+fn stream(kilograms: Int, celsius: Int, percent: Int) -> Air {
+  dry = kilograms * 1_000_000
+  ratio = sea_level.ratio_at(celsius * degree, F64(percent) / 100.0)
+  Air.new(dry, dry * ratio, celsius * degree)
+}
+
+fn is_near(actual: F64, expected: F64, margin: F64) -> Bool { (actual - expected).abs() <= margin }
+
+fn in_celsius(temperature: Temperature) -> F64 { F64(temperature) / F64(degree) }
+
+test "room air has the dew point and enthalpy that a printed chart shows" {
+  room = stream(1, 24, 50)
+  expect is_near(in_celsius(room.dew_point(sea_level)), 12.95, 0.02)
+  expect is_near(room.specific_enthalpy(), 47.8, 0.05)
+  expect is_near(room.liters_a_second(sea_level), 854.4, 0.5)
+}
+
+test "saturated air is at its dew point, and dry air has none" {
+  expect stream(1, 12, 100).dew_point(sea_level) == 12 * degree
+  expect stream(1, 12, 0).dew_point(sea_level) == coldest
+  expect stream(1, -50, 100).dew_point(sea_level) == coldest
+}
+
+test "heating 2 kg/s of saturated air from 2 to 40 °C takes 77 kW" {
+  outcome = stream(2, 2, 100).heat(40 * degree)
+  expect is_near(kilowatts(outcome.duty), 77.07, 0.01)
+  expect outcome.air.vapor == stream(2, 2, 100).vapor
+}
+
+test "a coil that stays above the dew point is dry" {
+  outcome = stream(1, 24, 50).cool(sea_level, 13 * degree)
+  expect outcome.condensed == 0
+  expect is_near(kilowatts(outcome.duty), -11.26, 0.01)
+}
+
+// 13.31 - 7.63 g/kg condenses, and the coil takes 64.21 - 29.28 - 0.24 kJ/kg.
+test "cooling from 30 °C and 50 % to 10 °C condenses water, and leaves the air saturated" {
+  outcome = stream(1, 30, 50).cool(sea_level, 10 * degree)
+  expect is_near(kilograms_an_hour(outcome.condensed), 20.45, 0.02)
+  expect is_near(kilowatts(outcome.duty), -34.69, 0.02)
+  expect outcome.air == stream(1, 10, 100)
+}
+
+test "condensing begins just below the dew point" {
+  room = stream(1, 24, 50)
+  dew_point = room.dew_point(sea_level)
+  expect room.cool(sea_level, dew_point).condensed == 0
+  expect room.cool(sea_level, dew_point - 1).condensed > 0
+}
+
+test "a step whose target is already met does nothing" {
+  room = stream(1, 24, 100)
+  expect room.heat(each(10, 24) * degree) == Outcome { air: room }
+  expect room.cool(sea_level, each(24, 30) * degree) == Outcome { air: room }
+}
