@@ -1,5 +1,7 @@
 // A stream of moist air. It's described by its flows of dry air, water and energy, which are whole
 // numbers of very small units, so that a balance can be exact.
+part mixing
+
 import ./saturation { Curve, Ratio, Temperature, coldest, degree, hottest, whole_ratio }
 
 // In milligrams a second. The most is a tonne a second, which is more than any plan can bring in.
@@ -45,6 +47,10 @@ pub fn Air.new(dry: DryFlow, vapor: WaterFlow, temperature: Temperature) -> Air 
 
 fn enthalpy_of(dry: DryFlow, vapor: WaterFlow, temperature: Temperature) -> i128 {
   heat_capacity(dry, vapor) * temperature + i128(vapor) * latent_heat * degree
+}
+
+fn liquid_enthalpy(water: WaterFlow, temperature: Temperature) -> i128 {
+  i128(water) * water_specific_heat * temperature
 }
 
 // The energy flow that warms a stream by one unit of Temperature.
@@ -125,7 +131,7 @@ pub data Outcome {
 pub fn Outcome.drained_enthalpy(self) -> i128 {
   claim result == @condensed * 4186 * @air.temperature
 
-  i128(@condensed) * water_specific_heat * @air.temperature
+  liquid_enthalpy(@condensed, @air.temperature)
 }
 
 // Whether an outcome accounts for exactly these flows of dry air, water and energy.

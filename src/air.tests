@@ -56,3 +56,42 @@ test "a step whose target is already met does nothing" {
   expect room.heat(each(10, 24) * degree) == Outcome { air: room }
   expect room.cool(sea_level, each(24, 30) * degree) == Outcome { air: room }
 }
+
+fn grams_per_kilogram(air: Air) -> F64 { F64(air.ratio()) / 1e6 }
+
+// One part has 13.31 g/kg and 64.21 kJ/kg, and three have 7.26 g/kg and 38.55 kJ/kg.
+test "a mix is weighted by dry air mass" {
+  outcome = stream(1, 30, 50).mix(sea_level, stream(3, 20, 50))
+  expect outcome.condensed == 0
+  expect is_near(grams_per_kilogram(outcome.air), 8.77, 0.01)
+  expect is_near(outcome.air.specific_enthalpy(), 44.97, 0.01)
+  expect is_near(in_celsius(outcome.air.temperature), 22.52, 0.01)
+}
+
+// The blend has 11.59 g/kg at 10.36 °C, where air holds only 7.82. The answer was worked out apart
+// from this program, with Buck's formula for saturation.
+test "cold air and humid air make fog, which warms the mix" {
+  outcome = stream(1, -10, 100).mix(sea_level, stream(1, 30, 80))
+  expect is_near(in_celsius(outcome.air.temperature), 14.09, 0.02)
+  expect is_near(kilograms_an_hour(outcome.condensed), 11.19, 0.03)
+  expect is_near(sea_level.humidity(outcome.air.temperature, outcome.air.ratio()), 1.0, 1e-5)
+}
+
+test "two saturated streams make fog unless they're at the same temperature" {
+  expect stream(1, 20, 100).mix(sea_level, stream(3, 20, 100))
+    == Outcome { air: stream(4, 20, 100) }
+  expect stream(1, 20, 100).mix(sea_level, stream(3, 21, 100)).condensed > 0
+}
+
+test "a trickle of room air doesn't fog the air from a wet coil" {
+  trickle = Air.new(1000, 1000 * sea_level.ratio_at(24 * degree, 0.5), 24 * degree)
+  expect stream(10, 12, 100).mix(sea_level, trickle).condensed == 0
+}
+
+test "the ends of the ranges can be mixed, in either order" {
+  cold = stream(each(1, 500), -50, each(0, 100))
+  hot = stream(each(1, 500), 60, each(0, 100))
+  outcome = cold.mix(sea_level, hot)
+  expect outcome == hot.mix(sea_level, cold)
+  expect sea_level.humidity(outcome.air.temperature, outcome.air.ratio()) <= 1.0
+}
