@@ -96,7 +96,7 @@ pub fn Air.dew_point(self, curve: Curve) -> Temperature {
   warm_enough
 }
 
-proof fn more_capacity(curve: Curve, dry: DryFlow, cooler: Temperature, warmer: Temperature) {
+pub proof fn more_capacity(curve: Curve, dry: DryFlow, cooler: Temperature, warmer: Temperature) {
   require cooler <= warmer
 
   claim dry * curve.limit(cooler) <= dry * curve.limit(warmer)

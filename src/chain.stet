@@ -1,0 +1,156 @@
+// Follows the outdoor air through a plan's steps.
+import ./air { Air, Outcome, balances, is_clear, max_dry_flow }
+import ./plan { Celsius, Inlet, Percent, Plan, Step, to_float }
+import ./saturation { Curve, Ratio, Temperature, degree }
+
+// Each inlet may bring half of the largest stream. The largest airflow brings about a third.
+type InletFlow = Int where 0 <= it <= max_dry_flow / 2
+
+// An inlet's air. Unlike an Air, it still has a state when none of it flows.
+pub data Source { dry: InletFlow, ratio: Ratio, temperature: Temperature }
+
+pub fn temperature_of(celsius: Celsius) -> Temperature {
+  claim result == celsius.units * 10_000
+
+  celsius.units * (degree / 10)
+}
+
+fn Source.new(curve: Curve, inlet: Inlet) -> Source {
+  claim result.ratio <= curve.limit(result.temperature)
+
+  temperature = temperature_of(inlet.celsius)
+  ratio = curve.ratio_at(temperature, to_float(inlet.relative_humidity) / 100.0)
+  grams = to_float(inlet.liters_a_second) / curve.specific_volume(temperature, ratio)
+  dry = (grams * 1000.0).round().to_int() else panic("the volume is above 0")
+  Source { dry, ratio, temperature }
+}
+
+// A stream of this air.
+pub fn Source.draw(self, dry: air.DryFlow) -> Air { Air.new(dry, dry * @ratio, @temperature) }
+
+// The dry air that a mix step asks for.
+pub fn Source.share(self, percent: Percent) -> InletFlow { @dry * percent.units / 1000 }
+
+// One step's part of the chain. `added` is the return air that a mix step got, if it got any.
+pub data Leg { step: Step, entering: Air, added: Air? = none, outcome: Outcome }
+
+pub fn Leg.added_dry(self) -> Int {
+  if @added is some(added) { added.dry } else { 0 }
+}
+
+fn Leg.added_vapor(self) -> Int {
+  if @added is some(added) { added.vapor } else { 0 }
+}
+
+fn Leg.added_enthalpy(self) -> i128 {
+  if @added is some(added) { added.enthalpy } else { 0 }
+}
+
+// What must hold of each leg, in the spec's words.
+spec fn is_sound(curve: Curve, leg: Leg) -> Bool {
+  (before, after) = (leg.entering, leg.outcome.air)
+  follows_its_step = match leg.step {
+    :heat(target) => leg.added is none
+      and after.temperature == max(before.temperature, temperature_of(target))
+      and after.vapor == before.vapor
+      and leg.outcome.duty >= 0
+    :cool(target) => leg.added is none
+      and after.temperature == min(before.temperature, temperature_of(target))
+      and (leg.outcome.condensed > 0) == (temperature_of(target) < before.dew_point(curve))
+      and leg.outcome.duty <= 0
+    :mix(_) => leg.outcome.duty == 0
+  }
+
+  follows_its_step
+    and is_clear(curve, after)
+    and balances(
+      leg.outcome,
+      before.dry + leg.added_dry(),
+      before.vapor + leg.added_vapor(),
+      before.enthalpy + leg.added_enthalpy(),
+    )
+}
+
+pub type Chain {
+  pub readonly curve: Curve,
+  pub readonly outdoor: Air,
+  pub readonly return_air: Source,
+  pub readonly legs: List<Leg>,
+  // The air that leaves the last step.
+  pub readonly supply: Air,
+}
+  claim is_clear(@curve, @outdoor) and is_clear(@curve, @supply)
+  claim @return_air.ratio <= @curve.limit(@return_air.temperature)
+  claim every leg in @legs { is_sound(@curve, leg) }
+
+  // Each step gets the air that left the one before it.
+  claim every index, leg in @legs {
+    leg.entering == if index == 0 { @outdoor } else { @legs[index - 1].outcome.air }
+  }
+  claim @supply == if @legs.is_empty() { @outdoor } else { @legs[@legs.size - 1].outcome.air }
+
+  // No more return air is used than there is.
+  claim @supply.dry == @outdoor.dry + @legs.sum(leg => leg.added_dry())
+  claim @outdoor.dry <= @supply.dry <= @outdoor.dry + @return_air.dry
+
+pub fn Chain.new(plan: Plan) -> Chain {
+  claim result.legs.map(leg => leg.step) == plan.steps
+
+  curve = Curve.new(saturation.pressure_at(to_float(plan.altitude_meters)))
+  source = Source.new(curve, plan.outdoor)
+  outdoor = source.draw(source.dry)
+  return_air = Source.new(curve, plan.return_air)
+  var chain = Chain { curve, outdoor, return_air, legs: [], supply: outdoor }
+  for index, step in plan.steps {
+    invariant chain.legs.map(leg => leg.step) == plan.steps[..index]
+
+    chain.add(step)
+  }
+
+  chain
+}
+
+fn Chain.add(edit self, step: Step) {
+  claim @legs.map(leg => leg.step) == (old @legs).map(leg => leg.step) + [step]
+
+  return_left = @return_air.dry - (@supply.dry - @outdoor.dry)
+  leg = follow(@curve, step, @supply, @return_air, return_left)
+  @supply = leg.outcome.air
+  @legs.push(leg)
+}
+
+fn follow(
+  curve: Curve,
+  step: Step,
+  entering: Air,
+  return_air: Source,
+  return_left: InletFlow,
+) -> Leg {
+  proved require is_clear(curve, entering)
+  proved require return_air.ratio <= curve.limit(return_air.temperature)
+
+  claim result.step == step and result.entering == entering
+  claim is_sound(curve, result)
+
+  // A mix gets its share of the return air, or else all that's left.
+  claim result.added_dry()
+    == if step is :mix(share) { min(return_air.share(share), return_left) } else { 0 }
+
+  match step {
+    :heat(target) => {
+      outcome = entering.heat(temperature_of(target))
+      proof air.more_capacity(curve, entering.dry, entering.temperature, outcome.air.temperature)
+      Leg { step, entering, outcome }
+    }
+    :cool(target) => Leg { step, entering, outcome: entering.cool(curve, temperature_of(target)) }
+    :mix(share) => {
+      dry = min(return_air.share(share), return_left)
+      if dry == 0 {
+        return Leg { step, entering, outcome: Outcome { air: entering } }
+      }
+
+      added = return_air.draw(dry)
+      Leg { step, entering, added, outcome: entering.mix(curve, added) }
+    }
+  }
+}
