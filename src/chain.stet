@@ -46,6 +46,10 @@ fn Leg.added_enthalpy(self) -> i128 {
   if @added is some(added) { added.enthalpy } else { 0 }
 }
 
+// The duty, split by its sign.
+fn Leg.heating(self) -> i128 { max(@outcome.duty, 0) }
+fn Leg.cooling(self) -> i128 { min(@outcome.duty, 0) }
+
 // What must hold of each leg, in the spec's words.
 spec fn is_sound(curve: Curve, leg: Leg) -> Bool {
   (before, after) = (leg.entering, leg.outcome.air)
@@ -88,6 +92,14 @@ pub type Chain {
     leg.entering == if index == 0 { @outdoor } else { @legs[index - 1].outcome.air }
   }
   claim @supply == if @legs.is_empty() { @outdoor } else { @legs[@legs.size - 1].outcome.air }
+
+  // Water and energy balance from end to end.
+  claim @outdoor.vapor + @legs.sum(leg => leg.added_vapor())
+    == @supply.vapor + @legs.sum(leg => leg.outcome.condensed)
+  claim @outdoor.enthalpy + @legs.sum(leg => leg.added_enthalpy()) + @legs.sum(leg => leg.heating())
+    == @supply.enthalpy
+      - @legs.sum(leg => leg.cooling())
+      + @legs.sum(leg => leg.outcome.drained_enthalpy())
 
   // No more return air is used than there is.
   claim @supply.dry == @outdoor.dry + @legs.sum(leg => leg.added_dry())
@@ -152,5 +164,33 @@ fn follow(
       added = return_air.draw(dry)
       Leg { step, entering, added, outcome: entering.mix(curve, added) }
     }
+  }
+}
+
+// The totals for a whole chain. What comes in is the outdoor air, and the return air that's used.
+pub data Balance {
+  energy_in: i128,
+  heating: i128,
+  energy_out: i128,
+  cooling: i128,
+  drained: i128,
+  water_in: Int,
+  water_out: Int,
+  condensed: Int,
+}
+
+pub fn Chain.balance(self) -> Balance {
+  claim result.energy_in + result.heating == result.energy_out + result.cooling + result.drained
+  claim result.water_in == result.water_out + result.condensed
+
+  Balance {
+    energy_in: @outdoor.enthalpy + @legs.sum(leg => leg.added_enthalpy()),
+    heating: @legs.sum(leg => leg.heating()),
+    energy_out: @supply.enthalpy,
+    cooling: -@legs.sum(leg => leg.cooling()),
+    drained: @legs.sum(leg => leg.outcome.drained_enthalpy()),
+    water_in: @outdoor.vapor + @legs.sum(leg => leg.added_vapor()),
+    water_out: @supply.vapor,
+    condensed: @legs.sum(leg => leg.outcome.condensed),
   }
 }

@@ -60,3 +60,11 @@ test "every corner of the ranges can be worked out" {
   chain = Chain.new(Plan { altitude_meters, outdoor, return_air, steps })
   expect chain.supply.temperature == -50 * degree
 }
+
+// By hand, 2.319 kg/s brings in 125.88 kW. The coil leaves 79.08 kW in it, and drains 0.27 kW.
+test "the balance keeps heating and cooling apart" {
+  balance = summer([:mix(100), :cool(12), :heat(17)]).balance()
+  expect air.kilowatts(balance.heating).to_fixed(1) == "11.9"
+  expect air.kilowatts(balance.cooling).to_fixed(1) == "46.5"
+  expect air.kilograms_an_hour(balance.condensed).to_fixed(1) == "19.3"
+}
