@@ -1,0 +1,35 @@
+// How numbers are written on the screen.
+import ./air
+import ./plan { Amount }
+import ./saturation { Temperature, degree }
+
+// Never writes "-0.0".
+pub fn fixed(number: F64, places: Int) -> Text {
+  text = number.to_fixed(places)
+  if text.trim_chars(ascii_set("-0.")).is_empty() { 0.0.to_fixed(places) } else { text }
+}
+
+// Gives up decimal places as the number grows, so that it fits its column.
+pub fn compact(number: F64, most_places: Int = 2) -> Text {
+  places = if number.abs() < 99.995 { 2 } else if number.abs() < 999.95 { 1 } else { 0 }
+  fixed(number, min(places, most_places))
+}
+
+pub fn celsius(temperature: Temperature, places: Int = 1) -> Text {
+  fixed(F64(temperature) / F64(degree), places)
+}
+
+pub fn entered(amount: Amount) -> Text { amount.text().without_trailing_zeros() }
+
+pub fn kilowatts(power: i128) -> Text { compact(air.kilowatts(power)) }
+
+// Some water is never written as none.
+pub fn kilograms_an_hour(water: Int) -> Text {
+  text = compact(air.kilograms_an_hour(water))
+  if water > 0 and text == "0.00" { "<0.01" } else { text }
+}
+
+expect fixed(-0.04, 1) == "0.0" and fixed(-0.06, 1) == "-0.1"
+expect [9.996, 99.996, -999.96].map(number => compact(number)) == ["10.00", "100.0", "-1000"]
+expect kilograms_an_hour(0) == "0.00" and kilograms_an_hour(1) == "<0.01"
+expect entered(100) == "100" and entered(12.5) == "12.5"

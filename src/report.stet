@@ -1,0 +1,102 @@
+// The words and numbers that describe a chain: the table's cells, and the balances below it.
+import ./air { Air }
+import ./app { Row }
+import ./chain { Chain, Leg }
+import ./figures { celsius, compact, entered, fixed, kilograms_an_hour, kilowatts }
+import ./saturation { Curve, coldest }
+
+pub table Column | title: Str   | width: Size {
+  label          | "Step"       | 16
+  temperature    | "°C"         | 5
+  humidity       | "RH %"       | 4
+  moisture       | "g/kg"       | 5
+  dew_point      | "Dew °C"     | 6
+  enthalpy       | "kJ/kg"      | 5
+  airflow        | "L/s"        | 6
+  duty           | "Heat kW"    | 7
+  condensed      | "Water kg/h" | 10
+  remark         | ""           | 5
+}
+
+// What the table and the chart both call a row.
+pub fn tag(row: Row) -> Text {
+  match row {
+    :outdoor => "OA"
+    :return_air => "RA"
+    :step(index) => "{index + 1}"
+  }
+}
+
+// The air that a row stands for. The return air has a state even if none flows.
+pub fn air_of(chain: Chain, row: Row) -> Air {
+  match row {
+    :outdoor => chain.outdoor
+    :return_air => chain.return_air.draw(max(chain.return_air.dry, 1))
+    :step(index) => chain.legs[index].outcome.air
+  }
+}
+
+pub fn cell(chain: Chain, row: Row, column: Column) -> Text {
+  air = air_of(chain, row)
+  leg: Leg? = if row is :step(index) { chain.legs[index] } else { none }
+  match column {
+    :label => "{tag(row).pad_start(2)} {description(chain, row)}"
+    :temperature => celsius(air.temperature)
+    :humidity => fixed(chain.curve.humidity(air.temperature, air.ratio()) * 100.0, 0)
+    :moisture => compact(F64(air.ratio()) / 1e6)
+    :dew_point => dew_point(chain.curve, air)
+    :enthalpy => compact(air.specific_enthalpy(), 1)
+    :airflow => fixed(air.liters_a_second(chain.curve), 0)
+    :duty => leg.map(found => signed_kilowatts(found.outcome.duty)) else ""
+    :condensed => leg.map(found => kilograms_an_hour(found.outcome.condensed)) else ""
+    :remark => leg.map(found => remark(chain, found)) else ""
+  }
+}
+
+fn description(chain: Chain, row: Row) -> Text {
+  match row {
+    :outdoor => "Outdoor air"
+    :return_air => "Return air"
+    :step(index) => match chain.legs[index].step {
+      :heat(target) => "Heat to {target}"
+      :cool(target) => "Cool to {target}"
+      :mix(share) => "Mix {entered(share)}% RA"
+    }
+  }
+}
+
+fn dew_point(curve: Curve, air: Air) -> Text {
+  temperature = air.dew_point(curve)
+  if temperature == coldest { "≤{celsius(coldest, 0)}" } else { celsius(temperature) }
+}
+
+fn signed_kilowatts(power: i128) -> Text {
+  if power > 0 { "+{kilowatts(power)}" } else { kilowatts(power) }
+}
+
+// One word for what matters most about a step.
+fn remark(chain: Chain, leg: Leg) -> Text {
+  is_wet = leg.outcome.condensed > 0
+  if is_wet and leg.outcome.air.temperature < 0 { return "frost" }
+  match leg.step {
+    :mix(_) if is_wet => "fog"
+    :mix(share) if leg.added_dry() < chain.return_air.share(share) => "short"
+    _ if leg.outcome.air == leg.entering => "idle"
+    :cool(_) => if is_wet { "wet" } else { "dry" }
+    :heat(_) | :mix(_) => ""
+  }
+}
+
+pub fn energy_balance(totals: chain.Balance) -> Text {
+  inputs = "{kilowatts(totals.energy_in)} in + {kilowatts(totals.heating)} heating"
+  outputs = "{kilowatts(totals.energy_out)} out + {kilowatts(totals.cooling)} cooling"
+  drained = kilowatts(totals.drained)
+  drain = if drained.strip_prefix("-") is some(size) { "- {size}" } else { "+ {drained}" }
+  "Energy kW  {inputs} = {outputs} {drain} drain"
+}
+
+pub fn water_balance(totals: chain.Balance) -> Text {
+  outputs =
+    "{kilograms_an_hour(totals.water_out)} out + {kilograms_an_hour(totals.condensed)} condensed"
+  "Water kg/h {kilograms_an_hour(totals.water_in)} in = {outputs}"
+}

@@ -1,0 +1,58 @@
+import ./plan { Inlet, Plan, Step }
+
+const winter = Plan {
+  altitude_meters: 0,
+  outdoor: Inlet { celsius: -10, relative_humidity: 90, liters_a_second: 1000 },
+  return_air: Inlet { celsius: 28, relative_humidity: 70, liters_a_second: 1000 },
+  steps: [],
+}
+
+fn cells(chain: Chain, row: Row) -> Text {
+  Column.all.map(column => cell(chain, row, column)).join("|")
+}
+
+fn remarks(base: Plan, steps: [Step]) -> List<Text> {
+  chain = Chain.new(Plan { ..base, steps })
+  chain.legs.map(leg => remark(chain, leg))
+}
+
+test "each row gives the air, the energy and the water" {
+  chain = Chain.new(Plan { ..Plan.new(), steps: [:mix(100), :cool(12), :heat(17)] })
+  expect cells(chain, :outdoor) == "OA Outdoor air|32.0|55|16.49|21.8|74.4|500|||"
+  expect cells(chain, :return_air) == "RA Return air|24.0|50|9.30|12.9|47.8|1500|||"
+  expect cells(chain, :step(0)) == " 1 Mix 100% RA|26.0|53|11.05|15.6|54.3|2000|0.00|0.00|"
+  expect cells(chain, :step(1)) == " 2 Cool to 12.0|12.0|100|8.73|12.0|34.1|1900|-46.52|19.33|wet"
+  expect cells(chain, :step(2)) == " 3 Heat to 17.0|17.0|72|8.73|12.0|39.2|1933|+11.85|0.00|"
+  expect energy_balance(chain.balance())
+    == "Energy kW  125.9 in + 11.85 heating = 90.94 out + 46.52 cooling + 0.27 drain"
+  expect water_balance(chain.balance()) == "Water kg/h 92.22 in = 72.89 out + 19.33 condensed"
+}
+
+test "return air that's dry and doesn't flow still has a row" {
+  still = Inlet { celsius: 20, relative_humidity: 0, liters_a_second: 0 }
+  chain = Chain.new(Plan { ..Plan.new(), return_air: still })
+  expect cells(chain, :return_air) == "RA Return air|20.0|0|0.00|≤-50|20.1|0|||"
+}
+
+test "a remark says what became of each step" {
+  expect remarks(Plan.new(), [:heat(32), :cool(32), :cool(25), :cool(15), :cool(-1)])
+    == ["idle", "idle", "dry", "wet", "frost"]
+  expect remarks(Plan.new(), [:mix(0), :mix(60), :mix(40), :mix(1)]) == ["idle", "", "", "short"]
+  expect remarks(winter, [:mix(100)]) == ["fog"]
+  expect remarks(winter, [:mix(15)]) == ["frost"]
+  expect remarks(winter, [:heat(15), :mix(100)]) == ["", ""]
+}
+
+test "water below 0 °C takes negative enthalpy down the drain" {
+  chain = Chain.new(Plan { ..Plan.new(), steps: [:cool(-10)] })
+  expect energy_balance(chain.balance()).ends_with("cooling - 0.35 drain")
+}
+
+test "every number fits its column" (plan: Plan) {
+  chain = Chain.new(plan)
+  for position in 0..min(plan.steps.size, 99) + 2 {
+    for column in Column.all {
+      expect cell(chain, app.row_at(position), column).char_count() <= column.width
+    }
+  }
+}
