@@ -1,5 +1,7 @@
 // The state of the interface, and what the technician can do to it. There are no ports here.
-import ./plan { Plan }
+import ./chain { Chain }
+import ./plan { Amount, Celsius, Percent, Plan, Step, nearest_celsius, nearest_percent }
+import ./saturation { degree }
 
 // The table has the two inlets, and then the steps.
 pub type Row = outdoor | return_air | step(Size)
@@ -13,15 +15,114 @@ pub fn row_at(position: Size) -> Row {
   }
 }
 
-pub type App { pub readonly plan: Plan, pub readonly selected: Size = 0 }
+pub type StepKind = heat | cool | mix
+pub type Direction = earlier | later
+
+pub table Nudge | celsius: Amount | percent: Amount {
+  down          | -0.5            | -5
+  up            | 0.5             | 5
+  slightly_down | -0.1            | -1
+  slightly_up   | 0.1             | 1
+}
+
+// A new heater or coil starts this many degrees from the air that reaches it.
+const first_change = 5
+
+// What undo goes back to. The state is copied at each key, so the plan is shared.
+type Version { plan: Frozen<Plan>, selected: Size }
+  claim @selected < @plan.steps.size + inlet_count
+
+pub type App {
+  pub readonly plan: Plan,
+  pub readonly selected: Size = 0,
+  past: List<Version> = [],
+  // A run of nudges to one row is undone at once.
+  is_nudging: Bool = false,
+}
   claim @selected < @plan.steps.size + inlet_count
 
 pub fn App.new(take plan: Plan) -> App { App { plan } }
 
 pub fn App.row_count(self) -> Size { @plan.steps.size + inlet_count }
 
+pub fn App.selected_row(self) -> Row { row_at(@selected) }
+
 pub fn App.select(edit self, position: Size) {
   require position < @row_count()
 
+  if position != @selected { @is_nudging = false }
   @selected = position
 }
+
+// Every edit ends here, so that it can be undone.
+fn App.change(edit self, take plan: Plan, selected: Size, is_nudge: Bool = false) {
+  require selected < plan.steps.size + inlet_count
+
+  if plan == @plan { return @select(selected) }
+  if not (is_nudge and @is_nudging) {
+    @past.push(Version { plan: Frozen.of(@plan), selected: @selected })
+  }
+
+  (@plan, @selected, @is_nudging) = (plan, selected, is_nudge)
+}
+
+pub fn App.undo(edit self) {
+  version = @past.pop() else return
+  (@plan, @selected, @is_nudging) = (version.plan, version.selected, false)
+}
+
+// Adds a step after the selected row, and selects it.
+pub fn App.add_step(edit self, kind: StepKind) {
+  index = if @selected_row() is :step(before) { before + 1 } else { 0 }
+  var steps = copy @plan.steps
+  steps.insert(index, suggested_step(kind, @plan, index))
+  @change(Plan { ..@plan, steps }, index + inlet_count)
+}
+
+// A new step should show on the chart at once. A mix takes the return air that no other step does.
+fn suggested_step(kind: StepKind, plan: Plan, index: Size) -> Step {
+  entering = Chain.new(Plan { ..plan, steps: plan.steps[..index] }).supply
+  whole_degrees = (entering.temperature + degree / 2).floor_div(degree)
+  taken = plan.steps.sum(step => if step is :mix(share) { share.units } else { 0 })
+  match kind {
+    :heat => :heat(nearest_celsius(Amount.units((whole_degrees + first_change) * 10)))
+    :cool => :cool(nearest_celsius(Amount.units((whole_degrees - first_change) * 10)))
+    :mix => :mix(nearest_percent(100 - Amount.units(taken)))
+  }
+}
+
+pub fn App.remove_step(edit self) {
+  :step(index) = @selected_row() else return
+  var steps = copy @plan.steps
+  _ = steps.remove(index)
+  selected = min(@selected, steps.size + inlet_count - 1)
+  @change(Plan { ..@plan, steps }, selected)
+}
+
+// The selection moves with the step.
+pub fn App.move_step(edit self, direction: Direction) {
+  :step(index) = @selected_row() else return
+  other = if direction is :earlier { index - 1 } else { index + 1 }
+  if not 0 <= other < @plan.steps.size { return }
+  var steps = copy @plan.steps
+  steps.swap(index, other)
+  @change(Plan { ..@plan, steps }, other + inlet_count)
+}
+
+// Changes a step's target or share, or an inlet's temperature. It stops at the end of the range.
+pub fn App.nudge(edit self, nudge: Nudge) {
+  var plan = copy @plan
+  match @selected_row() {
+    :outdoor => plan.outdoor.celsius = nudged(plan.outdoor.celsius, nudge)
+    :return_air => plan.return_air.celsius = nudged(plan.return_air.celsius, nudge)
+    :step(index) => plan.steps[index] = match plan.steps[index] {
+      :heat(target) => :heat(nudged(target, nudge))
+      :cool(target) => :cool(nudged(target, nudge))
+      :mix(share) => :mix(nearest_percent(share + nudge.percent))
+    }
+  }
+
+  @change(plan, @selected, is_nudge: true)
+}
+
+fn nudged(celsius: Celsius, nudge: Nudge) -> Celsius { nearest_celsius(celsius + nudge.celsius) }

@@ -29,3 +29,6 @@ pub fn Plan.new() -> Plan {
 }
 
 pub fn to_float(amount: Amount) -> F64 { F64(amount.units) / 10.0 }
+
+pub fn nearest_celsius(amount: Amount) -> Celsius { Celsius(amount.clamp(-50, 60)) }
+pub fn nearest_percent(amount: Amount) -> Percent { Percent(amount.clamp(0, 100)) }

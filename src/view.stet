@@ -1,6 +1,6 @@
 // What the screen shows, and what each key does.
 import extra/term_ui as ui
-import extra/tui { Style }
+import extra/tui { Run, Style }
 import ./app { App, row_at }
 import ./chain { Chain }
 import ./report { Column }
@@ -22,10 +22,53 @@ pub fn show(edit app: App) {
     ui.spacer()
     step_table(edit app, chain, max_rows: max(rows / 3, 2))
     balances(chain)
-    ui.key_help()
+    key_lines()
   })
 
-  if ui.is_pressed(:char('q'), help: "quit") { ui.quit() }
+  editing_keys(edit app)
+  if is_typed('q') { ui.quit() }
+}
+
+fn is_typed(letter: Char) -> Bool { ui.is_pressed(:char(letter)) }
+
+fn editing_keys(edit app: App) {
+  if is_typed('h') { app.add_step(:heat) }
+  if is_typed('c') { app.add_step(:cool) }
+  if is_typed('m') { app.add_step(:mix) }
+  if is_typed('x') or ui.is_pressed(:delete) { app.remove_step() }
+  if is_typed('[') { app.move_step(:earlier) }
+  if is_typed(']') { app.move_step(:later) }
+  if ui.is_pressed(:left) { app.nudge(:down) }
+  if ui.is_pressed(:right) { app.nudge(:up) }
+  if is_typed(',') { app.nudge(:slightly_down) }
+  if is_typed('.') { app.nudge(:slightly_up) }
+  if is_typed('u') { app.undo() }
+}
+
+// The library's key help gives each key an entry, and these wouldn't fit in two lines that way.
+fn key_lines() {
+  key_line([
+    ("h", "heat"),
+    ("c", "cool"),
+    ("m", "mix"),
+    ("↑↓", "select"),
+    ("←→", "nudge"),
+    (", .", "fine"),
+    ("[ ]", "reorder"),
+    ("x", "delete"),
+  ])
+  key_line([("u", "undo"), ("q", "quit")])
+}
+
+fn key_line(entries: [(Str, Str)]) {
+  var runs = List<Run>()
+  for (key, action) in entries {
+    runs.push(Run { text: key, style: Style { bold: true } })
+    runs.push(Run { text: " {action}  ", style: Style { dim: true } })
+  }
+
+  tui.trim_row_end(edit runs)
+  ui.styled_text(runs, wraps: false)
 }
 
 fn step_table(edit app: App, chain: Chain, max_rows: Size) {

@@ -1,7 +1,10 @@
 // A Session runs the view with no terminal.
-import ./plan { Plan }
+import ./plan { Plan, Step }
 
+const up = "\x1b[A"
 const down = "\x1b[B"
+const right = "\x1b[C"
+const left = "\x1b[D"
 
 fn render(edit session: ui.Session, edit app: App) -> tui.Frame {
   session.render((edit provider) => with ui.View = edit provider { show(edit app) })
@@ -24,6 +27,59 @@ test "the whole table and both balances fit in 80 columns" {
 }
 
 test "a long table scrolls to the selected step" {
-  long = Plan { ..Plan.new(), steps: List.filled(30, plan.Step.heat(40)) }
+  long = Plan { ..Plan.new(), steps: List.filled(30, Step.heat(40)) }
   expect selected_words(frame_after(long, down.repeat(99))).starts_with("30 Heat to 40.0")
+}
+
+fn app_after(keys: Str) -> App {
+  var app = App.new(Plan.new()), session = ui.Session.new((80, 24))
+  session.send_keys(keys)
+  _ = render(edit session, edit app)
+  app
+}
+
+fn steps_after(keys: Str) -> List<Step> { app_after(keys).plan.steps }
+
+test "a step is added after the selected row, near the air that reaches it" {
+  expect steps_after("mcch") == [:mix(100), :cool(21), :cool(16), :heat(21)]
+  expect steps_after("mc{up}h") == [:mix(100), :heat(31), :cool(21)]
+  expect steps_after("m{up}{up}c") == [:cool(27), :mix(100)]
+}
+
+test "a new mix takes the return air that's left" {
+  expect steps_after("m{left.repeat(4)}mm") == [:mix(80), :mix(20), :mix(0)]
+}
+
+test "nudges are coarse or fine, and stop at the end of the range" {
+  expect steps_after("h{right}.c{left},,m{left},") == [:heat(37.6), :cool(32.3), :mix(94)]
+  expect steps_after("m{right}h{right.repeat(99)}hc{left.repeat(250)}c")
+    == [:mix(100), :heat(60), :heat(60), :cool(-50), :cool(-50)]
+
+  plan = app_after("{right}{down},").plan
+  expect plan.outdoor.celsius == 32.5 and plan.return_air.celsius == 23.9
+}
+
+test "a step moves with its selection, and stops at either end" {
+  expect steps_after("mch[") == [:mix(100), :heat(26), :cool(21)]
+  expect steps_after("mch[[[") == [:heat(26), :mix(100), :cool(21)]
+  expect steps_after("mch[[]]]") == steps_after("mch")
+  expect steps_after("mc{up}{up}]") == steps_after("mc")
+}
+
+test "steps can be deleted, but not the inlets" {
+  expect steps_after("mch{up}x") == [:mix(100), :heat(26)]
+  expect app_after("mcxxxx").plan == Plan.new()
+}
+
+test "undo takes back an edit, or a run of nudges to one row" {
+  expect steps_after("mcxu") == steps_after("mc")
+  expect steps_after("mc{left}{left},u") == steps_after("mc")
+  expect steps_after("mc{left}{up}{left}u") == steps_after("mc{left}")
+}
+
+const editing_choices = ["h", "c", "m", "x", "[", "]", ",", ".", "u", up, down, left, right]
+
+test "any edits can all be undone" (choices: List<u8>) {
+  keys = choices.first_items(40).map(choice => editing_choices[choice % editing_choices.size])
+  expect app_after(keys.join("") + "u".repeat(keys.size)).plan == Plan.new()
 }
