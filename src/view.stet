@@ -3,6 +3,7 @@ import extra/term_ui as ui
 import extra/tui { Run, Style }
 import ./app { App, row_at }
 import ./chain { Chain }
+import ./chart
 import ./report { Column }
 
 const table_columns = Column.all.map(column => ui.TableColumn {
@@ -19,7 +20,7 @@ fn alignment(column: Column) -> ui.Align {
 pub fn show(edit app: App) {
   chain = Chain.new(app.plan)
   ui.with_size((_, rows) => {
-    ui.spacer()
+    ui.canvas((edit frame) => chart.draw(edit frame, chain, app.selected_row()))
     step_table(edit app, chain, max_rows: max(rows / 3, 2))
     balances(chain)
     key_lines()

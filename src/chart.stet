@@ -1,0 +1,149 @@
+// The humidity chart: temperature along the bottom, moisture up the right side, and the curves of
+// relative humidity, with the chain drawn over them.
+import extra/tui { Frame, Style }
+import ./air { Air }
+import ./app { Row }
+import ./chain { Chain }
+import ./plot { Dot, Pen, Plot, dots_across, dots_down }
+import ./saturation { Curve, Ratio, Temperature, coldest, degree, hottest }
+
+// In degrees Celsius, and grams of water for each kilogram of dry air.
+data Point { celsius: F64, grams: F64 }
+
+fn point_at(temperature: Temperature, ratio: Ratio) -> Point {
+  Point { celsius: F64(temperature) / F64(degree), grams: F64(ratio) / 1e6 }
+}
+
+fn point_of(air: Air) -> Point { point_at(air.temperature, air.ratio()) }
+
+// What the chart covers, in a Point's units. The moisture starts at 0.
+data Window { left: Int, right: Int, top: Int }
+
+// The last is more than saturated air holds at the highest temperature and altitude.
+const tops = [10, 15, 20, 25, 30, 40, 50, 60, 80, 100, 150, 200, 300, 400]
+
+// The window holds every state of the chain. It moves in jumps, so that most nudges leave it alone.
+fn window_for(chain: Chain) -> Window {
+  inlets = [point_of(chain.outdoor), point_at(chain.return_air.temperature, chain.return_air.ratio)]
+  var window = Window { left: 0, right: 30, top: tops[0] }
+  for point in inlets + chain.legs.map(leg => point_of(leg.outcome.air)) {
+    while F64(window.left) > point.celsius - 2.0 and window.left * degree > coldest {
+      window.left -= 5
+    }
+
+    while F64(window.right) < point.celsius + 2.0 and window.right * degree < hottest {
+      window.right += 5
+    }
+
+    top = tops.first_where(grams => F64(grams) >= point.grams * 1.05)
+      else panic("no air is that moist")
+    window.top = max(window.top, top)
+  }
+
+  window
+}
+
+type Chart { window: Window, plot: Plot }
+
+// Room for the moisture axis and its longest label, "├400 g/kg".
+const axis_width = 9
+
+const faint = Style { dim: true }
+
+pub fn draw(edit frame: Frame, chain: Chain, _selected: Row) {
+  if frame.columns < axis_width + 10 or frame.rows < 3 {
+    return frame.put(0, 0, "No room for the chart", faint)
+  }
+
+  var chart = Chart {
+    window: window_for(chain),
+    plot: Plot.new(frame.columns - axis_width, frame.rows - 1),
+  }
+
+  chart.draw_humidity_curves(chain.curve)
+  chart.plot.paint(edit frame)
+  chart.draw_temperature_axis(edit frame)
+  chart.draw_moisture_axis(edit frame)
+}
+
+fn Chart.dot(self, point: Point) -> Dot {
+  across = (point.celsius - F64(@window.left)) / F64(@window.right - @window.left)
+  down = 1.0 - point.grams / F64(@window.top)
+  Dot {
+    x: nearest(across * F64(@plot.columns * dots_across - 1)),
+    y: nearest(down * F64(@plot.rows * dots_down - 1)),
+  }
+}
+
+fn nearest(number: F64) -> Int {
+  number.round().to_int() else panic("a chart's numbers are finite")
+}
+
+// A curve of relative humidity between two temperatures, as far as the top of the chart.
+fn Chart.humidity_curve(
+  self,
+  curve: Curve,
+  percent: Int,
+  from: Temperature,
+  to: Temperature,
+) -> List<Dot> {
+  stride = max((@window.right - @window.left) * degree / (@plot.columns * dots_across), 1)
+  var dots = List<Dot>()
+  for step in 0..=(to - from).ceil_div(stride) {
+    temperature = min(from + step * stride, to)
+    dot = @dot(point_at(temperature, curve.ratio_at(temperature, F64(percent) / 100.0)))
+    dots.push(dot)
+    if dot.y < 0 { break }
+  }
+
+  dots
+}
+
+fn Chart.draw_humidity_curves(edit self, curve: Curve) {
+  percents: List<Int> = if @plot.rows >= 18 { [20, 40, 60, 80, 100] } else { [25, 50, 75, 100] }
+  for percent in percents {
+    dots = @humidity_curve(curve, percent, @window.left * degree, @window.right * degree)
+    pen = if percent == 100 {
+      Pen { layer: :boundary, style: Style { bold: true } }
+    } else {
+      Pen { layer: :guide, style: faint, spacing: 2 }
+    }
+
+    @plot.draw(dots, pen)
+
+    // The label is just before the place where the curve leaves the chart.
+    end = dots.last_where(dot => dot.y >= 0) else continue
+    (column, row) = end.cell()
+    text = if percent == 100 { "saturation " } else { "{percent}%" }
+    @plot.write(column - text.size + if percent == 100 { -2 } else { 1 }, row, text, pen.style)
+  }
+}
+
+// The smallest round interval that leaves a gap of this many cells between an axis's numbers.
+fn tick_interval(span: Int, cells: Size, gap: Size) -> Int {
+  [1, 2, 5, 10, 20, 25, 50, 100].first_where(interval => interval * cells >= gap * span) else span
+}
+
+// The numbers are set into the axis, which saves a row.
+fn Chart.draw_temperature_axis(self, edit frame: Frame) {
+  frame.put(0, @plot.rows, "{"─".repeat(@plot.columns)}┘", faint)
+  interval = tick_interval(@window.right - @window.left, @plot.columns, gap: 7)
+  for celsius in @window.left.ceil_div(interval) * interval..=@window.right by interval {
+    (column, _) = @dot(Point { celsius: F64(celsius), grams: 0.0 }).cell()
+    text = "{celsius}"
+    frame.put(max(column - (text.size - 1) / 2, 0), @plot.rows, text, Style {})
+  }
+
+  frame.put(@plot.columns + 2, @plot.rows, "°C", Style {})
+}
+
+fn Chart.draw_moisture_axis(self, edit frame: Frame) {
+  for row in 0..@plot.rows { frame.put(@plot.columns, row, "│", faint) }
+  interval = tick_interval(@window.top, @plot.rows, gap: 2)
+  for grams in 0..=@window.top by interval {
+    (_, row) = @dot(Point { celsius: 0.0, grams: F64(grams) }).cell()
+    unit = if grams + interval > @window.top { " g/kg" } else { "" }
+    frame.put(@plot.columns, row, "├", faint)
+    frame.put(@plot.columns + 1, row, "{grams}{unit}", Style {})
+  }
+}
