@@ -5,7 +5,7 @@ import ./saturation { degree }
 
 // The table has the two inlets, and then the steps.
 pub type Row = outdoor | return_air | step(Size)
-const inlet_count = 2
+pub const inlet_count = 2
 
 pub fn row_at(position: Size) -> Row {
   match position {
@@ -35,6 +35,8 @@ type Version { plan: Frozen<Plan>, selected: Size }
 pub type App {
   pub readonly plan: Plan,
   pub readonly selected: Size = 0,
+  // Gives the chart all the room but the selected row's.
+  pub is_zoomed: Bool = false,
   past: List<Version> = [],
   // A run of nudges to one row is undone at once.
   is_nudging: Bool = false,

@@ -2,9 +2,10 @@
 // relative humidity, with the chain drawn over them.
 import extra/tui { Frame, Style }
 import ./air { Air }
-import ./app { Row }
-import ./chain { Chain }
+import ./app { Row, row_at }
+import ./chain { Chain, Leg }
 import ./plot { Dot, Pen, Plot, dots_across, dots_down }
+import ./report
 import ./saturation { Curve, Ratio, Temperature, coldest, degree, hottest }
 
 // In degrees Celsius, and grams of water for each kilogram of dry air.
@@ -50,7 +51,7 @@ const axis_width = 9
 
 const faint = Style { dim: true }
 
-pub fn draw(edit frame: Frame, chain: Chain, _selected: Row) {
+pub fn draw(edit frame: Frame, chain: Chain, selected: Row) {
   if frame.columns < axis_width + 10 or frame.rows < 3 {
     return frame.put(0, 0, "No room for the chart", faint)
   }
@@ -61,6 +62,8 @@ pub fn draw(edit frame: Frame, chain: Chain, _selected: Row) {
   }
 
   chart.draw_humidity_curves(chain.curve)
+  chart.draw_legs(chain, selected)
+  chart.mark_states(chain, selected)
   chart.plot.paint(edit frame)
   chart.draw_temperature_axis(edit frame)
   chart.draw_moisture_axis(edit frame)
@@ -116,6 +119,78 @@ fn Chart.draw_humidity_curves(edit self, curve: Curve) {
     (column, row) = end.cell()
     text = if percent == 100 { "saturation " } else { "{percent}%" }
     @plot.write(column - text.size + if percent == 100 { -2 } else { 1 }, row, text, pen.style)
+  }
+}
+
+// The way that the air goes through a step.
+fn Chart.path(self, curve: Curve, leg: Leg) -> List<Dot> {
+  (entering, leaving) = (leg.entering, leg.outcome.air)
+  var dots: List<Dot> = [@dot(point_of(entering))]
+  if leg.added is some(added) {
+    // With fog, this is beyond the curve, and the path turns back to it.
+    dots.push(@dot(point_of(air.blend(entering, added))))
+  } else if leg.outcome.condensed > 0 {
+    dots.append(
+      @humidity_curve(curve, 100, leaving.temperature, entering.dew_point(curve)).reversed()
+    )
+  }
+
+  dots.push(@dot(point_of(leaving)))
+  dots
+}
+
+fn Chart.draw_legs(edit self, chain: Chain, selected: Row) {
+  for index, leg in chain.legs {
+    is_selected = selected == :step(index)
+    pen = Pen {
+      layer: if is_selected { :selected_leg } else { :leg },
+      style: Style { color: color_of(chain, :step(index)), bold: is_selected },
+    }
+
+    // The return air's half of a mixing line is dotted, since the chain doesn't go that way.
+    if leg.added is some(added) {
+      ends = [point_of(added), point_of(air.blend(leg.entering, added))]
+      @plot.draw(ends.map(point => @dot(point)), Pen { ..pen, spacing: 2 })
+    }
+
+    @plot.draw(@path(chain.curve, leg), pen)
+  }
+}
+
+// Puts a marker and a label at each row's air. Rows that land in one cell share them.
+fn Chart.mark_states(edit self, chain: Chain, selected: Row) {
+  var rows_by_cell = Map<(Int, Int), List<Row>>()
+  for position in 0..chain.legs.size + app.inlet_count {
+    row = row_at(position)
+    rows_by_cell.get_or_insert(@dot(point_of(report.air_of(chain, row))).cell(), []).push(row)
+  }
+
+  for (column, line), rows in rows_by_cell {
+    @plot.write(column, line, "●", Style { color: color_of(chain, rows[0]) })
+  }
+
+  // The selected row's label comes last, so that no other can cover it.
+  for is_selected in [false, true] {
+    for (column, line), rows in rows_by_cell {
+      if rows.has(selected) != is_selected { continue }
+      shown = if is_selected { selected } else { rows[0] }
+      text = if rows.size > 3 { "{report.tag(shown)}…" } else { rows.map(report.tag).join(",") }
+      @plot.label(column, line, text, Style {
+        color: color_of(chain, shown),
+        bold: true,
+        reverse: is_selected,
+      })
+    }
+  }
+}
+
+// The table uses these too, so it serves as the chart's legend.
+pub fn color_of(chain: Chain, row: Row) -> tui.Color {
+  :step(index) = row else return :yellow
+  match chain.legs[index].step {
+    :heat(_) => :red
+    :cool(_) => :cyan
+    :mix(_) => :green
   }
 }
 

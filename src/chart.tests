@@ -1,4 +1,4 @@
-import ./plan { Inlet, Plan }
+import ./plan { Inlet, Plan, Step }
 
 fn picture(plan: Plan, size: (Int, Int), selected: Row = :outdoor) -> Frame {
   var frame = Frame.new(size)
@@ -22,4 +22,54 @@ test "the window grows to hold the chain, but not past the curve's ends" {
 
 test "any chain can be drawn at any size" (plan: Plan, columns: u8, rows: u8) {
   _ = picture(plan, (Int(columns), Int(rows)))
+}
+
+// The path of the last step, with the chart that it's on.
+fn last_path(plan: Plan) -> (List<Dot>, Chart, Chain) {
+  chain = Chain.new(plan)
+  chart = Chart { window: window_for(chain), plot: Plot.new(100, 30) }
+  (chart.path(chain.curve, chain.legs[chain.legs.size - 1]), chart, chain)
+}
+
+test "a heater and a dry coil draw level legs" {
+  (path, _, _) = last_path(Plan { ..Plan.new(), steps: [each(Step.heat(40), Step.cool(22))] })
+  expect path.size == 2 and path[0].y == path[1].y and path[0].x != path[1].x
+}
+
+test "a wet coil goes level to the dew point, and then down the saturation curve" {
+  (path, chart, _) = last_path(Plan { ..Plan.new(), steps: [:cool(10)] })
+  expect path[1] == Dot { x: chart.dot(Point { celsius: 21.83, grams: 0.0 }).x, y: path[0].y }
+  expect path.has(chart.dot(Point { celsius: 15.0, grams: 10.65 }))
+  expect path.last() == chart.dot(Point { celsius: 10.0, grams: 7.63 })
+}
+
+test "a foggy mix crosses the curve, and comes back to it warmer and drier" {
+  (path, _, _) = last_path(Plan {
+    altitude_meters: 0,
+    outdoor: Inlet { celsius: -10, relative_humidity: 90, liters_a_second: 1000 },
+    return_air: Inlet { celsius: 28, relative_humidity: 70, liters_a_second: 1000 },
+    steps: [:mix(100)],
+  })
+
+  expect path.size == 3 and path[2].x > path[1].x and path[2].y > path[1].y
+}
+
+test "each kind of step has its color, and the selected one's label stands out" {
+  frame =
+    picture(Plan { ..Plan.new(), steps: [:mix(100), :cool(12), :heat(17)] }, (80, 14), :step(1))
+  runs = frame.runs().join([])
+  for color in [tui.Color.green, :cyan, :red] {
+    expect runs.any(
+      run => run.style.color == color and run.text.chars.any(letter => letter is '⠁'..='⣿')
+    )
+  }
+
+  expect runs.filter(run => run.style.reverse).map(run => run.text) == ["2"]
+  expect frame.text().count("●") == 5
+}
+
+test "rows with the same air share a label" {
+  expect picture(Plan { ..Plan.new(), steps: [:heat(0)] }, (80, 14)).text().contains("OA,1")
+  idle = Plan { ..Plan.new(), steps: List.filled(9, Step.heat(0)) }
+  expect picture(idle, (80, 14), :step(6)).text().contains("7…")
 }

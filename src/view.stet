@@ -21,12 +21,13 @@ pub fn show(edit app: App) {
   chain = Chain.new(app.plan)
   ui.with_size((_, rows) => {
     ui.canvas((edit frame) => chart.draw(edit frame, chain, app.selected_row()))
-    step_table(edit app, chain, max_rows: max(rows / 3, 2))
-    balances(chain)
+    step_table(edit app, chain, max_rows: if app.is_zoomed { 2 } else { max(rows / 3, 2) })
+    if not app.is_zoomed { balances(chain) }
     key_lines()
   })
 
   editing_keys(edit app)
+  if is_typed('z') { app.is_zoomed = not app.is_zoomed }
   if is_typed('q') { ui.quit() }
 }
 
@@ -58,7 +59,7 @@ fn key_lines() {
     ("[ ]", "reorder"),
     ("x", "delete"),
   ])
-  key_line([("u", "undo"), ("q", "quit")])
+  key_line([("u", "undo"), ("z", "zoom"), ("q", "quit")])
 }
 
 fn key_line(entries: [(Str, Str)]) {
@@ -81,7 +82,12 @@ fn step_table(edit app: App, chain: Chain, max_rows: Size) {
     height: :fixed(min(app.row_count() + 1, max_rows)),
     (position, index) => {
       column = Column.all[index]
-      ui.label(report.cell(chain, row_at(position), column), align: alignment(column))
+      row = row_at(position)
+      style = Style {
+        color: if column is :label | :remark { chart.color_of(chain, row) } else { :usual },
+      }
+
+      ui.label(report.cell(chain, row, column), style: style, align: alignment(column))
     },
   )
   app.select(selected)

@@ -17,7 +17,12 @@ fn frame_after(plan: Plan, keys: Str) -> tui.Frame {
   render(edit session, edit app)
 }
 
-fn selected_words(frame: tui.Frame) -> Text { ui.highlighted_text(frame).words().list().join(" ") }
+// The table's selected row. The chart's selected label is highlighted too, above it.
+fn selected_words(frame: tui.Frame) -> Text {
+  highlighted = ui.highlighted_text(frame)
+  row = highlighted.lines().last() else ""
+  row.words().list().join(" ")
+}
 
 test "the whole table and both balances fit in 80 columns" {
   frame = frame_after(Plan { ..Plan.new(), steps: [:mix(100), :cool(12)] }, down.repeat(3))
@@ -82,4 +87,10 @@ const editing_choices = ["h", "c", "m", "x", "[", "]", ",", ".", "u", up, down, 
 test "any edits can all be undone" (choices: List<u8>) {
   keys = choices.first_items(40).map(choice => editing_choices[choice % editing_choices.size])
   expect app_after(keys.join("") + "u".repeat(keys.size)).plan == Plan.new()
+}
+
+test "z gives the chart more room, and keeps the selected row" {
+  frame = frame_after(Plan.new(), "mcz")
+  expect frame.text().count("├") + frame.text().count("│") >= 17
+  expect frame.text().contains("Cool to 21.0") and not frame.text().contains("Outdoor air")
 }
