@@ -35,8 +35,6 @@ type Version { plan: Frozen<Plan>, selected: Size }
 pub type App {
   pub readonly plan: Plan,
   pub readonly selected: Size = 0,
-  // Gives the chart all the room but the selected row's.
-  pub is_zoomed: Bool = false,
   past: List<Version> = [],
   // A run of nudges to one row is undone at once.
   is_nudging: Bool = false,
@@ -71,6 +69,13 @@ fn App.change(edit self, take plan: Plan, selected: Size, is_nudge: Bool = false
 pub fn App.undo(edit self) {
   version = @past.pop() else return
   (@plan, @selected, @is_nudging) = (version.plan, version.selected, false)
+}
+
+// Takes a plan that has the same rows, with other values.
+pub fn App.set_values(edit self, take plan: Plan) {
+  require plan.steps.size == @plan.steps.size
+
+  @change(plan, @selected)
 }
 
 // Adds a step after the selected row, and selects it.

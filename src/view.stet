@@ -4,6 +4,8 @@ import extra/tui { Run, Style }
 import ./app { App, row_at }
 import ./chain { Chain }
 import ./chart
+import ./dialogs { Dialog }
+import ./form { Form }
 import ./report { Column }
 
 const table_columns = Column.all.map(column => ui.TableColumn {
@@ -16,19 +18,33 @@ fn alignment(column: Column) -> ui.Align {
   if column is :label | :remark { :left } else { :right }
 }
 
+pub data Screen {
+  app: App,
+  dialog: Dialog = :closed,
+  // Gives the chart all the room but the selected row's.
+  is_zoomed: Bool = false,
+}
+
 // This runs again after every key, so it changes the state only inside a handler.
-pub fn show(edit app: App) {
+pub fn show(edit screen: Screen) {
+  edit app = screen.app
   chain = Chain.new(app.plan)
   ui.with_size((_, rows) => {
     ui.canvas((edit frame) => chart.draw(edit frame, chain, app.selected_row()))
-    step_table(edit app, chain, max_rows: if app.is_zoomed { 2 } else { max(rows / 3, 2) })
-    if not app.is_zoomed { balances(chain) }
+    step_table(edit app, chain, max_rows: if screen.is_zoomed { 2 } else { max(rows / 3, 2) })
+    if not screen.is_zoomed { balances(chain) }
     key_lines()
   })
 
   editing_keys(edit app)
-  if is_typed('z') { app.is_zoomed = not app.is_zoomed }
+  if ui.is_pressed(:enter) {
+    screen.dialog = :form(Form.new(app.plan, :row(app.selected_row())))
+  }
+
+  if is_typed('a') { screen.dialog = :form(Form.new(app.plan, :site)) }
+  if is_typed('z') { screen.is_zoomed = not screen.is_zoomed }
   if is_typed('q') { ui.quit() }
+  dialogs.show(edit screen.dialog, edit app)
 }
 
 fn is_typed(letter: Char) -> Bool { ui.is_pressed(:char(letter)) }
@@ -59,7 +75,13 @@ fn key_lines() {
     ("[ ]", "reorder"),
     ("x", "delete"),
   ])
-  key_line([("u", "undo"), ("z", "zoom"), ("q", "quit")])
+  key_line([
+    ("Enter", "type values"),
+    ("a", "altitude"),
+    ("u", "undo"),
+    ("z", "zoom"),
+    ("q", "quit"),
+  ])
 }
 
 fn key_line(entries: [(Str, Str)]) {

@@ -1,21 +1,25 @@
 // A Session runs the view with no terminal.
-import ./plan { Plan, Step }
+import ./plan { Inlet, Plan, Step }
 
+const escape = "\x1b"
 const up = "\x1b[A"
 const down = "\x1b[B"
 const right = "\x1b[C"
 const left = "\x1b[D"
 
-fn render(edit session: ui.Session, edit app: App) -> tui.Frame {
-  session.render((edit provider) => with ui.View = edit provider { show(edit app) })
+fn render(edit session: ui.Session, edit screen: Screen) -> tui.Frame {
+  session.render((edit provider) => with ui.View = edit provider { show(edit screen) })
 }
 
-// The smallest usual terminal, after these keys are typed.
-fn frame_after(plan: Plan, keys: Str) -> tui.Frame {
-  var app = App.new(plan), session = ui.Session.new((80, 24))
-  session.send_keys(keys)
-  render(edit session, edit app)
+// The state and the picture after these keys are typed, on the smallest usual terminal.
+fn after(plan: Plan, keys: Str) -> (Screen, tui.Frame) {
+  var screen = Screen { app: App.new(plan) }, session = ui.Session.new((80, 24))
+  session.send_keys(keys, uses_alt: false)
+  frame = render(edit session, edit screen)
+  (screen, frame)
 }
+
+fn frame_after(plan: Plan, keys: Str) -> tui.Frame { after(plan, keys).1 }
 
 // The table's selected row. The chart's selected label is highlighted too, above it.
 fn selected_words(frame: tui.Frame) -> Text {
@@ -36,13 +40,7 @@ test "a long table scrolls to the selected step" {
   expect selected_words(frame_after(long, down.repeat(99))).starts_with("30 Heat to 40.0")
 }
 
-fn app_after(keys: Str) -> App {
-  var app = App.new(Plan.new()), session = ui.Session.new((80, 24))
-  session.send_keys(keys)
-  _ = render(edit session, edit app)
-  app
-}
-
+fn app_after(keys: Str) -> App { after(Plan.new(), keys).0.app }
 fn steps_after(keys: Str) -> List<Step> { app_after(keys).plan.steps }
 
 test "a step is added after the selected row, near the air that reaches it" {
@@ -93,4 +91,30 @@ test "z gives the chart more room, and keeps the selected row" {
   frame = frame_after(Plan.new(), "mcz")
   expect frame.text().count("├") + frame.text().count("│") >= 17
   expect frame.text().contains("Cool to 21.0") and not frame.text().contains("Outdoor air")
+}
+
+test "Enter types an inlet's conditions and airflow" {
+  plan = app_after("\r-10\r80\r750.5\r{down}\r\r35\r\r").plan
+  expect plan.outdoor == Inlet { celsius: -10, relative_humidity: 80, liters_a_second: 750.5 }
+  expect plan.return_air == Inlet { ..Plan.new().return_air, relative_humidity: 35 }
+}
+
+test "Enter types a step's setting, and a types the altitude" {
+  expect steps_after("m\r40\rc\r12\rh\r18.5\r") == [:mix(40), :cool(12), :heat(18.5)]
+  expect app_after("a1600\r").plan.altitude_meters == 1600
+  expect steps_after("c\r12\ru") == steps_after("c")
+}
+
+test "a value that's refused stays in the form, to be corrected" {
+  (screen, frame) = after(Plan.new(), "\r5\r101\r")
+  expect screen.app.plan == Plan.new() and frame.text().contains("Type a number from 0 to 100 %")
+  expect app_after("\r5\r101\r\x7f\r\r").plan.outdoor.relative_humidity == 10
+
+  // Tab goes past a value without checking it, so the last Enter comes back to it.
+  expect app_after("\r99\t\t\r\x7f\r\r\r").plan.outdoor.celsius == 9
+}
+
+test "Esc drops what was typed, and letters in a form aren't commands" {
+  (screen, _) = after(Plan.new(), "\r5\rhcm{escape}")
+  expect screen.app.plan == Plan.new() and screen.dialog is :closed
 }

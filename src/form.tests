@@ -1,0 +1,22 @@
+fn typed(field: Field, text: Str) -> Amount? { Entry { field, current: 7, typed: text }.value() }
+
+test "a value is a number to a tenth, and a blank keeps what was there" {
+  expect typed(:temperature, " -12.5 ") == -12.5 and typed(:temperature, " ") == 7
+  expect typed(:return_airflow, each("12.55", "1,500", "12 5", "abc", "NaN", "-", "9".repeat(30)))
+    is none
+}
+
+test "a plan takes both ends of every field's range, and the form takes nothing beyond them" {
+  plan = Plan { ..Plan.new(), steps: [:heat(1), :cool(1), :mix(1)] }
+  subject = if each(false, true) { Subject.site } else { :row(app.row_at(each(0..5))) }
+  is_high = each(false, true)
+  var form = Form.new(plan, subject)
+  ends = form.entries.map(entry => if is_high { entry.field.high } else { entry.field.low })
+  for index, end in ends {
+    form.entries[index].typed = "{if is_high { end + 0.1 } else { end - 0.1 }}"
+    expect form.applied_to(plan) fails Invalid { index }
+    form.entries[index].typed = "{end}"
+  }
+
+  expect Form.new(form.applied_to(plan), subject).entries.map(entry => entry.current) == ends
+}
