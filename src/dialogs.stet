@@ -2,10 +2,11 @@
 import extra/term_ui as ui
 import extra/tui { Style }
 import ./app { App }
+import ./assumptions
 import ./figures { entered }
 import ./form { Form }
 
-pub type Dialog = closed | form(Form)
+pub type Dialog = closed | form(Form) | assumptions
 
 const hint = Style { dim: true }
 const alert = Style { color: :red, bold: true }
@@ -14,6 +15,7 @@ pub fn show(edit dialog: Dialog, edit app: App) {
   next = match edit dialog {
     :closed => none
     :form(form) => value_form(edit form, edit app)
+    :assumptions => assumption_list()
   }
 
   if take next is some(opened) { dialog = opened }
@@ -69,4 +71,18 @@ fn refuse(edit form: Form, index: Int) -> Dialog? {
     "Type a number from {form.entries[index].field.range()}, to one decimal place at most."
   ui.focus("value {index}")
   none
+}
+
+fn assumption_list() -> Dialog? {
+  boxed("assumptions", "Assumptions and their limits", 80, () => {
+    for topic in assumptions.topics {
+      ui.row(() => {
+        ui.label(topic.title, style: Style { bold: true }, width: :fixed(8))
+        ui.text(topic.text, width: :fixed(68))
+      })
+    }
+
+    ui.label("Esc closes this.", style: hint)
+    if ui.is_pressed(:char('?')) or ui.is_pressed(:enter) { :closed } else { none }
+  })
 }

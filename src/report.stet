@@ -3,6 +3,7 @@ import ./air { Air }
 import ./app { Row }
 import ./chain { Chain, Leg }
 import ./figures { celsius, compact, entered, fixed, kilograms_an_hour, kilowatts }
+import ./plan { Percent }
 import ./saturation { Curve, coldest }
 
 pub table Column | title: Str   | width: Size {
@@ -65,9 +66,9 @@ fn description(chain: Chain, row: Row) -> Text {
   }
 }
 
-fn dew_point(curve: Curve, air: Air) -> Text {
+fn dew_point(curve: Curve, air: Air, places: Int = 1) -> Text {
   temperature = air.dew_point(curve)
-  if temperature == coldest { "≤{celsius(coldest, 0)}" } else { celsius(temperature) }
+  if temperature == coldest { "≤{celsius(coldest, 0)}" } else { celsius(temperature, places) }
 }
 
 fn signed_kilowatts(power: i128) -> Text {
@@ -80,12 +81,58 @@ fn remark(chain: Chain, leg: Leg) -> Text {
   if is_wet and leg.outcome.air.temperature < 0 { return "frost" }
   match leg.step {
     :mix(_) if is_wet => "fog"
-    :mix(share) if leg.added_dry() < chain.return_air.share(share) => "short"
+    :mix(share) if is_short(chain, leg, share) => "short"
     _ if leg.outcome.air == leg.entering => "idle"
     :cool(_) => if is_wet { "wet" } else { "dry" }
     :heat(_) | :mix(_) => ""
   }
 }
+
+// A sentence about the selected row. For a step, it says why water does or doesn't condense.
+pub fn explanation(chain: Chain, row: Row) -> Text {
+  match row {
+    :outdoor => "The chain starts with {dry_air(chain.outdoor.dry)}. Enter types its values."
+    :return_air => {
+      used = percent_of(chain.supply.dry - chain.outdoor.dry, max(chain.return_air.dry, 1))
+      "Mix steps take {used} of the return's {dry_air(chain.return_air.dry)}."
+    }
+    :step(index) => step_explanation(chain, chain.legs[index])
+  }
+}
+
+fn step_explanation(chain: Chain, leg: Leg) -> Text {
+  dew = "{dew_point(chain.curve, leg.entering, places: 2)} °C"
+  is_wet = leg.outcome.condensed > 0
+  match leg.step {
+    :mix(share) => mix_explanation(chain, leg, share)
+    _ if leg.outcome.duty == 0 =>
+      "Idle, since the air arrives at {celsius(leg.entering.temperature)} °C."
+    :heat(_) => "Heating leaves the moisture unchanged."
+    :cool(_) if is_wet => "Wet coil: the air goes below its dew point of {dew}, so water condenses."
+    :cool(_) => "Dry coil: the air doesn't go below its dew point of {dew}."
+  }
+}
+
+fn mix_explanation(chain: Chain, leg: Leg, share: Percent) -> Text {
+  if leg.outcome.condensed > 0 {
+    return "Fog: the mix is beyond saturation, so the excess condenses and warms it."
+  }
+
+  if is_short(chain, leg, share) {
+    return "Earlier steps leave only {percent_of(leg.added_dry(), chain.return_air.dry)} of the return air for this one."
+  }
+
+  added = percent_of(leg.added_dry(), leg.outcome.air.dry)
+  "No fog. By dry air mass, the return air added here is {added} of the mix."
+}
+
+fn is_short(chain: Chain, leg: Leg, share: Percent) -> Bool {
+  leg.added_dry() < chain.return_air.share(share)
+}
+
+fn dry_air(milligrams: Int) -> Text { "{fixed(F64(milligrams) / 1e6, 3)} kg/s of dry air" }
+
+fn percent_of(part: Int, whole: Int) -> Text { "{fixed(F64(part) / F64(whole) * 100.0, 0)} %" }
 
 pub fn energy_balance(totals: chain.Balance) -> Text {
   inputs = "{kilowatts(totals.energy_in)} in + {kilowatts(totals.heating)} heating"

@@ -56,3 +56,20 @@ test "every number fits its column" (plan: Plan) {
     }
   }
 }
+
+test "an explanation says why water does or doesn't condense" {
+  steps: List<Step> = [:mix(70), :cool(16.3), :cool(12), :heat(17), :heat(17), :mix(70)]
+  chain = Chain.new(Plan { ..Plan.new(), steps })
+  expect List.filled_by(8, position => explanation(chain, app.row_at(position))) == [
+    "The chain starts with 0.563 kg/s of dry air. Enter types its values.",
+    "Mix steps take 100 % of the return's 1.756 kg/s of dry air.",
+    "No fog. By dry air mass, the return air added here is 69 % of the mix.",
+    "Dry coil: the air doesn't go below its dew point of 16.26 °C.",
+    "Wet coil: the air goes below its dew point of 16.26 °C, so water condenses.",
+    "Heating leaves the moisture unchanged.",
+    "Idle, since the air arrives at 17.0 °C.",
+    "Earlier steps leave only 30 % of the return air for this one.",
+  ]
+
+  expect explanation(Chain.new(Plan { ..winter, steps: [:mix(100)] }), :step(0)).starts_with("Fog")
+}

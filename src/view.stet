@@ -2,10 +2,12 @@
 import extra/term_ui as ui
 import extra/tui { Run, Style }
 import ./app { App, row_at }
+import ./assumptions
 import ./chain { Chain }
 import ./chart
 import ./dialogs { Dialog }
 import ./form { Form }
+import ./plan { Plan }
 import ./report { Column }
 
 const table_columns = Column.all.map(column => ui.TableColumn {
@@ -30,9 +32,14 @@ pub fn show(edit screen: Screen) {
   edit app = screen.app
   chain = Chain.new(app.plan)
   ui.with_size((_, rows) => {
+    heading(app.plan, chain)
     ui.canvas((edit frame) => chart.draw(edit frame, chain, app.selected_row()))
     step_table(edit app, chain, max_rows: if screen.is_zoomed { 2 } else { max(rows / 3, 2) })
-    if not screen.is_zoomed { balances(chain) }
+    if not screen.is_zoomed {
+      ui.text(report.explanation(chain, app.selected_row()), style: Style { italic: true })
+      balances(chain)
+    }
+
     key_lines()
   })
 
@@ -42,6 +49,7 @@ pub fn show(edit screen: Screen) {
   }
 
   if is_typed('a') { screen.dialog = :form(Form.new(app.plan, :site)) }
+  if is_typed('?') { screen.dialog = :assumptions }
   if is_typed('z') { screen.is_zoomed = not screen.is_zoomed }
   if is_typed('q') { ui.quit() }
   dialogs.show(edit screen.dialog, edit app)
@@ -80,6 +88,7 @@ fn key_lines() {
     ("a", "altitude"),
     ("u", "undo"),
     ("z", "zoom"),
+    ("?", "limits"),
     ("q", "quit"),
   ])
 }
@@ -93,6 +102,13 @@ fn key_line(entries: [(Str, Str)]) {
 
   tui.trim_row_end(edit runs)
   ui.styled_text(runs, wraps: false)
+}
+
+fn heading(plan: Plan, chain: Chain) {
+  ui.row(gap: 2, () => {
+    ui.label("Moist Air Chart", style: Style { bold: true }, width: :fill)
+    ui.label(assumptions.summary(plan, chain), style: Style { dim: true })
+  })
 }
 
 fn step_table(edit app: App, chain: Chain, max_rows: Size) {

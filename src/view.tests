@@ -118,3 +118,18 @@ test "Esc drops what was typed, and letters in a form aren't commands" {
   (screen, _) = after(Plan.new(), "\r5\rhcm{escape}")
   expect screen.app.plan == Plan.new() and screen.dialog is :closed
 }
+
+test "the main assumptions are always shown, with the site's pressure" {
+  expect frame_after(Plan.new(), "z").text().contains("0 m, 101.3 kPa · ideal coil")
+  expect frame_after(Plan.new(), "a1600\r").text().contains("1600 m, 83.5 kPa")
+}
+
+test "? shows every word of the assumptions and their limits" {
+  shown = frame_after(Plan.new(), "?").text()
+  for topic in assumptions.topics {
+    for word in topic.text.words() { expect shown.contains(word) }
+  }
+
+  expect shown.contains("Esc closes this.")
+  expect after(Plan.new(), "?{each(escape, "?", "\r")}").0.dialog is :closed
+}
