@@ -1,4 +1,5 @@
 // What the technician enters: the site, the two streams of air and the steps.
+import json { Json }
 
 // Every number is entered to a tenth.
 pub type Amount = Decimal(1)
@@ -17,6 +18,8 @@ pub type Step = heat(Celsius) | cool(Celsius) | mix(Percent)
 
 pub data Plan { altitude_meters: Meters, outdoor: Inlet, return_air: Inlet, steps: List<Step> }
   where outdoor.liters_a_second > 0, "the outdoor airflow can't be 0"
+
+pub Plan is Json { is_saved = true }
 
 // A warm, humid day at sea level, with no steps yet.
 pub fn Plan.new() -> Plan {

@@ -1,0 +1,84 @@
+import system { FakeDisk }
+import tasks
+
+with Fs, Disk, FileInfo, FileControl = FakeDisk.new()
+
+fn here() -> Shelf { Shelf.new(".") }
+
+const plain = Plan.new()
+const cooled = Plan { ..Plan.new(), steps: [:mix(100), :cool(12.5)] }
+const heated = Plan { ..Plan.new(), steps: [:heat(40)] }
+
+const cooled_json = `{"altitude_meters":0.0,`
+  + `"outdoor":{"celsius":32.0,"relative_humidity":55.0,"liters_a_second":500.0},`
+  + `"return_air":{"celsius":24.0,"relative_humidity":50.0,"liters_a_second":1500.0},`
+  + `"steps":[{"mix":100.0},{"cool":12.5}]}`
+
+test "any chain reopens as it was saved" (plan: Plan) {
+  here().save("AHU 3", plan, :anything)
+  expect here().open("AHU 3") == plan
+}
+
+test "a file in the first format opens" {
+  Fs.files["a.air.json"] = copy cooled_json.bytes
+  expect here().open("a") == cooled
+}
+
+test "a file that's damaged or out of range is refused" {
+  (good, bad) = each(
+    ("12.5", "61"),
+    ("55.0", "100.1"),
+    (":500.0", ":0"),
+    ("cool", "humidify"),
+    (`"steps"`, `"fan":1,"steps"`),
+    ("]}", ""),
+  )
+
+  Fs.files["a.air.json"] = cooled_json.replace(good, bad).into_bytes()
+  expect here().open("a") fails json.Error { .. }
+}
+
+test "only chains are listed" {
+  for file in ["b.air.json", "a.air.json", "notes.json", ".air.json"] { Fs.files[file] = [] }
+  expect here().names() == ["a", "b"]
+}
+
+test "a name stays in the folder" {
+  expect name_from(each("", " ", "..", "../a", "a/b", ".a", "a\nb", ".air.json")) is none
+  expect name_from(each(" Süd 2 ", "Süd 2.air.json")) == "Süd 2"
+}
+
+test "a save overwrites only what it's allowed to" {
+  here().save("a", plain, :nothing)
+  expect here().save("a", cooled, each(Overwrite.nothing, :only(heated))) fails Occupied {}
+  expect here().open("a") == plain
+  here().save("a", cooled, :only(plain))
+  expect here().open("a") == cooled
+
+  Fs.files["a.air.json"] = copy "not a chain".bytes
+  expect here().save("a", heated, :only(cooled)) fails Occupied {}
+  here().save("a", heated, :anything)
+  expect here().open("a") == heated
+}
+
+test "a power cut leaves the old chain or the new, and the new if the save finished" {
+  here().save("a", plain, :nothing)
+  Disk.power_loss_after = each(0..10)
+  var is_saved = true
+  here().save("a", cooled, :only(plain)) catch _ { is_saved = false }
+  Disk.restart(each(0..10))
+  reopened = here().open("a")
+  expect reopened == cooled or (reopened == plain and not is_saved)
+}
+
+test "of two saves at once, one is kept and the other is told" {
+  here().save("a", plain, :nothing)
+  plans = [cooled, heated]
+  were_saved = tasks.map(plans, plan => {
+    here().save("a", plan, :only(plain)) catch Occupied {} { return false }
+    true
+  })
+
+  expect were_saved.count(is_saved => is_saved) == 1
+  expect here().open("a") == if were_saved[0] { cooled } else { heated }
+}
