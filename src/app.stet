@@ -2,6 +2,7 @@
 import ./chain { Chain }
 import ./plan { Amount, Celsius, Percent, Plan, Step, nearest_celsius, nearest_percent }
 import ./saturation { degree }
+import ./shelf { Name }
 
 // The table has the two inlets, and then the steps.
 pub type Row = outdoor | return_air | step(Size)
@@ -35,13 +36,20 @@ type Version { plan: Frozen<Plan>, selected: Size }
 pub type App {
   pub readonly plan: Plan,
   pub readonly selected: Size = 0,
+  // The file that the plan was last opened from or saved to, and what it held then.
+  pub readonly name: Name? = none,
+  pub readonly saved: Plan,
   past: List<Version> = [],
   // A run of nudges to one row is undone at once.
   is_nudging: Bool = false,
 }
   claim @selected < @plan.steps.size + inlet_count
 
-pub fn App.new(take plan: Plan) -> App { App { plan } }
+pub fn App.new(plan: Plan, name: Name? = none) -> App { App { plan, name, saved: plan } }
+
+pub fn App.has_unsaved_changes(self) -> Bool { @plan != @saved }
+
+pub fn App.mark_saved(edit self, name: Name) { (@name, @saved) = (name, @plan) }
 
 pub fn App.row_count(self) -> Size { @plan.steps.size + inlet_count }
 

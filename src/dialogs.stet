@@ -1,21 +1,41 @@
 // The boxes that open over the chart. Each takes every key until it closes, and Esc closes any.
+import io
 import extra/term_ui as ui
 import extra/tui { Style }
 import ./app { App }
 import ./assumptions
 import ./figures { entered }
 import ./form { Form }
+import ./plan { Plan }
+import ./shelf { Name, Occupied, Overwrite, Shelf, name_from }
 
-pub type Dialog = closed | form(Form) | assumptions
+pub type Dialog =
+  | closed
+  | form(Form)
+  | assumptions
+  | save(SavePrompt)
+  | overwrite(Name)
+  | open(OpenPrompt)
+  | discard(Departure)
+
+pub data SavePrompt { typed: Text = "", problem: Text = "" }
+pub data OpenPrompt { names: List<Name>, selected: Size = 0, problem: Text = "" }
+
+// What would lose any unsaved changes.
+pub type Departure = quit | open(Name, Plan)
 
 const hint = Style { dim: true }
 const alert = Style { color: :red, bold: true }
 
-pub fn show(edit dialog: Dialog, edit app: App) {
+pub fn show(edit dialog: Dialog, edit app: App, shelf: Shelf) {
   next = match edit dialog {
     :closed => none
     :form(form) => value_form(edit form, edit app)
     :assumptions => assumption_list()
+    :save(prompt) => save_prompt(edit prompt, edit app, shelf)
+    :overwrite(name) => overwrite_question(name, edit app, shelf)
+    :open(prompt) => open_prompt(edit prompt, edit app, shelf)
+    :discard(departure) => discard_question(departure, edit app)
   }
 
   if take next is some(opened) { dialog = opened }
@@ -85,4 +105,107 @@ fn assumption_list() -> Dialog? {
     ui.label("Esc closes this.", style: hint)
     if ui.is_pressed(:char('?')) or ui.is_pressed(:enter) { :closed } else { none }
   })
+}
+
+// As in a form, a blank keeps what's there, which is the chain's present name.
+fn save_prompt(edit prompt: SavePrompt, edit app: App, shelf: Shelf) -> Dialog? {
+  boxed("save", "Save the chain as", 56, () => {
+    is_entered = ui.text_input("name", edit prompt.typed, placeholder: app.name else "")
+    if not prompt.problem.is_empty() { ui.text(prompt.problem, style: alert) }
+    ui.text("Enter saves. Esc cancels.", style: hint)
+    if not is_entered { return none }
+
+    name = (if prompt.typed.is_blank() { app.name } else { name_from(prompt.typed) }) else {
+      prompt.problem = "Type a name that has no slash, and doesn't start with a dot."
+      return none
+    }
+
+    save(name, if name == app.name { :only(app.saved) } else { :nothing }, edit app, shelf)
+  })
+}
+
+fn overwrite_question(name: Name, edit app: App, shelf: Shelf) -> Dialog? {
+  boxed("overwrite", "Overwrite?", 56, () => {
+    ui.text(
+      if name == app.name {
+        "{name} was changed by something else."
+      } else {
+        "There's already a chain called {name}."
+      }
+    )
+    ui.text("y overwrites it. n picks another name. Esc cancels.", style: hint)
+    if ui.is_pressed(:char('y')) { return save(name, :anything, edit app, shelf) }
+    if ui.is_pressed(:char('n')) { :save(SavePrompt {}) } else { none }
+  })
+}
+
+fn save(name: Name, overwrite: Overwrite, edit app: App, shelf: Shelf) -> Dialog {
+  shelf.save(name, app.plan, overwrite) catch e {
+    return match e {
+      Occupied(_) => :overwrite(name)
+      io.Error(reason) => :save(SavePrompt { typed: name, problem: "Not saved: {reason}" })
+    }
+  }
+
+  app.mark_saved(name)
+  :closed
+}
+
+pub fn list_chains(shelf: Shelf) -> Dialog {
+  names = shelf.names() catch e {
+    return :open(OpenPrompt { names: [], problem: "Can't list the chains: {e}" })
+  }
+
+  :open(OpenPrompt {
+    names,
+    problem: if names.is_empty() { "No chain has been saved in this folder." } else { "" },
+  })
+}
+
+fn open_prompt(edit prompt: OpenPrompt, edit app: App, shelf: Shelf) -> Dialog? {
+  boxed("open", "Open a chain", 56, () => {
+    count = prompt.names.size
+    prompt.selected = ui.list(
+      "chains",
+      count,
+      prompt.selected,
+      height: :fixed(min(count, 12)),
+      index => ui.label(prompt.names[index]),
+    )
+    if not prompt.problem.is_empty() { ui.text(prompt.problem, style: alert) }
+    ui.text("Enter opens. Esc cancels.", style: hint)
+    if count == 0 or not ui.is_pressed(:enter) { return none }
+
+    name = prompt.names[prompt.selected]
+    plan = shelf.open(name) catch e {
+      prompt.problem = "Can't open {name}: {e}"
+      return none
+    }
+
+    ask_to_leave(:open(name, plan), edit app)
+  })
+}
+
+// Leaves the chain, or asks first if it has unsaved changes.
+pub fn ask_to_leave(departure: Departure, edit app: App) -> Dialog {
+  if app.has_unsaved_changes() { :discard(departure) } else { leave(departure, edit app) }
+}
+
+fn discard_question(departure: Departure, edit app: App) -> Dialog? {
+  boxed("discard", "Discard changes?", 56, () => {
+    ui.text("This chain has changes that aren't saved.")
+    ui.text("y discards them. s goes to save. Esc cancels.", style: hint)
+    if ui.is_pressed(:char('y')) { return leave(departure, edit app) }
+    if ui.is_pressed(:char('s')) { return :save(SavePrompt {}) }
+    if ui.is_pressed(:char('n')) { :closed } else { none }
+  })
+}
+
+fn leave(departure: Departure, edit app: App) -> Dialog {
+  match departure {
+    :quit => ui.quit()
+    :open(name, plan) => app = App.new(plan, name)
+  }
+
+  :closed
 }

@@ -1,4 +1,4 @@
-// moist-air
+// moist-air [CHAIN] [--folder FOLDER]
 //
 // Shows a chain of heating, cooling and mixing steps on a humidity chart.
 import cli
@@ -8,19 +8,25 @@ import terminal
 import extra/term_ui as ui
 import ./app { App }
 import ./plan { Plan }
+import ./shelf { Shelf, name_from }
 import ./view { Screen }
 
 // Chains heating, cooling and mixing steps on a humidity chart.
-data Options is cli.Cli {}
+data Options {
+  chain: Text?,       // the name of a saved chain to open
+  folder: cli.File?,  // where chains are saved, if not in the working folder
+}
+
+Options is cli.Cli { chain as "CHAIN", folder as "--folder FOLDER" }
 
 // How long the program has to finish after a signal such as SIGTERM.
 const time_to_stop = 5s
 
 // Takes over the terminal, runs the view until it ends, and then puts the terminal back.
-fn run_on_screen(edit state: Screen) -> ui.Ending {
+fn run_on_screen(edit state: Screen, shelf: Shelf) -> ui.Ending {
   (ending, received) = terminal.full_screen(time_to_stop, screen => with ScreenIo = screen.io() {
     ui.run(edit state, (edit draft, edit provider) => with ui.View = edit provider {
-      view.show(edit draft)
+      view.show(edit draft, shelf)
     })
   })
 
@@ -30,9 +36,21 @@ fn run_on_screen(edit state: Screen) -> ui.Ending {
 }
 
 fn main() -> u8 {
-  _ = cli.read<Options>("moist-air") catch e { return cli.report(e) }
-  var state = Screen { app: App.new(Plan.new()) }
-  ending = run_on_screen(edit state) catch e {
+  options = cli.read<Options>("moist-air") catch e { return cli.report(e) }
+  shelf = Shelf.new(if options.folder is some(folder) { folder.path() } else { "." })
+  app = if options.chain is some(typed) {
+    name = name_from(typed) else return cli.report(
+      cli.invalid("moist-air", "CHAIN is a name, not a path. Give its folder with --folder")
+    )
+
+    plan = shelf.open(name) catch e { return io.report(1, "moist-air: can't open {name}: {e}") }
+    App.new(plan, name)
+  } else {
+    App.new(Plan.new())
+  }
+
+  var state = Screen { app }
+  ending = run_on_screen(edit state, shelf) catch e {
     return io.report(1, "moist-air: can't use the terminal: {e}")
   }
 

@@ -1,9 +1,10 @@
 // These tests run the real main on a fake terminal. Time is simulated, so waiting takes no time.
 import sockets { FakeSignals }
-import system { FakeEnv, FakeLog, FakeStdin, FakeStdout }
+import system { FakeDisk, FakeEnv, FakeLog, FakeStdin, FakeStdout }
 import unix { FakeTerminal }
 
 with Env = FakeEnv.new(),
+  Fs, Disk, FileInfo, FileControl = FakeDisk.new(),
   Log = FakeLog.new(),
   Signals = FakeSignals.new(),
   Stdin = FakeStdin { input: [], stays_open: true },
@@ -34,4 +35,36 @@ test "the terminal is put back after SIGTERM" {
 test "it says so if there's no terminal" {
   Terminal.attached = false
   expect main() == 1 and Log.lines.any(line => line.contains("can't use the terminal"))
+}
+
+test "q and Ctrl-C ask before they lose changes" {
+  run_as_written()
+  Stdin.after(1s, "mc{each("q", "\x03")}")
+  Stdin.after(2s, "sroof\r")
+  Stdin.after(3s, "q")
+  expect main() == 0 and Fs.files.has("roof.air.json")
+}
+
+test "y or a second Ctrl-C discards the changes" {
+  run_as_written()
+  (keys, exit_code) = each(("mqy", u8(0)), ("m\r\x03\x03", u8(130)))
+  Stdin.after(1s, keys)
+  expect main() == exit_code and Fs.files.is_empty()
+}
+
+test "a chain that's named on the command line is opened from its folder" {
+  run_as_written()
+  io.make_folders("jobs")
+  Shelf.new("jobs").save("roof", Plan { ..Plan.new(), steps: [:cool(12.3)] }, :nothing)
+  Env.arguments = [each("roof", "roof.air.json"), "--folder", "jobs"]
+  Stdin.after(1s, "q")
+  expect main() == 0 and Stdout.out.contains("Cool to 12.3")
+}
+
+test "it says so if that chain can't be opened" {
+  run_as_written()
+  Env.arguments = ["roof"]
+  expect main() == 1 and Log.lines.any(line => line.contains("can't open roof"))
+  Env.arguments = ["jobs/roof"]
+  expect main() == 2
 }

@@ -7,8 +7,8 @@ import ./chain { Chain }
 import ./chart
 import ./dialogs { Dialog }
 import ./form { Form }
-import ./plan { Plan }
 import ./report { Column }
+import ./shelf { Shelf }
 
 const table_columns = Column.all.map(column => ui.TableColumn {
   title: column.title,
@@ -28,11 +28,11 @@ pub data Screen {
 }
 
 // This runs again after every key, so it changes the state only inside a handler.
-pub fn show(edit screen: Screen) {
+pub fn show(edit screen: Screen, shelf: Shelf) {
   edit app = screen.app
   chain = Chain.new(app.plan)
   ui.with_size((_, rows) => {
-    heading(app.plan, chain)
+    heading(app, chain)
     ui.canvas((edit frame) => chart.draw(edit frame, chain, app.selected_row()))
     step_table(edit app, chain, max_rows: if screen.is_zoomed { 2 } else { max(rows / 3, 2) })
     if not screen.is_zoomed {
@@ -51,8 +51,20 @@ pub fn show(edit screen: Screen) {
   if is_typed('a') { screen.dialog = :form(Form.new(app.plan, :site)) }
   if is_typed('?') { screen.dialog = :assumptions }
   if is_typed('z') { screen.is_zoomed = not screen.is_zoomed }
-  if is_typed('q') { ui.quit() }
-  dialogs.show(edit screen.dialog, edit app)
+  if is_typed('s') { screen.dialog = :save(dialogs.SavePrompt {}) }
+  if is_typed('o') { screen.dialog = dialogs.list_chains(shelf) }
+  if is_typed('q') { screen.dialog = dialogs.ask_to_leave(:quit, edit app) }
+
+  // Ctrl-C asks as q does, even from a dialog. A second one ends the program.
+  ui.intercept_keys(event => {
+    must_ask = event is :key(:char('c'), :ctrl)
+      and app.has_unsaved_changes()
+      and screen.dialog is not :discard(:quit)
+    if must_ask { screen.dialog = :discard(:quit) }
+    must_ask
+  })
+
+  dialogs.show(edit screen.dialog, edit app, shelf)
 }
 
 fn is_typed(letter: Char) -> Bool { ui.is_pressed(:char(letter)) }
@@ -84,8 +96,10 @@ fn key_lines() {
     ("x", "delete"),
   ])
   key_line([
-    ("Enter", "type values"),
+    ("Enter", "type"),
     ("a", "altitude"),
+    ("s", "save"),
+    ("o", "open"),
     ("u", "undo"),
     ("z", "zoom"),
     ("?", "limits"),
@@ -104,10 +118,11 @@ fn key_line(entries: [(Str, Str)]) {
   ui.styled_text(runs, wraps: false)
 }
 
-fn heading(plan: Plan, chain: Chain) {
+fn heading(app: App, chain: Chain) {
   ui.row(gap: 2, () => {
-    ui.label("Moist Air Chart", style: Style { bold: true }, width: :fill)
-    ui.label(assumptions.summary(plan, chain), style: Style { dim: true })
+    mark = if app.has_unsaved_changes() { "*" } else { "" }
+    ui.label("{mark}{app.name else "Moist Air Chart"}", style: Style { bold: true }, width: :fill)
+    ui.label(assumptions.summary(app.plan, chain), style: Style { dim: true })
   })
 }
 

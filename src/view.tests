@@ -1,5 +1,8 @@
 // A Session runs the view with no terminal.
+import system { FakeDisk }
 import ./plan { Inlet, Plan, Step }
+
+with Fs, Disk, FileInfo, FileControl = FakeDisk.new()
 
 const escape = "\x1b"
 const up = "\x1b[A"
@@ -8,7 +11,9 @@ const right = "\x1b[C"
 const left = "\x1b[D"
 
 fn render(edit session: ui.Session, edit screen: Screen) -> tui.Frame {
-  session.render((edit provider) => with ui.View = edit provider { show(edit screen) })
+  session.render((edit provider) => with ui.View = edit provider {
+    show(edit screen, Shelf.new("."))
+  })
 }
 
 // The state and the picture after these keys are typed, on the smallest usual terminal.
@@ -132,4 +137,64 @@ test "? shows every word of the assumptions and their limits" {
 
   expect shown.contains("Esc closes this.")
   expect after(Plan.new(), "?{each(escape, "?", "\r")}").0.dialog is :closed
+}
+
+fn saved_steps(name: shelf.Name) -> List<Step> { Shelf.new(".").open(name).steps }
+
+test "s saves the chain, and o opens it again" {
+  (screen, frame) = after(Plan.new(), "mcsroof\r")
+  expect not screen.app.has_unsaved_changes() and frame.text().starts_with("roof ")
+  expect app_after("o\r").plan == screen.app.plan
+
+  // It keeps its name, and a change is marked until it's saved.
+  expect frame_after(Plan.new(), "o\rh").text().starts_with("*roof ")
+  expect after(Plan.new(), "o\rhs\r").0.dialog is :closed and saved_steps("roof").size == 3
+}
+
+test "another chain is overwritten only after y" {
+  _ = app_after("msroof\r")
+  expect app_after("hsroof\r{each(escape, "n", "\r")}").has_unsaved_changes()
+  expect saved_steps("roof") == [:mix(100)]
+  expect not app_after("hsroof\ry").has_unsaved_changes()
+  expect saved_steps("roof") == [:heat(37)]
+}
+
+test "a file that was changed meanwhile is overwritten only after y" {
+  var screen = after(Plan.new(), "msroof\r").0, session = ui.Session.new((80, 24))
+  _ = app_after("hsroof\ry")
+  session.send_keys("cs\r")
+  expect render(edit session, edit screen).text().contains("roof was changed by something else.")
+  expect saved_steps("roof") == [:heat(37)]
+}
+
+test "opening a chain discards changes only after y, and undo doesn't cross it" {
+  _ = app_after("msa\rcsb\r")
+  expect steps_after("ho\r{each(escape, "n", "s")}") == [:heat(37)]
+  expect steps_after("ho{down}\ryu") == saved_steps("b")
+}
+
+test "a save that fails says so, and the chain stays unsaved" {
+  expect frame_after(Plan.new(), "ms{each("", "../a")}\r").text().contains("Type a name")
+  Fs.free_bytes = 0
+  (screen, frame) = after(Plan.new(), "msroof\r")
+  expect screen.app.has_unsaved_changes() and frame.text().contains("Not saved")
+}
+
+test "a file that can't be opened leaves the chain alone" {
+  expect frame_after(Plan.new(), "o\r").text().contains("No chain has been saved")
+  Fs.files["a.air.json"] = copy "shopping list".bytes
+  (screen, frame) = after(Plan.new(), "mo\r")
+  expect screen.app.plan.steps == [:mix(100)] and frame.text().contains("Can't open a")
+}
+
+test "no keys or clicks break the screen, at any size" (choices: List<u8>, columns: u8, rows: u8) {
+  var screen = Screen { app: App.new(Plan.new()) }
+  var session = ui.Session.new((Int(columns) / 2, Int(rows) / 5))
+  _ = render(edit session, edit screen)
+  for choice in choices.first_items(40) {
+    if session.has_quit() { break }
+    events = session.active_events()
+    session.send_event(events[choice % events.size])
+    _ = render(edit session, edit screen)
+  }
 }
