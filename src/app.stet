@@ -45,7 +45,12 @@ pub type App {
 }
   claim @selected < @plan.steps.size + inlet_count
 
-pub fn App.new(plan: Plan, name: Name? = none) -> App { App { plan, name, saved: plan } }
+pub fn App.new(plan: Plan) -> App { App { plan, saved: plan } }
+
+// The last step is selected, so that a new one goes at the end.
+pub fn App.opened(name: Name, plan: Plan) -> App {
+  App { plan, name, saved: plan, selected: plan.steps.size + inlet_count - 1 }
+}
 
 pub fn App.has_unsaved_changes(self) -> Bool { @plan != @saved }
 

@@ -204,7 +204,7 @@ fn discard_question(departure: Departure, edit app: App) -> Dialog? {
 fn leave(departure: Departure, edit app: App) -> Dialog {
   match departure {
     :quit => ui.quit()
-    :open(name, plan) => app = App.new(plan, name)
+    :open(name, plan) => app = App.opened(name, plan)
   }
 
   :closed

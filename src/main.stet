@@ -44,7 +44,7 @@ fn main() -> u8 {
     )
 
     plan = shelf.open(name) catch e { return io.report(1, "moist-air: can't open {name}: {e}") }
-    App.new(plan, name)
+    App.opened(name, plan)
   } else {
     App.new(Plan.new())
   }

@@ -148,7 +148,8 @@ test "s saves the chain, and o opens it again" {
 
   // It keeps its name, and a change is marked until it's saved.
   expect frame_after(Plan.new(), "o\rh").text().starts_with("*roof ")
-  expect after(Plan.new(), "o\rhs\r").0.dialog is :closed and saved_steps("roof").size == 3
+  expect after(Plan.new(), "o\rhs\r").0.dialog is :closed
+    and saved_steps("roof") == steps_after("mch")
 }
 
 test "another chain is overwritten only after y" {
