@@ -10,11 +10,14 @@ import ./form { Form }
 import ./report { Column }
 import ./shelf { Shelf }
 
-const table_columns = Column.all.map(column => ui.TableColumn {
-  title: column.title,
-  width: :fixed(column.width),
-  align: alignment(column),
-})
+// The whole table needs this many columns. With fewer, it keeps the energy and the water in sight.
+const full_table_width = 80
+
+fn columns_for(width: Size) -> List<Column> {
+  Column.all.filter(
+    column => width >= full_table_width or not (column is :dew_point | :enthalpy | :airflow)
+  )
+}
 
 fn alignment(column: Column) -> ui.Align {
   if column is :label | :remark { :left } else { :right }
@@ -31,10 +34,15 @@ pub data Screen {
 pub fn show(edit screen: Screen, shelf: Shelf) {
   edit app = screen.app
   chain = Chain.new(app.plan)
-  ui.with_size((_, rows) => {
+  ui.with_size((width, rows) => {
     heading(app, chain)
     ui.canvas((edit frame) => chart.draw(edit frame, chain, app.selected_row()))
-    step_table(edit app, chain, max_rows: if screen.is_zoomed { 2 } else { max(rows / 3, 2) })
+    step_table(
+      edit app,
+      chain,
+      columns_for(width),
+      max_rows: if screen.is_zoomed { 2 } else { max(rows / 3, 2) },
+    )
     if not screen.is_zoomed {
       ui.text(report.explanation(chain, app.selected_row()), style: Style { italic: true })
       balances(chain)
@@ -126,15 +134,21 @@ fn heading(app: App, chain: Chain) {
   })
 }
 
-fn step_table(edit app: App, chain: Chain, max_rows: Size) {
+fn step_table(edit app: App, chain: Chain, columns: [Column], max_rows: Size) {
+  headings = columns.map(column => ui.TableColumn {
+    title: column.title,
+    width: :fixed(column.width),
+    align: alignment(column),
+  })
+
   selected = ui.table_list(
     "steps",
-    table_columns,
+    headings,
     app.row_count(),
     app.selected,
     height: :fixed(min(app.row_count() + 1, max_rows)),
     (position, index) => {
-      column = Column.all[index]
+      column = columns[index]
       row = row_at(position)
       style = Style {
         color: if column is :label | :remark { chart.color_of(chain, row) } else { :usual },

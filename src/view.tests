@@ -199,3 +199,9 @@ test "no keys or clicks break the screen, at any size" (choices: List<u8>, colum
     _ = render(edit session, edit screen)
   }
 }
+
+test "a narrow table still shows the energy and the water" {
+  var screen = after(Plan.new(), "mc\r12\r").0, session = ui.Session.new((60, 24))
+  expect selected_words(render(edit session, edit screen))
+    == "2 Cool to 12.0 12.0 100 8.73 -46.52 19.33 wet"
+}
