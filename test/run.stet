@@ -1,21 +1,22 @@
 // Types into the built program, PROGRAM, on a terminal of its own, and checks what it draws.
-//
-// Keep this to starting, a key or two and quitting. Test whole screens with a ui.Session.
 import exec
 import net
 import settings
 import tasks
 import extra/tui
+import /src/plan { Inlet, Plan, Step }
+import /src/shelf { Shelf }
 
 // Plays the program's output on `screen`, which is a terminal emulator, until that shows `text`.
 fn wait_for(terminal: net.Conn, edit screen: tui.Pane, text: Str) {
   while not screen.frame(0).text().contains(text) {
-    output = tasks.limit_waits(10s, () => terminal.next()) catch _ { none }
+    output = tasks.limit_waits(30s, () => terminal.next()) catch _ { none }
     _ = screen.push(output else panic("it didn't show {text}, but {screen.frame(0).text()}"))
   }
 }
 
-fn main() {
+// Runs the program once. Each turn is some keys, and a text that the screen has to show after them.
+fn run_session(turns: [(Str, Str)]) {
   program = settings.program("PROGRAM") else panic("PROGRAM isn't set")
   options = exec.Start {
     input: :terminal,
@@ -25,14 +26,35 @@ fn main() {
     input_permit: exec.any_input(),
   }
 
-  // To pass arguments, write "{program} ARG" in place of `program`.
   :started(child) = exec.start(program, options) else panic("it didn't start")
   terminal = Exec.stream(child, :input) else panic("it has no terminal")
   var screen = tui.Pane.new(80, 24, 0)
-  wait_for(terminal, edit screen, "Outdoor air")
+  wait_for(terminal, edit screen, "saturation")
+  for (keys, expected) in turns {
+    terminal.add(keys.bytes)
+    wait_for(terminal, edit screen, expected)
+  }
+
   terminal.add("q".bytes)
 
   // Read to the end, since it can't end while the terminal's buffer is full.
-  while tasks.limit_waits(10s, () => terminal.next()) is not none {}
+  while tasks.limit_waits(30s, () => terminal.next()) is not none {}
   if not exec.wait_for_end(child) is :exited(0) { panic("it didn't end cleanly") }
+}
+
+// There's no limit on the steps, so this has far more than any air handler, at the ranges' ends.
+fn long_chain() -> Plan {
+  inlet = Inlet { celsius: 60, relative_humidity: 100, liters_a_second: 200_000 }
+  cycle: List<Step> = [:mix(0.1), :cool(-50), :heat(60)]
+  steps = List.filled_by(3000, index => cycle[index % cycle.size])
+  Plan { altitude_meters: 5000, outdoor: inlet, return_air: inlet, steps }
+}
+
+fn main() {
+  // The README's session, and then the same chain in a second run.
+  run_session([("mc\r12\r", "Wet coil"), ("h", "11.85 heating"), ("ssummer\r", "summer    ")])
+  run_session([("o", "summer"), ("\r", "19.33 condensed")])
+
+  Shelf.new(".").save("long", long_chain(), :nothing)
+  run_session([("o\r", "3000 Heat"), ("x", "Wet coil"), ("u", "3000 Heat")])
 }
