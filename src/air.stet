@@ -36,7 +36,7 @@ pub type Air {
   pub readonly vapor: WaterFlow,
   pub readonly enthalpy: i128,
   pub readonly temperature: Temperature,
-}
+} where vapor <= dry * whole_ratio
   // The temperature is the one that the enthalpy gives, rounded down.
   claim handbook_enthalpy(@dry, @vapor, @temperature) <= @enthalpy
   claim @enthalpy < handbook_enthalpy(@dry, @vapor, @temperature + 1)

@@ -1,5 +1,5 @@
 // Follows the outdoor air through a plan's steps.
-import ./air { Air, Outcome, balances, is_clear, max_dry_flow }
+import ./air { Air, Outcome, balances, is_clear, is_saturated, max_dry_flow }
 import ./plan { Celsius, Inlet, Percent, Plan, Step, to_float }
 import ./saturation { Curve, Ratio, Temperature, degree }
 
@@ -50,6 +50,10 @@ fn Leg.added_enthalpy(self) -> i128 {
 fn Leg.heating(self) -> i128 { max(@outcome.duty, 0) }
 fn Leg.cooling(self) -> i128 { min(@outcome.duty, 0) }
 
+spec fn is_from(source: Source, stream: Air) -> Bool {
+  stream.temperature == source.temperature and stream.vapor == stream.dry * source.ratio
+}
+
 // What must hold of each leg, in the spec's words.
 spec fn is_sound(curve: Curve, leg: Leg) -> Bool {
   (before, after) = (leg.entering, leg.outcome.air)
@@ -62,7 +66,7 @@ spec fn is_sound(curve: Curve, leg: Leg) -> Bool {
       and after.temperature == min(before.temperature, temperature_of(target))
       and (leg.outcome.condensed > 0) == (temperature_of(target) < before.dew_point(curve))
       and leg.outcome.duty <= 0
-    :mix(_) => leg.outcome.duty == 0
+    :mix(_) => leg.outcome.duty == 0 and (leg.outcome.condensed == 0 or is_saturated(curve, after))
   }
 
   follows_its_step
@@ -86,6 +90,11 @@ pub type Chain {
   claim is_clear(@curve, @outdoor) and is_clear(@curve, @supply)
   claim @return_air.ratio <= @curve.limit(@return_air.temperature)
   claim every leg in @legs { is_sound(@curve, leg) }
+
+  // What a mix adds is return air.
+  claim every leg in @legs {
+    if leg.added is some(added) { is_from(@return_air, added) }
+  }
 
   // Each step gets the air that left the one before it.
   claim every index, leg in @legs {
@@ -143,6 +152,7 @@ fn follow(
 
   claim result.step == step and result.entering == entering
   claim is_sound(curve, result)
+  claim if result.added is some(added) { is_from(return_air, added) }
 
   // A mix gets its share of the return air, or else all that's left.
   claim result.added_dry()
@@ -181,6 +191,8 @@ pub data Balance {
 
 pub fn Chain.balance(self) -> Balance {
   claim result.energy_in + result.heating == result.energy_out + result.cooling + result.drained
+  claim result.energy_out == @supply.enthalpy and result.water_out == @supply.vapor
+  claim result.heating >= 0 and result.cooling >= 0
   claim result.water_in == result.water_out + result.condensed
 
   Balance {

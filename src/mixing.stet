@@ -40,6 +40,7 @@ pub spec fn is_saturated(curve: Curve, air: Air) -> Bool {
 pub fn blend(first: Air, second: Air) -> Air {
   require first.dry + second.dry <= max_dry_flow
 
+  claim never panics
   claim result.dry == first.dry + second.dry
   claim result.vapor == first.vapor + second.vapor
   claim result.enthalpy == first.enthalpy + second.enthalpy
