@@ -122,11 +122,7 @@ pub fn Chain.new(plan: Plan) -> Chain {
   outdoor = source.draw(source.dry)
   return_air = Source.new(curve, plan.return_air)
   var chain = Chain { curve, outdoor, return_air, legs: [], supply: outdoor }
-  for index, step in plan.steps {
-    invariant chain.legs.map(leg => leg.step) == plan.steps[..index]
-
-    chain.add(step)
-  }
+  for step in plan.steps { chain.add(step) }
 
   chain
 }

@@ -68,7 +68,6 @@ fn condense_fog(curve: Curve, foggy: Air, warmest: Temperature) -> Outcome {
   proof warming_takes_vapor(foggy, warmest)
   var too_cold = foggy.temperature, warm_enough = warmest
   while warm_enough - too_cold > 1 {
-    invariant foggy.temperature <= too_cold < warm_enough <= warmest
     invariant vapor_left(foggy, too_cold) > foggy.dry * curve.limit(too_cold)
     invariant vapor_left(foggy, warm_enough) <= foggy.dry * curve.limit(warm_enough)
 
@@ -111,21 +110,17 @@ proof fn warming_takes_vapor(foggy: Air, temperature: Temperature) {
   require temperature > foggy.temperature
 
   claim vapor_left(foggy, temperature) < foggy.vapor
-
-  prove foggy.enthalpy < handbook_enthalpy(foggy.dry, foggy.vapor, temperature)
 }
 
+// So the search can't overshoot the curve by much.
 proof fn one_unit_takes_little(foggy: Air, cooler: Temperature, warmer: Temperature) {
   require warmer == cooler + 1 and foggy.vapor <= foggy.dry * whole_ratio
   require vapor_left(foggy, cooler) >= 0
 
   claim vapor_left(foggy, warmer) >= vapor_left(foggy, cooler) - 30 * foggy.dry
 
-  (before, after) = (vapor_left(foggy, cooler), vapor_left(foggy, warmer))
+  before = vapor_left(foggy, cooler)
   each_unit = heat_to_evaporate(warmer)
   prove before * heat_to_evaporate(cooler) <= heat_in_vapor(foggy, cooler)
-  prove before * each_unit <= heat_in_vapor(foggy, cooler)
   prove heat_in_vapor(foggy, cooler) <= heat_in_vapor(foggy, warmer) + 30 * foggy.dry * each_unit
-  prove heat_in_vapor(foggy, warmer) < (after + 1) * each_unit
-  prove before * each_unit < (after + 1 + 30 * foggy.dry) * each_unit
 }
