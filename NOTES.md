@@ -17,5 +17,21 @@
 4. All the energy that comes in, with the air or from a heater, leaves in the supply air, in a
    cooling coil or down a drain.
 5. Streams mix by their mass of dry air, and a chain never uses more return air than there is.
-6. A saved chain reopens just as it was, and no chain is overwritten or discarded without a
-   question.
+6. A saved chain reopens just as it was, and no key overwrites another chain or discards unsaved
+   changes without a question.
+
+## Other rules that a user would notice
+- An airflow is from 0 to 200,000 L/s, at the inlet's own conditions. The outdoor airflow can't be
+  0, since the chain starts with it, so enter 0.1 for full recirculation.
+- Values are typed to a tenth, with a point and not a comma. One that's out of range is refused,
+  while a nudge stops at the end of the range.
+- A new heater or coil starts 5 °C from the air that reaches it, to a whole degree. A new mix takes
+  the share of return air that the others leave.
+- A run of nudges to one row is undone at once. Opening a chain clears the undo history.
+- Any condensed water shows as at least `<0.01`, and a dew point that's off the curve as `≤-50`.
+- Below 80 columns, the table leaves out the dew point, the enthalpy and the airflow.
+- Saving again under the chain's own name asks only if something else has changed the file.
+- A chain's name has no slash or backslash, and doesn't start with a dot. A file that has an unknown
+  field or a value out of range isn't opened.
+- Ctrl-C asks about unsaved changes as `q` does, and a second one exits with 130. A signal or a
+  closed terminal ends the program without saving.
