@@ -67,7 +67,7 @@ These hold for every chain, against the saturation curve that the program has wo
   Otherwise the moisture is unchanged, and a heater never changes it. A heater never takes heat
   out, and a coil never puts it in.
 - No air is left beyond saturation. A mix makes fog just when the two streams together are beyond
-  it, and a coil or a fog condenses only down to the curve.
+  it. A coil condenses only down to the curve, and fog to within 0.00001 °C and 0.00003 g/kg of it.
 - Dry air, water and energy balance exactly at each step, and from end to end. So a mix is weighted
   by dry air mass. Each temperature is the one that the air's enthalpy gives, to 0.00001 °C.
 - The steps run in order, each on the air from the one before, and together they never take more
