@@ -4,18 +4,18 @@ part mixing
 
 import ./saturation { Curve, Ratio, Temperature, coldest, degree, hottest, whole_ratio }
 
-// In milligrams a second. The most is a tonne a second, which is more than any plan can bring in.
-pub const max_dry_flow = 1_000_000_000
+// In micrograms a second. The most is a tonne a second, which is more than any plan can bring in.
+pub const max_dry_flow = 1_000_000_000_000
 pub type DryFlow = Int where 1 <= it <= max_dry_flow
 
-// A DryFlow times a Ratio, which makes picograms a second.
-pub type WaterFlow = Int where 0 <= it <= max_dry_flow * whole_ratio
+// A DryFlow times a Ratio, which makes femtograms a second.
+pub type WaterFlow = i128 where 0 <= it <= i128(max_dry_flow) * whole_ratio
 
-// An energy flow is an i128 that counts 10^-20 W, which is a WaterFlow times a specific heat times
+// An energy flow is an i128 that counts 10^-23 W, which is a WaterFlow times a specific heat times
 // a Temperature. It's zero for dry air and for liquid water at 0 °C.
-pub fn kilowatts(power: i128) -> F64 { F64(power) / 1e23 }
+pub fn kilowatts(power: i128) -> F64 { F64(power) / 1e26 }
 
-pub fn kilograms_an_hour(water: i128) -> F64 { F64(water) * 3600.0 / 1e15 }
+pub fn kilograms_an_hour(water: i128) -> F64 { F64(water) * 3600.0 / 1e18 }
 
 // In joules for each kilogram and degree.
 const dry_air_specific_heat = 1006
@@ -36,7 +36,7 @@ pub type Air {
   pub readonly vapor: WaterFlow,
   pub readonly enthalpy: i128,
   pub readonly temperature: Temperature,
-} where vapor <= dry * whole_ratio
+} where vapor <= i128(dry) * whole_ratio
   // The temperature is the one that the enthalpy gives, rounded down.
   claim handbook_enthalpy(@dry, @vapor, @temperature) <= @enthalpy
   claim @enthalpy < handbook_enthalpy(@dry, @vapor, @temperature + 1)
@@ -46,21 +46,21 @@ pub fn Air.new(dry: DryFlow, vapor: WaterFlow, temperature: Temperature) -> Air 
 }
 
 fn enthalpy_of(dry: DryFlow, vapor: WaterFlow, temperature: Temperature) -> i128 {
-  heat_capacity(dry, vapor) * temperature + i128(vapor) * latent_heat * degree
+  heat_capacity(dry, vapor) * temperature + vapor * latent_heat * degree
 }
 
 fn liquid_enthalpy(water: WaterFlow, temperature: Temperature) -> i128 {
-  i128(water) * water_specific_heat * temperature
+  water * water_specific_heat * temperature
 }
 
 // The energy flow that warms a stream by one unit of Temperature.
 fn heat_capacity(dry: DryFlow, vapor: WaterFlow) -> i128 {
-  i128(dry) * whole_ratio * dry_air_specific_heat + i128(vapor) * vapor_specific_heat
+  i128(dry) * whole_ratio * dry_air_specific_heat + vapor * vapor_specific_heat
 }
 
 // The most vapor that a flow of dry air can carry.
 pub fn capacity(curve: Curve, dry: DryFlow, temperature: Temperature) -> WaterFlow {
-  dry * curve.limit(temperature)
+  i128(dry) * curve.limit(temperature)
 }
 
 // Whether the air is at saturation or short of it.
@@ -71,10 +71,10 @@ pub spec fn is_clear(curve: Curve, air: Air) -> Bool {
 pub fn Air.ratio(self) -> Ratio { Ratio(@vapor / @dry) }
 
 // In kilojoules for each kilogram of dry air.
-pub fn Air.specific_enthalpy(self) -> F64 { kilowatts(@enthalpy) / (F64(@dry) / 1e6) }
+pub fn Air.specific_enthalpy(self) -> F64 { kilowatts(@enthalpy) / (F64(@dry) / 1e9) }
 
 pub fn Air.liters_a_second(self, curve: Curve) -> F64 {
-  F64(@dry) / 1000.0 * curve.specific_volume(@temperature, @ratio())
+  F64(@dry) / 1e6 * curve.specific_volume(@temperature, @ratio())
 }
 
 // The lowest temperature at which the air keeps all its vapor. It's `coldest` for air so dry that

@@ -2,9 +2,9 @@ const sea_level = Curve.new(101_325)
 
 // A stream at sea level, from kilograms of dry air a second, degrees and percent.
 fn stream(kilograms: Int, celsius: Int, percent: Int) -> Air {
-  dry = kilograms * 1_000_000
+  dry = kilograms * 1_000_000_000
   ratio = sea_level.ratio_at(celsius * degree, F64(percent) / 100.0)
-  Air.new(dry, dry * ratio, celsius * degree)
+  Air.new(dry, i128(dry) * ratio, celsius * degree)
 }
 
 fn is_near(actual: F64, expected: F64, margin: F64) -> Bool { (actual - expected).abs() <= margin }
@@ -84,7 +84,7 @@ test "two saturated streams make fog unless they're at the same temperature" {
 }
 
 test "a trickle of room air doesn't fog the air from a wet coil" {
-  trickle = Air.new(1000, 1000 * sea_level.ratio_at(24 * degree, 0.5), 24 * degree)
+  trickle = Air.new(1_000_000, 1_000_000 * sea_level.ratio_at(24 * degree, 0.5), 24 * degree)
   expect stream(10, 12, 100).mix(sea_level, trickle).condensed == 0
 }
 

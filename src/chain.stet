@@ -21,12 +21,12 @@ fn Source.new(curve: Curve, inlet: Inlet) -> Source {
   temperature = temperature_of(inlet.celsius)
   ratio = curve.ratio_at(temperature, to_float(inlet.relative_humidity) / 100.0)
   grams = to_float(inlet.liters_a_second) / curve.specific_volume(temperature, ratio)
-  dry = (grams * 1000.0).round().to_int() else panic("the volume is above 0")
+  dry = (grams * 1e6).round().to_int() else panic("the volume is above 0")
   Source { dry, ratio, temperature }
 }
 
 // A stream of this air.
-pub fn Source.draw(self, dry: air.DryFlow) -> Air { Air.new(dry, dry * @ratio, @temperature) }
+pub fn Source.draw(self, dry: air.DryFlow) -> Air { Air.new(dry, i128(dry) * @ratio, @temperature) }
 
 // The dry air that a mix step asks for.
 pub fn Source.share(self, percent: Percent) -> InletFlow { @dry * percent.units / 1000 }
@@ -38,7 +38,7 @@ pub fn Leg.added_dry(self) -> Int {
   if @added is some(added) { added.dry } else { 0 }
 }
 
-fn Leg.added_vapor(self) -> Int {
+fn Leg.added_vapor(self) -> i128 {
   if @added is some(added) { added.vapor } else { 0 }
 }
 
@@ -180,9 +180,9 @@ pub data Balance {
   energy_out: i128,
   cooling: i128,
   drained: i128,
-  water_in: Int,
-  water_out: Int,
-  condensed: Int,
+  water_in: i128,
+  water_out: i128,
+  condensed: i128,
 }
 
 pub fn Chain.balance(self) -> Balance {

@@ -94,16 +94,16 @@ fn is_close(actual: F64, expected: F64, scale: F64) -> Bool {
   (actual - expected).abs() <= 0.003 * (expected.abs() + scale)
 }
 
-test "a chain agrees with the plain model" (plan: Plan) {
+fn expect_agreement(plan: Plan) {
   chain = Chain.new(plan)
   balance = chain.balance()
   expected = model(plan)
   kilograms = expected.state.kilograms
   water_in = kilograms_an_hour(balance.water_in)
 
-  // Each stream is rounded to a milligram a second, which tells in the very smallest.
-  rounding = 1e-6 * F64(plan.steps.size + 1) / kilograms / 0.003
-  expect is_close(F64(chain.supply.dry) / 1e6, kilograms, rounding * kilograms)
+  // Each stream is rounded to a microgram a second, which tells in the very smallest.
+  rounding = 1e-9 * F64(plan.steps.size + 1) / kilograms / 0.003
+  expect is_close(F64(chain.supply.dry) / 1e9, kilograms, rounding * kilograms)
   expect is_close(
     F64(chain.supply.temperature) / 1e5,
     expected.state.celsius,
@@ -119,4 +119,15 @@ test "a chain agrees with the plain model" (plan: Plan) {
     expected.condensed * 3600.0,
     water_in + kilograms * (0.036 + rounding * 1500.0),
   )
+}
+
+test "a chain agrees with the plain model" (plan: Plan) { expect_agreement(plan) }
+
+test "small shares of the smallest airflow aren't lost to rounding" {
+  expect_agreement(Plan {
+    altitude_meters: 0,
+    outdoor: Inlet { celsius: -13.8, relative_humidity: 0, liters_a_second: 0.1 },
+    return_air: Inlet { celsius: 50.6, relative_humidity: 99.2, liters_a_second: 0.1 },
+    steps: [:mix(0.9), :mix(2.8)],
+  })
 }

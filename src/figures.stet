@@ -24,7 +24,7 @@ pub fn entered(amount: Amount) -> Text { amount.text().without_trailing_zeros() 
 pub fn kilowatts(power: i128) -> Text { compact(air.kilowatts(power)) }
 
 // Some water is never written as none.
-pub fn kilograms_an_hour(water: Int) -> Text {
+pub fn kilograms_an_hour(water: i128) -> Text {
   text = compact(air.kilograms_an_hour(water))
   if water > 0 and text == "0.00" { "<0.01" } else { text }
 }

@@ -50,6 +50,16 @@ pub fn blend(first: Air, second: Air) -> Air {
   dry = first.dry + second.dry
   vapor = first.vapor + second.vapor
   enthalpy = first.enthalpy + second.enthalpy
+
+  // Enthalpy rises with temperature, so the sum is between those of the two temperatures.
+  spec low = min(first.temperature, second.temperature)
+  spec high = max(first.temperature, second.temperature) + 1
+  prove handbook_enthalpy(first.dry, first.vapor, low) <= first.enthalpy
+  prove handbook_enthalpy(second.dry, second.vapor, low) <= second.enthalpy
+  prove first.enthalpy < handbook_enthalpy(first.dry, first.vapor, high)
+  prove second.enthalpy < handbook_enthalpy(second.dry, second.vapor, high)
+  prove handbook_enthalpy(dry, vapor, low) <= enthalpy < handbook_enthalpy(dry, vapor, high)
+
   sensible = enthalpy - enthalpy_of(dry, vapor, 0)
   temperature = Temperature(sensible.floor_div(heat_capacity(dry, vapor)))
   Air { dry, vapor, enthalpy, temperature }

@@ -130,7 +130,7 @@ fn is_short(chain: Chain, leg: Leg, share: Percent) -> Bool {
   leg.added_dry() < chain.return_air.share(share)
 }
 
-fn dry_air(milligrams: Int) -> Text { "{fixed(F64(milligrams) / 1e6, 3)} kg/s of dry air" }
+fn dry_air(micrograms: Int) -> Text { "{fixed(F64(micrograms) / 1e9, 3)} kg/s of dry air" }
 
 fn percent_of(part: Int, whole: Int) -> Text { "{fixed(F64(part) / F64(whole) * 100.0, 0)} %" }
 
