@@ -75,6 +75,7 @@ fn condense_fog(curve: Curve, foggy: Air, warmest: Temperature) -> Outcome {
   claim is_clear(curve, result.air) and is_saturated(curve, result.air)
   claim foggy.temperature < result.air.temperature <= warmest
 
+  // The search starts with `warmest` warm enough, since it could hold even all the water.
   proof warming_takes_vapor(foggy, warmest)
   var too_cold = foggy.temperature, warm_enough = warmest
   while warm_enough - too_cold > 1 {
