@@ -27,6 +27,7 @@
   while a nudge stops at the end of the range.
 - A new heater or coil starts 5 °C from the air that reaches it, to a whole degree. A new mix takes
   the share of return air that the others leave.
+- Mixes get their shares in order. Once they've asked for 100 %, a later one gets no return air.
 - A run of nudges to one row is undone at once. Opening a chain clears the undo history.
 - Any condensed water shows as at least `<0.01`, and a dew point that's off the curve as `≤-50`.
 - Below 80 columns, the table leaves out the dew point, the enthalpy and the airflow.

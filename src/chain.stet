@@ -1,6 +1,6 @@
 // Follows the outdoor air through a plan's steps.
 import ./air { Air, Outcome, balances, is_clear, is_saturated, max_dry_flow }
-import ./plan { Celsius, Inlet, Percent, Plan, Step, to_float }
+import ./plan { Celsius, Inlet, Percent, Plan, Step, nearest_percent, to_float }
 import ./saturation { Curve, Ratio, Temperature, degree }
 
 // Each inlet may bring half of the largest stream. The largest airflow brings about a third.
@@ -28,7 +28,7 @@ fn Source.new(curve: Curve, inlet: Inlet) -> Source {
 // A stream of this air.
 pub fn Source.draw(self, dry: air.DryFlow) -> Air { Air.new(dry, i128(dry) * @ratio, @temperature) }
 
-// The dry air that a mix step asks for.
+// The dry air in a share of the flow.
 pub fn Source.share(self, percent: Percent) -> InletFlow { @dry * percent.units / 1000 }
 
 // One step's part of the chain. `added` is the return air that a mix step got, if it got any.
@@ -53,6 +53,14 @@ fn Leg.cooling(self) -> i128 { min(@outcome.duty, 0) }
 spec fn is_from(source: Source, stream: Air) -> Bool {
   stream.temperature == source.temperature and stream.vapor == stream.dry * source.ratio
 }
+
+// The share of the return air that a step asks for, in tenths of a percent.
+pub spec fn asked_by(step: Step) -> Int {
+  if step is :mix(share) { share.units } else { 0 }
+}
+
+// The share that these legs get between them, which is what they ask for until it's all gone.
+pub spec fn granted_to(legs: [Leg]) -> Int { min(legs.sum(leg => asked_by(leg.step)), 1000) }
 
 // What must hold of each leg, in the spec's words.
 spec fn is_sound(curve: Curve, leg: Leg) -> Bool {
@@ -86,6 +94,8 @@ pub type Chain {
   pub readonly legs: List<Leg>,
   // The air that leaves the last step.
   pub readonly supply: Air,
+  // The share of the return air that the mixes have taken.
+  taken: Percent = 0,
 }
   claim is_clear(@curve, @outdoor) and is_clear(@curve, @supply)
   claim @return_air.ratio <= @curve.limit(@return_air.temperature)
@@ -110,6 +120,13 @@ pub type Chain {
       - @legs.sum(leg => leg.cooling())
       + @legs.sum(leg => leg.outcome.drained_enthalpy())
 
+  // After each step, the air has gained just the return air that's been granted so far.
+  claim every index, leg in @legs {
+    leg.outcome.air.dry == @outdoor.dry + @return_air.dry * granted_to(@legs[..index + 1]) / 1000
+  }
+  claim @taken.units == granted_to(@legs)
+  claim @supply.dry == @outdoor.dry + @return_air.dry * @taken.units / 1000
+
   // No more return air is used than there is.
   claim @supply.dry == @outdoor.dry + @legs.sum(leg => leg.added_dry())
   claim @outdoor.dry <= @supply.dry <= @outdoor.dry + @return_air.dry
@@ -130,29 +147,24 @@ pub fn Chain.new(plan: Plan) -> Chain {
 fn Chain.add(edit self, step: Step) {
   claim @legs.map(leg => leg.step) == (old @legs).map(leg => leg.step) + [step]
 
-  return_left = @return_air.dry - (@supply.dry - @outdoor.dry)
-  leg = follow(@curve, step, @supply, @return_air, return_left)
+  // It's the running total that's rounded. If each share were, those that add up to 100 % could
+  // leave a microgram for a later mix, which is enough to fog the air from a wet coil.
+  if step is :mix(share) { @taken = nearest_percent(@taken + share) }
+  granted = @return_air.share(@taken) - (@supply.dry - @outdoor.dry)
+  leg = follow(@curve, step, @supply, @return_air, granted)
   @supply = leg.outcome.air
   @legs.push(leg)
 }
 
-fn follow(
-  curve: Curve,
-  step: Step,
-  entering: Air,
-  return_air: Source,
-  return_left: InletFlow,
-) -> Leg {
+// `granted` is the dry air that a mix gets from the return.
+fn follow(curve: Curve, step: Step, entering: Air, return_air: Source, granted: InletFlow) -> Leg {
   proved require is_clear(curve, entering)
   proved require return_air.ratio <= curve.limit(return_air.temperature)
 
   claim result.step == step and result.entering == entering
   claim is_sound(curve, result)
   claim if result.added is some(added) { is_from(return_air, added) }
-
-  // A mix gets its share of the return air, or else all that's left.
-  claim result.added_dry()
-    == if step is :mix(share) { min(return_air.share(share), return_left) } else { 0 }
+  claim result.added_dry() == if step is :mix(_) { granted } else { 0 }
 
   match step {
     :heat(target) => {
@@ -161,16 +173,28 @@ fn follow(
       Leg { step, entering, outcome }
     }
     :cool(target) => Leg { step, entering, outcome: entering.cool(curve, temperature_of(target)) }
-    :mix(share) => {
-      dry = min(return_air.share(share), return_left)
-      if dry == 0 {
+    :mix(_) => {
+      if granted == 0 {
         return Leg { step, entering, outcome: Outcome { air: entering } }
       }
 
-      added = return_air.draw(dry)
+      added = return_air.draw(granted)
       Leg { step, entering, added, outcome: entering.mix(curve, added) }
     }
   }
+}
+
+// A mix gets its share of the return air, to a microgram a second, unless the mixes ask for more
+// than there is. Then it gets what's left, which is none at all once they've asked for 100 %.
+pub proof fn each_mix_gets_its_share(chain: Chain, index: Size) {
+  require index < chain.legs.size
+
+  spec leg = chain.legs[index]
+  spec available = chain.return_air.dry
+  spec earlier = chain.legs[..index].sum(each => asked_by(each.step))
+  spec due = min(asked_by(leg.step), max(1000 - earlier, 0))
+  claim available * due / 1000 <= leg.added_dry() <= available * due / 1000 + 1
+  claim if due == 0 { leg.added is none }
 }
 
 // The totals for a whole chain. What comes in is the outdoor air, and the return air that's used.

@@ -41,6 +41,13 @@ test "later mixes get only the return air that's left" {
   expect percents == [70.0, 30.0, 0.0]
 }
 
+test "shares that add up to 100 % leave nothing to fog the air from a wet coil" {
+  first: Percent = each(50, 70, 80, 33.3)
+  chain = summer([:mix(first), :mix(100 - first), :cool(12), :mix(10)])
+  expect chain.supply.dry == chain.outdoor.dry + chain.return_air.dry
+  expect chain.legs[3].added is none and chain.legs[3].outcome.condensed == 0
+}
+
 test "with no return airflow, a mix does nothing" {
   chain = Chain.new(Plan { ..Plan.new(), return_air: inlet(24, 50, 0), steps: [:mix(100)] })
   expect chain.supply == chain.outdoor
