@@ -62,6 +62,13 @@ pub spec fn asked_by(step: Step) -> Int {
 // The share that these legs get between them, which is what they ask for until it's all gone.
 pub spec fn granted_to(legs: [Leg]) -> Int { min(legs.sum(leg => asked_by(leg.step)), 1000) }
 
+// Whether a leg's two streams together have more water than they can hold as vapor.
+pub spec fn blends_beyond_saturation(curve: Curve, leg: Leg) -> Bool {
+  leg.added is some(added)
+    and leg.entering.dry + added.dry <= max_dry_flow
+    and not is_clear(curve, air.blend(leg.entering, added))
+}
+
 // What must hold of each leg, in the spec's words.
 spec fn is_sound(curve: Curve, leg: Leg) -> Bool {
   (before, after) = (leg.entering, leg.outcome.air)
@@ -69,15 +76,28 @@ spec fn is_sound(curve: Curve, leg: Leg) -> Bool {
     :heat(target) => leg.added is none
       and after.temperature == max(before.temperature, temperature_of(target))
       and after.vapor == before.vapor
+      and (leg.outcome.duty > 0) == (after.temperature > before.temperature)
       and leg.outcome.duty >= 0
     :cool(target) => leg.added is none
       and after.temperature == min(before.temperature, temperature_of(target))
       and (leg.outcome.condensed > 0) == (temperature_of(target) < before.dew_point(curve))
+      and (leg.outcome.condensed == 0 or after.vapor == after.dry * curve.limit(after.temperature))
+      and (leg.outcome.duty < 0) == (after.temperature < before.temperature)
       and leg.outcome.duty <= 0
-    :mix(_) => leg.outcome.duty == 0 and (leg.outcome.condensed == 0 or is_saturated(curve, after))
+    :mix(_) => leg.outcome.duty == 0
+      and (leg.outcome.condensed > 0) == blends_beyond_saturation(curve, leg)
+      and (leg.outcome.condensed == 0 or is_saturated(curve, after))
+      and if leg.added is some(added) {
+        min(before.temperature, added.temperature)
+          <= after.temperature
+          <= max(before.temperature, added.temperature)
+      } else {
+        after == before
+      }
   }
 
   follows_its_step
+    and is_clear(curve, before)
     and is_clear(curve, after)
     and balances(
       leg.outcome,
@@ -195,6 +215,13 @@ pub proof fn each_mix_gets_its_share(chain: Chain, index: Size) {
   spec due = min(asked_by(leg.step), max(1000 - earlier, 0))
   claim available * due / 1000 <= leg.added_dry() <= available * due / 1000 + 1
   claim if due == 0 { leg.added is none }
+
+  // What it adds is the difference between two running totals.
+  spec before = granted_to(chain.legs[..index])
+  prove granted_to(chain.legs[..index + 1]) == before + due
+  prove leg.entering.dry == chain.outdoor.dry + available * before / 1000
+  prove leg.outcome.air.dry == chain.outdoor.dry + available * (before + due) / 1000
+  prove leg.outcome.air.dry == leg.entering.dry + leg.added_dry()
 }
 
 // The totals for a whole chain. What comes in is the outdoor air, and the return air that's used.
@@ -214,6 +241,12 @@ pub fn Chain.balance(self) -> Balance {
   claim result.energy_out == @supply.enthalpy and result.water_out == @supply.vapor
   claim result.heating >= 0 and result.cooling >= 0
   claim result.water_in == result.water_out + result.condensed
+
+  // The totals are those of the steps, so a slip on one side can't hide behind one on the other.
+  claim result.heating == @legs.sum(leg => max(leg.outcome.duty, 0))
+  claim result.cooling == -@legs.sum(leg => min(leg.outcome.duty, 0))
+  claim result.drained == @legs.sum(leg => leg.outcome.drained_enthalpy())
+  claim result.condensed == @legs.sum(leg => leg.outcome.condensed)
 
   Balance {
     energy_in: @outdoor.enthalpy + @legs.sum(leg => leg.added_enthalpy()),
