@@ -15,7 +15,18 @@ pub fn temperature_of(celsius: Celsius) -> Temperature {
   celsius.units * (degree / 10)
 }
 
+// Whether a source has an inlet's temperature, its relative humidity to 0.01 % and its airflow to
+// 0.00001 L/s. This converts in the other direction from `Source.new`, as the table does.
+spec fn is_as_entered(curve: Curve, source: Source, inlet: Inlet) -> Bool {
+  humidity = curve.humidity(source.temperature, source.ratio)
+  liters = F64(source.dry) / 1e6 * curve.specific_volume(source.temperature, source.ratio)
+  source.temperature == inlet.celsius.units * 10_000
+    and (humidity - F64(inlet.relative_humidity.units) / 1000.0).abs() <= 0.0001
+    and (liters - F64(inlet.liters_a_second.units) / 10.0).abs() <= 0.00001
+}
+
 fn Source.new(curve: Curve, inlet: Inlet) -> Source {
+  claim is_as_entered(curve, result, inlet)
   claim result.ratio <= curve.limit(result.temperature)
 
   temperature = temperature_of(inlet.celsius)
@@ -153,6 +164,18 @@ pub type Chain {
 
 pub fn Chain.new(plan: Plan) -> Chain {
   claim result.legs.map(leg => leg.step) == plan.steps
+
+  // It's at the plan's site, and starts from the plan's two inlets.
+  claim result.curve == Curve.new(saturation.pressure_at(F64(plan.altitude_meters.units) / 10.0))
+  claim is_as_entered(result.curve, result.return_air, plan.return_air)
+  spec outdoor_source = Source {
+    dry: result.outdoor.dry,
+    ratio: result.outdoor.ratio(),
+    temperature: result.outdoor.temperature,
+  }
+
+  claim is_from(outdoor_source, result.outdoor)
+  claim is_as_entered(result.curve, outdoor_source, plan.outdoor)
 
   curve = Curve.new(saturation.pressure_at(to_float(plan.altitude_meters)))
   source = Source.new(curve, plan.outdoor)

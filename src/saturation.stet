@@ -12,8 +12,8 @@ pub type Temperature = Int where coldest <= it <= hottest
 pub const whole_ratio = 1_000_000_000
 pub type Ratio = Int where 0 <= it <= whole_ratio
 
-// Even the coldest air holds some water, which is about 20,000 of these.
-type Limit = Int where 100 <= it <= whole_ratio
+// Even the coldest air holds some water, which is over 22,000 of these at the highest pressure.
+type Limit = Int where 20_000 <= it <= whole_ratio
 
 // In pascals. This covers the standard atmosphere from 500 m below sea level to 5,000 m above it.
 pub type Pressure = Int where 50_000 <= it <= 110_000
@@ -31,6 +31,8 @@ pub type Curve { pub readonly pressure: Pressure, points: List<Limit> }
   where points.size == point_count and points.is_sorted()
 
 pub fn Curve.new(pressure: Pressure) -> Curve {
+  claim result.pressure == pressure
+
   points: List<Limit> = List.filled_by(point_count, index => {
     vapor = saturation_pressure(F64(coldest + index * spacing) / F64(degree))
     Limit(ratio_of(vapor, pressure))
@@ -57,6 +59,7 @@ pub fn Curve.ratio_at(self, temperature: Temperature, humidity: F64) -> Ratio {
   require 0.0 <= humidity <= 1.0
 
   claim result <= @limit(temperature)
+  claim (@humidity(temperature, result) - humidity).abs() <= 0.00009
 
   // This is `ratio_of` for that share of the saturation pressure, written as a share of the limit.
   // So 100 % lands exactly on the curve, and the `min` only spares the proof the rounding of
