@@ -26,6 +26,8 @@ spec fn is_as_entered(curve: Curve, source: Source, inlet: Inlet) -> Bool {
 }
 
 fn Source.new(curve: Curve, inlet: Inlet) -> Source {
+  claim never panics
+  claim if inlet.liters_a_second > 0 { result.dry > 0 }
   claim is_as_entered(curve, result, inlet)
   claim result.ratio <= curve.limit(result.temperature)
 
@@ -159,10 +161,14 @@ pub type Chain {
   claim @supply.dry == @outdoor.dry + @return_air.dry * @taken.units / 1000
 
   // No more return air is used than there is.
+  claim @outdoor.dry <= max_dry_flow / 2
   claim @supply.dry == @outdoor.dry + @legs.sum(leg => leg.added_dry())
   claim @outdoor.dry <= @supply.dry <= @outdoor.dry + @return_air.dry
 
 pub fn Chain.new(plan: Plan) -> Chain {
+  // Only the curve's formulas, with their powers and logarithms, aren't proved to stay in range.
+  claim never panics except [Curve.new, saturation.pressure_at, saturation.ratio_of]
+  claim terminates
   claim result.legs.map(leg => leg.step) == plan.steps
 
   // It's at the plan's site, and starts from the plan's two inlets.
@@ -188,6 +194,7 @@ pub fn Chain.new(plan: Plan) -> Chain {
 }
 
 fn Chain.add(edit self, step: Step) {
+  claim never panics
   claim @legs.map(leg => leg.step) == (old @legs).map(leg => leg.step) + [step]
 
   // It's the running total that's rounded. If each share were, those that add up to 100 % could

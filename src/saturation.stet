@@ -58,6 +58,7 @@ pub proof fn warmer_air_holds_more(curve: Curve, cooler: Temperature, warmer: Te
 pub fn Curve.ratio_at(self, temperature: Temperature, humidity: F64) -> Ratio {
   require 0.0 <= humidity <= 1.0
 
+  claim never panics
   claim result <= @limit(temperature)
   claim (@humidity(temperature, result) - humidity).abs() <= 0.00009
 
@@ -66,6 +67,10 @@ pub fn Curve.ratio_at(self, temperature: Temperature, humidity: F64) -> Ratio {
   // floats.
   limit = @limit(temperature)
   share = humidity / (1.0 + (1.0 - humidity) * as_fraction(limit) / molar_mass_ratio)
+  prove 0.0 <= share <= 1.0
+  prove 0.0 <= F64(limit) * share <= 1e9
+  prove 0.0 <= (F64(limit) * share).round()
+  prove (F64(limit) * share).round() <= 1e9
   ratio = (F64(limit) * share).round().to_int(0, whole_ratio) else panic("a share is from 0 to 1")
   min(ratio, limit)
 }
