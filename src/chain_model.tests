@@ -1,13 +1,22 @@
 // Compares chains with a plain model in floating point, which works for each kilogram of dry air as
 // a technician would. It has another formula for saturation (Buck's), and calls none of the code's.
-import ./air { kilograms_an_hour, kilowatts }
-import ./chain { Chain }
-import ./plan { Amount, Inlet, Plan }
+import ./air { Air, kilograms_an_hour, kilowatts }
+import ./chain { Chain, Leg }
+import ./plan { Amount, Inlet, Plan, Step }
 
 data State { kilograms: F64, celsius: F64, ratio: F64 }
 
-// In kilowatts, and in kilograms a second.
-data Totals { state: State, heating: F64 = 0.0, cooling: F64 = 0.0, condensed: F64 = 0.0 }
+// What one step leaves and does. The duty is in kilowatts, and the water in kilograms a second.
+data Stage {
+  state: State,
+  duty: F64 = 0.0,
+  condensed: F64 = 0.0,
+  // The air's water over what it can hold, before any condenses. It's none if the step can't
+  // condense water, since it's a heater or has nothing to do.
+  saturation: F64? = none,
+}
+
+data Model { outdoor: State, return_air: State, stages: List<Stage> }
 
 fn number(amount: Amount) -> F64 { F64(amount.units) / 10.0 }
 
@@ -38,55 +47,66 @@ fn state_of(pascals: F64, inlet: Inlet) -> State {
   State { kilograms: density * number(inlet.liters_a_second) / 1000.0, celsius, ratio }
 }
 
-fn Totals.settle(edit self, pascals: F64, kilograms: F64, celsius: F64, water: F64) {
-  ratio = min(water, ratio_at(pascals, celsius, 1.0))
-  @condensed += kilograms * (water - ratio)
-  @state = State { kilograms, celsius, ratio }
+fn State.heat(self, target: F64) -> Stage {
+  if target <= @celsius { return Stage { state: self } }
+  duty = @kilograms * (1.006 + 1.86 * @ratio) * (target - @celsius)
+  Stage { state: State { ..self, celsius: target }, duty }
 }
 
-fn Totals.mix(edit self, pascals: F64, other: State) {
-  kilograms = @state.kilograms + other.kilograms
+fn State.cool(self, pascals: F64, target: F64) -> Stage {
+  if target >= @celsius { return Stage { state: self } }
+  ratio = min(@ratio, ratio_at(pascals, target, 1.0))
+  Stage {
+    state: State { kilograms: @kilograms, celsius: target, ratio },
+    duty: @kilograms * (wet_enthalpy(pascals, target, @ratio) - enthalpy(@celsius, @ratio)),
+    condensed: @kilograms * (@ratio - ratio),
+    saturation: @ratio / ratio_at(pascals, target, 1.0),
+  }
+}
+
+fn State.mix(self, pascals: F64, other: State) -> Stage {
+  if other.kilograms == 0.0 { return Stage { state: self } }
+  kilograms = @kilograms + other.kilograms
   share = other.kilograms / kilograms
-  water = @state.ratio * (1.0 - share) + other.ratio * share
-  wanted = enthalpy(@state.celsius, @state.ratio) * (1.0 - share)
-    + enthalpy(other.celsius, other.ratio) * share
+  water = @ratio * (1.0 - share) + other.ratio * share
+  wanted = enthalpy(@celsius, @ratio) * (1.0 - share) + enthalpy(other.celsius, other.ratio) * share
   var low = -51.0, high = 61.0
   for _ in 0..40 {
     middle = (low + high) / 2.0
     if wet_enthalpy(pascals, middle, water) < wanted { low = middle } else { high = middle }
   }
 
-  @settle(pascals, kilograms, low, water)
+  ratio = min(water, ratio_at(pascals, low, 1.0))
+  celsius_as_vapor = (wanted - 2501.0 * water) / (1.006 + 1.86 * water)
+  Stage {
+    state: State { kilograms, celsius: low, ratio },
+    condensed: kilograms * (water - ratio),
+    saturation: water / ratio_at(pascals, celsius_as_vapor, 1.0),
+  }
 }
 
-fn model(plan: Plan) -> Totals {
+fn model(plan: Plan) -> Model {
   pascals = 101_325.0 * (1.0 - 0.0065 * number(plan.altitude_meters) / 288.15).pow(5.25588)
+  outdoor = state_of(pascals, plan.outdoor)
   return_air = state_of(pascals, plan.return_air)
-  var totals = Totals { state: state_of(pascals, plan.outdoor) }, percent_left = 100.0
+  var state = outdoor, stages = List<Stage>(), percent_left: Amount = 100
   for step in plan.steps {
-    State { kilograms, celsius, ratio } = totals.state
-    match step {
-      :heat(target) => if number(target) > celsius {
-        totals.heating += kilograms * (1.006 + 1.86 * ratio) * (number(target) - celsius)
-        totals.state.celsius = number(target)
-      }
-      :cool(target) => if number(target) < celsius {
-        totals.cooling += kilograms
-          * (enthalpy(celsius, ratio) - wet_enthalpy(pascals, number(target), ratio))
-        totals.settle(pascals, kilograms, number(target), ratio)
-      }
+    stage = match step {
+      :heat(target) => state.heat(number(target))
+      :cool(target) => state.cool(pascals, number(target))
       :mix(share) => {
-        percent = min(number(share), percent_left)
+        percent = min(share, percent_left)
         percent_left -= percent
-        totals.mix(pascals, State {
-          ..return_air,
-          kilograms: return_air.kilograms * percent / 100.0,
-        })
+        kilograms = return_air.kilograms * number(percent) / 100.0
+        state.mix(pascals, State { ..return_air, kilograms })
       }
     }
+
+    state = stage.state
+    stages.push(stage)
   }
 
-  totals
+  Model { outdoor, return_air, stages }
 }
 
 // The two formulas for saturation differ by up to 0.1 %, which is more in a ratio near 60 °C.
@@ -94,31 +114,69 @@ fn is_close(actual: F64, expected: F64, scale: F64) -> Bool {
   (actual - expected).abs() <= 0.003 * (expected.abs() + scale)
 }
 
+// Each stream is rounded to a microgram a second, which tells in the very smallest.
+fn rounding_in(state: State, streams: Int) -> F64 { 1e-9 * F64(streams) / state.kilograms / 0.003 }
+
+fn expect_same_air(actual: Air, expected: State, rounding: F64) {
+  expect is_close(F64(actual.dry) / 1e9, expected.kilograms, rounding * expected.kilograms)
+  expect is_close(F64(actual.temperature) / 1e5, expected.celsius, 10.0 + rounding * 110.0)
+  expect is_close(F64(actual.ratio()) / 1e9, expected.ratio, 1e-5 + rounding * 0.4)
+}
+
+// `water_in` is in kilograms an hour, and scales the error that the two formulas can cause.
+fn expect_same_power(actual: i128, expected: F64, state: State, water_in: F64, rounding: F64) {
+  scale = state.kilograms * (10.0 + rounding * 1000.0) + water_in
+  expect is_close(kilowatts(actual), expected, scale)
+}
+
+fn expect_same_water(actual: i128, expected: F64, state: State, water_in: F64, rounding: F64) {
+  scale = water_in + state.kilograms * (0.036 + rounding * 1500.0)
+  expect is_close(kilograms_an_hour(actual), expected * 3600.0, scale)
+}
+
+// Whether a step condenses, or none if the air is so near the curve that the formulas may differ.
+fn Stage.condenses(self) -> Bool? {
+  saturation = @saturation else return false
+  if is_close(saturation, 1.0, 0.0) { none } else { saturation > 1.0 }
+}
+
+fn expect_same_step(leg: Leg, stage: Stage, rounding: F64) {
+  outcome = leg.outcome
+  if stage.condenses() is some(condenses) { expect (outcome.condensed > 0) == condenses }
+
+  water_in = kilograms_an_hour(outcome.air.vapor + outcome.condensed)
+  expect_same_air(outcome.air, stage.state, rounding)
+  expect_same_power(outcome.duty, stage.duty, stage.state, water_in, rounding)
+  expect_same_water(outcome.condensed, stage.condensed, stage.state, water_in, rounding)
+}
+
 fn expect_agreement(plan: Plan) {
   chain = Chain.new(plan)
+  Model { outdoor, return_air, stages } = model(plan)
+  expect_same_air(chain.outdoor, outdoor, rounding_in(outdoor, 1))
+  if return_air.kilograms == 0.0 {
+    expect chain.return_air.dry == 0
+  } else {
+    stream = chain.return_air.draw(chain.return_air.dry)
+    expect_same_air(stream, return_air, rounding_in(return_air, 1))
+  }
+
+  for index, stage in stages {
+    expect_same_step(chain.legs[index], stage, rounding_in(stage.state, index + 2))
+  }
+
+  supply = stages.last()?.state else outdoor
+  rounding = rounding_in(supply, stages.size + 1)
+  expect_same_air(chain.supply, supply, rounding)
+
   balance = chain.balance()
-  expected = model(plan)
-  kilograms = expected.state.kilograms
   water_in = kilograms_an_hour(balance.water_in)
-
-  // Each stream is rounded to a microgram a second, which tells in the very smallest.
-  rounding = 1e-9 * F64(plan.steps.size + 1) / kilograms / 0.003
-  expect is_close(F64(chain.supply.dry) / 1e9, kilograms, rounding * kilograms)
-  expect is_close(
-    F64(chain.supply.temperature) / 1e5,
-    expected.state.celsius,
-    10.0 + rounding * 110.0,
-  )
-  expect is_close(F64(chain.supply.ratio()) / 1e9, expected.state.ratio, 1e-5 + rounding * 0.4)
-
-  power_scale = kilograms * (10.0 + rounding * 1000.0) + water_in
-  expect is_close(kilowatts(balance.heating), expected.heating, power_scale)
-  expect is_close(kilowatts(balance.cooling), expected.cooling, power_scale)
-  expect is_close(
-    kilograms_an_hour(balance.condensed),
-    expected.condensed * 3600.0,
-    water_in + kilograms * (0.036 + rounding * 1500.0),
-  )
+  heating = stages.sum(stage => max(stage.duty, 0.0))
+  cooling = stages.sum(stage => max(-stage.duty, 0.0))
+  condensed = stages.sum(stage => stage.condensed)
+  expect_same_power(balance.heating, heating, supply, water_in, rounding)
+  expect_same_power(balance.cooling, cooling, supply, water_in, rounding)
+  expect_same_water(balance.condensed, condensed, supply, water_in, rounding)
 }
 
 test "a chain agrees with the plain model" (plan: Plan) { expect_agreement(plan) }
@@ -129,5 +187,49 @@ test "small shares of the smallest airflow aren't lost to rounding" {
     outdoor: Inlet { celsius: -13.8, relative_humidity: 0, liters_a_second: 0.1 },
     return_air: Inlet { celsius: 50.6, relative_humidity: 99.2, liters_a_second: 0.1 },
     steps: [:mix(0.9), :mix(2.8)],
+  })
+}
+
+// Generated plans seldom come near the curve, so these cross it in the smallest steps there are.
+// Each has to be judged on both sides, and left unjudged for only a few steps between.
+fn expect_agreement_across_the_curve(plans: [Plan]) {
+  for plan in plans { expect_agreement(plan) }
+  verdicts = plans.map(plan => model(plan).stages[plan.steps.size - 1].condenses())
+  expect verdicts.has(false) and verdicts.has(true)
+  expect verdicts.count(verdict => verdict is none) <= 8
+}
+
+fn inlet(celsius: Amount, relative_humidity: Amount) -> Inlet {
+  Inlet { celsius, relative_humidity, liters_a_second: 1000 }
+}
+
+test "a coil starts to drip where the model does" {
+  altitude_meters: Amount = each(0, 3000)
+  (outdoor, near_dew_point) = each((inlet(32, 55), 22), (inlet(4, 60), -3), (inlet(58, 80), 53))
+  expect_agreement_across_the_curve(List.filled_by(20, index => Plan {
+    ..Plan.new(),
+    altitude_meters,
+    outdoor,
+    steps: [:cool(Amount.units(near_dew_point * 10 - 10 + index))],
+  }))
+}
+
+test "a mix starts to fog where the model does" {
+  altitude_meters: Amount = each(0, 3000)
+  expect_agreement_across_the_curve(List.filled_by(100, index => Plan {
+    altitude_meters,
+    outdoor: inlet(-10, 90),
+    return_air: inlet(22, Amount.units(560 + index)),
+    steps: [:mix(100)],
+  }))
+}
+
+test "every order of three steps agrees with the model, in summer and in winter" {
+  steps: List<Step> = [:heat(20), :cool(12), :cool(-5), :mix(50), :mix(70)]
+  expect_agreement(Plan {
+    altitude_meters: 0,
+    outdoor: each(inlet(32, 55), inlet(-10, 90)),
+    return_air: inlet(28, 70),
+    steps: [each(steps), each(steps), each(steps)],
   })
 }
