@@ -83,7 +83,7 @@ pub spec fn blends_beyond_saturation(curve: Curve, leg: Leg) -> Bool {
 }
 
 // What must hold of each leg, in the spec's words.
-spec fn is_sound(curve: Curve, leg: Leg) -> Bool {
+pub spec fn is_sound(curve: Curve, leg: Leg) -> Bool {
   (before, after) = (leg.entering, leg.outcome.air)
   follows_its_step = match leg.step {
     :heat(target) => leg.added is none

@@ -25,6 +25,8 @@ pub fn kilowatts(power: i128) -> Text { compact(air.kilowatts(power)) }
 
 // Some water is never written as none.
 pub fn kilograms_an_hour(water: i128) -> Text {
+  claim if water > 0 { result != "0.00" }
+
   text = compact(air.kilograms_an_hour(water))
   if water > 0 and text == "0.00" { "<0.01" } else { text }
 }

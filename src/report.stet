@@ -1,7 +1,9 @@
 // The words and numbers that describe a chain: the table's cells, and the balances below it.
 import ./air { Air }
 import ./app { Row }
-import ./chain { Chain, Leg }
+import ./chain {
+  Chain, Leg, asked_by, blends_beyond_saturation, each_mix_gets_its_share, is_sound, temperature_of,
+}
 import ./figures { celsius, compact, entered, fixed, kilograms_an_hour, kilowatts }
 import ./plan { Percent }
 import ./saturation { Curve, coldest }
@@ -37,7 +39,56 @@ pub fn air_of(chain: Chain, row: Row) -> Air {
   }
 }
 
+// Whether a step has to condense water, judged from the air that reaches it and not from its
+// outcome.
+spec fn must_condense(curve: Curve, leg: Leg) -> Bool {
+  match leg.step {
+    :heat(_) => false
+    :cool(target) => temperature_of(target) < leg.entering.dew_point(curve)
+    :mix(_) => blends_beyond_saturation(curve, leg)
+  }
+}
+
+spec fn cools_without_condensing(curve: Curve, leg: Leg) -> Bool {
+  leg.step is :cool(target)
+    and leg.entering.dew_point(curve) <= temperature_of(target) < leg.entering.temperature
+}
+
+spec fn is_true_remark(curve: Curve, leg: Leg, word: Str) -> Bool {
+  condenses = must_condense(curve, leg)
+  freezes = leg.outcome.air.temperature < 0
+  (word == "dry") == cools_without_condensing(curve, leg)
+    and (word == "wet") == (condenses and not freezes and leg.step is :cool(_))
+    and (word == "fog") == (condenses and not freezes and leg.step is :mix(_))
+    and (word == "frost") == (condenses and freezes)
+    and (word != "idle" or leg.outcome.air == leg.entering)
+}
+
+spec fn is_true_explanation(curve: Curve, leg: Leg, sentence: Str) -> Bool {
+  condenses = must_condense(curve, leg)
+  sentence.starts_with("Dry coil") == cools_without_condensing(curve, leg)
+    and sentence.starts_with("Wet coil") == (condenses and leg.step is :cool(_))
+    and sentence.starts_with("Fog") == (condenses and leg.step is :mix(_))
+    and not (sentence.starts_with("No fog") and condenses)
+}
+
 pub fn cell(chain: Chain, row: Row, column: Column) -> Text {
+  claim if row is :step(index) and column is :remark {
+    is_true_remark(chain.curve, chain.legs[index], result)
+  }
+
+  // No mix is called short while the shares so far fit in 100 %.
+  claim if row is :step(index) and column is :remark and result == "short" {
+    chain.legs[..index + 1].sum(leg => asked_by(leg.step)) > 1000
+  } by {
+    if row is :step(index) { each_mix_gets_its_share(chain, index) }
+  }
+
+  // However little water there is, it's never shown as none.
+  claim if row is :step(index) and column is :condensed {
+    if must_condense(chain.curve, chain.legs[index]) { result != "0.00" }
+  }
+
   air = air_of(chain, row)
   leg: Leg? = if row is :step(index) { chain.legs[index] } else { none }
   match column {
@@ -90,6 +141,8 @@ fn remark(chain: Chain, leg: Leg) -> Text {
 
 // A sentence about the selected row. For a step, it says why water does or doesn't condense.
 pub fn explanation(chain: Chain, row: Row) -> Text {
+  claim if row is :step(index) { is_true_explanation(chain.curve, chain.legs[index], result) }
+
   match row {
     :outdoor => "The chain starts with {dry_air(chain.outdoor.dry)}. Enter types its values."
     :return_air => {
@@ -101,6 +154,10 @@ pub fn explanation(chain: Chain, row: Row) -> Text {
 }
 
 fn step_explanation(chain: Chain, leg: Leg) -> Text {
+  proved require is_sound(chain.curve, leg)
+
+  claim is_true_explanation(chain.curve, leg, result)
+
   dew = "{dew_point(chain.curve, leg.entering, places: 2)} °C"
   is_wet = leg.outcome.condensed > 0
   match leg.step {
@@ -114,6 +171,10 @@ fn step_explanation(chain: Chain, leg: Leg) -> Text {
 }
 
 fn mix_explanation(chain: Chain, leg: Leg, share: Percent) -> Text {
+  claim result.starts_with("Fog") == (leg.outcome.condensed > 0)
+  claim if result.starts_with("No fog") { leg.outcome.condensed == 0 }
+  claim not result.starts_with("Dry coil") and not result.starts_with("Wet coil")
+
   if leg.outcome.condensed > 0 {
     return "Fog: the mix is beyond saturation, so the excess condenses and warms it."
   }
