@@ -45,16 +45,29 @@ pub type App {
 }
   claim @selected < @plan.steps.size + inlet_count
 
+  // No edit or undo makes a plan count as saved.
+  claim every method except [mark_saved] { identical(@saved, old @saved) and @name == old @name }
+
 pub fn App.new(plan: Plan) -> App { App { plan, saved: plan } }
 
 // The last step is selected, so that a new one goes at the end.
 pub fn App.opened(name: Name, plan: Plan) -> App {
+  claim identical(result.plan, plan) and identical(result.saved, plan) and result.name == name
+
   App { plan, name, saved: plan, selected: plan.steps.size + inlet_count - 1 }
 }
 
-pub fn App.has_unsaved_changes(self) -> Bool { @plan != @saved }
+pub fn App.has_unsaved_changes(self) -> Bool {
+  claim result == not identical(@plan, @saved)
 
-pub fn App.mark_saved(edit self, name: Name) { (@name, @saved) = (name, @plan) }
+  @plan != @saved
+}
+
+pub fn App.mark_saved(edit self, name: Name) {
+  claim identical(@plan, old @plan) and identical(@saved, @plan) and @name == name
+
+  (@name, @saved) = (name, @plan)
+}
 
 pub fn App.row_count(self) -> Size { @plan.steps.size + inlet_count }
 

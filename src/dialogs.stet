@@ -109,6 +109,12 @@ fn assumption_list() -> Dialog? {
 
 // As in a form, a blank keeps what's there, which is the chain's present name.
 fn save_prompt(edit prompt: SavePrompt, edit app: App, shelf: Shelf) -> Dialog? {
+  // Without a question, a save overwrites only the chain's own file, as the chain last knew it.
+  claim before save(written, overwrite, saving, _) {
+    overwrite is :nothing
+      or (overwrite is :only(seen) and saving.name == written and identical(seen, saving.saved))
+  }
+
   boxed("save", "Save the chain as", 56, () => {
     is_entered = ui.text_input("name", edit prompt.typed, placeholder: app.name else "")
     if not prompt.problem.is_empty() { ui.text(prompt.problem, style: alert) }
@@ -125,6 +131,10 @@ fn save_prompt(edit prompt: SavePrompt, edit app: App, shelf: Shelf) -> Dialog? 
 }
 
 fn overwrite_question(name: Name, edit app: App, shelf: Shelf) -> Dialog? {
+  claim before save(written, _, _, _) {
+    written == name and ui.is_pressed(:char('y')) returned true
+  }
+
   boxed("overwrite", "Overwrite?", 56, () => {
     ui.text(
       if name == app.name {
@@ -140,6 +150,16 @@ fn overwrite_question(name: Name, edit app: App, shelf: Shelf) -> Dialog? {
 }
 
 fn save(name: Name, overwrite: Overwrite, edit app: App, shelf: Shelf) -> Dialog {
+  claim before Shelf.save(_, written, plan, allowed) {
+    written == name and identical(plan, (old app).plan) and identical(allowed, overwrite)
+  }
+
+  claim never uses files except [Shelf.save]
+
+  // The chain counts as saved only once it's been written.
+  claim before App.mark_saved(_, marked) { marked == name and Shelf.save returned _ }
+  claim identical(app.plan, old app.plan)
+
   shelf.save(name, app.plan, overwrite) catch e {
     return match e {
       Occupied(_) => :overwrite(name)
@@ -188,10 +208,17 @@ fn open_prompt(edit prompt: OpenPrompt, edit app: App, shelf: Shelf) -> Dialog? 
 
 // Leaves the chain, or asks first if it has unsaved changes.
 pub fn ask_to_leave(departure: Departure, edit app: App) -> Dialog {
+  claim before leave(_, left) { identical(left.plan, left.saved) }
+  claim if not identical((old app).plan, (old app).saved) {
+    result is :discard(_) and identical(app, old app)
+  }
+
   if app.has_unsaved_changes() { :discard(departure) } else { leave(departure, edit app) }
 }
 
 fn discard_question(departure: Departure, edit app: App) -> Dialog? {
+  claim before leave(_, _) { ui.is_pressed(:char('y')) returned true }
+
   boxed("discard", "Discard changes?", 56, () => {
     ui.text("This chain has changes that aren't saved.")
     ui.text("y discards them. s goes to save. Esc cancels.", style: hint)

@@ -24,11 +24,17 @@ pub fn Shelf.new(folder: Path) -> Shelf { Shelf { folder } }
 fn Shelf.path_of(self, name: Name) -> Path { "{@folder}/{name}.air.json" }
 
 pub fn Shelf.names(self) -> List<Name> {
+  claim never uses files except [files.read]
+
   io.list_names(@folder).filter_map(file => Name.of(try file.strip_suffix(suffix)))
 }
 
 // A misspelled field is refused, since skipping it would show a chain that isn't the one meant.
-pub fn Shelf.open(self, name: Name) -> Plan { json.decode_strict<Plan>(io.read(@path_of(name))) }
+pub fn Shelf.open(self, name: Name) -> Plan {
+  claim never uses files except [files.read]
+
+  json.decode_strict<Plan>(io.read(@path_of(name)))
+}
 
 fn contents_for(plan: Plan) -> Text {
   // Any JSON reader finds the same plan. That `open`'s strict one accepts the file is only tested.
@@ -47,6 +53,12 @@ pub data Occupied {}
 // Looking and writing are one turn, so another copy of the program can't save in between.
 pub fn Shelf.save(self, name: Name, plan: Plan, overwrite: Overwrite) {
   io.update(@path_of(name), wait: 5s, existing => {
+    claim if succeeds { json.means(result, plan) }
+    claim if succeeds and existing is some(bytes) {
+      overwrite is :anything
+        or (overwrite is :only(seen) and json.decode_strict<Plan>(bytes) == seen)
+    }
+
     if existing is some(bytes) and not overwrite.allows(bytes) { fail Occupied {} }
     contents_for(plan).into_bytes()
   })

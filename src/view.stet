@@ -32,6 +32,17 @@ pub data Screen {
 
 // This runs again after every key, so it changes the state only inside a handler.
 pub fn show(edit screen: Screen, shelf: Shelf) {
+  // No key gets round the questions that guard a chain. Each function that's let off has a claim.
+  claim never uses ui.quit except [dialogs.leave]
+  claim never uses App.opened except [dialogs.leave]
+  claim never uses App.new
+  claim never uses dialogs.leave except [dialogs.ask_to_leave, dialogs.discard_question]
+
+  // Nor can one write a file, or count a chain as saved, by another way.
+  claim never uses files except [dialogs.save, Shelf.names, Shelf.open]
+  claim never uses App.mark_saved except [dialogs.save]
+  claim never uses dialogs.save except [dialogs.save_prompt, dialogs.overwrite_question]
+
   edit app = screen.app
   chain = Chain.new(app.plan)
   ui.with_size((width, rows) => {
