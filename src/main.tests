@@ -2,6 +2,7 @@
 import sockets { FakeSignals }
 import system { FakeDisk, FakeEnv, FakeLog, FakeStdin, FakeStdout }
 import unix { FakeTerminal }
+import ./plan { Inlet }
 
 with Env = FakeEnv.new(),
   Fs, Disk, FileInfo, FileControl = FakeDisk.new(),
@@ -59,6 +60,21 @@ test "a chain that's named on the command line is opened from its folder" {
   Env.arguments = [each("roof", "roof.air.json"), "--folder", "jobs"]
   Stdin.after(1s, "q")
   expect main() == 0 and Stdout.out.contains("Cool to 12.3")
+}
+
+test "that chain is opened whole, so saving it again changes nothing" {
+  run_as_written()
+  saved = Plan {
+    altitude_meters: 1234.5,
+    outdoor: Inlet { celsius: -10.1, relative_humidity: 90.2, liters_a_second: 1000.3 },
+    return_air: Inlet { celsius: 28.4, relative_humidity: 70.5, liters_a_second: 900.6 },
+    steps: [:mix(99.7), :cool(2.8), :heat(21.9)],
+  }
+
+  Shelf.new(".").save("roof", saved, :nothing)
+  Env.arguments = ["roof"]
+  Stdin.after(1s, "scopy\rq")
+  expect main() == 0 and Shelf.new(".").open("copy") == saved
 }
 
 test "it says so if that chain can't be opened" {

@@ -74,10 +74,10 @@ test "a power cut leaves the old chain or the new, and the new if the save finis
 test "of two saves at once, one is kept and the other is told" {
   here().save("a", plain, :nothing)
   plans = [cooled, heated]
-  were_saved = tasks.map(plans, plan => {
+  were_saved = simulate(only: [], () => tasks.map(plans, plan => {
     here().save("a", plan, :only(plain)) catch Occupied {} { return false }
     true
-  })
+  }))
 
   expect were_saved.count(is_saved => is_saved) == 1
   expect here().open("a") == if were_saved[0] { cooled } else { heated }

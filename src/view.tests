@@ -152,6 +152,12 @@ test "s saves the chain, and o opens it again" {
     and saved_steps("roof") == steps_after("mch")
 }
 
+test "any chain that's saved with s is the one that o opens" (plan: Plan) {
+  _ = after(plan, "sroof\r")
+  opened = app_after("o\r")
+  expect opened.plan == plan and not opened.has_unsaved_changes()
+}
+
 test "another chain is overwritten only after y" {
   _ = app_after("msroof\r")
   expect app_after("hsroof\r{each(escape, "n", "\r")}").has_unsaved_changes()
