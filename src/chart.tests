@@ -43,6 +43,12 @@ test "a wet coil goes level to the dew point, and then down the saturation curve
   expect path.last() == chart.dot(Point { celsius: 10.0, grams: 7.63 })
 }
 
+test "a wet coil's leg is the same however little air there is" {
+  usual = Plan { ..Plan.new(), steps: [:cool(10)] }
+  faint = Plan { ..usual, outdoor: Inlet { ..usual.outdoor, liters_a_second: 0.1 } }
+  expect last_path(faint).0 == last_path(usual).0
+}
+
 test "a foggy mix crosses the curve, and comes back to it warmer and drier" {
   (path, _, _) = last_path(Plan {
     altitude_meters: 0,

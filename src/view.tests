@@ -40,6 +40,14 @@ test "the whole table and both balances fit in 80 columns" {
   expect frame.text().contains("19.33 condensed")
 }
 
+test "the sentence under the table is about the selected step" {
+  plan = Plan { ..Plan.new(), steps: [:mix(100), :cool(18), :cool(12)] }
+  openings = ["No fog", "Dry coil", "Wet coil"]
+  index = each(0..3)
+  shown = frame_after(plan, down.repeat(index + 2)).text()
+  expect openings.filter(opening => shown.contains(opening)) == [openings[index]]
+}
+
 test "a long table scrolls to the selected step" {
   long = Plan { ..Plan.new(), steps: List.filled(30, Step.heat(40)) }
   expect selected_words(frame_after(long, down.repeat(99))).starts_with("30 Heat to 40.0")
