@@ -52,6 +52,8 @@ pub data Occupied {}
 
 // Looking and writing are one turn, so another copy of the program can't save in between.
 pub fn Shelf.save(self, name: Name, plan: Plan, overwrite: Overwrite) {
+  claim never uses files except [io.update]
+
   io.update(@path_of(name), wait: 5s, existing => {
     claim if succeeds { json.means(result, plan) }
     claim if succeeds and existing is some(bytes) {
