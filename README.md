@@ -62,28 +62,52 @@ The model is in SI units, with ASHRAE's ideal-gas formulas from -50 to 60 °C. T
 all the air reaches its target, and it leaves saturated if that's below the dew point.
 
 ## What's proved
-These hold for every chain, against the saturation curve that the program has worked out.
+**The air.** These hold for every chain, against the saturation curve that the program works out.
+- A chain starts from the inlets that were entered, with their exact temperatures, their humidity to
+  0.01 % and their airflow to 0.00001 L/s. Its curve is the one for the altitude that was entered.
 - A coil condenses water just when its target is below the dew point of the air that reaches it.
   Otherwise the moisture is unchanged, and a heater never changes it. A heater never takes heat
   out, and a coil never puts it in.
 - No air is left beyond saturation. A mix makes fog just when the two streams together are beyond
   it. A coil condenses only down to the curve, and fog to within 0.00001 °C and 0.00003 g/kg of it.
 - Dry air, water and energy balance exactly at each step, and from end to end. So a mix is weighted
-  by dry air mass. Each temperature is the one that the air's enthalpy gives, to 0.00001 °C.
-- The steps run in order, each on the air from the one before, and together they never take more
-  return air than there is.
+  by dry air mass. Each temperature is the one that the air's enthalpy gives, rounded down to
+  0.00001 °C, and saturation is judged there.
+- The steps run in order, each on the air from the one before. Each mix gets its share of the return
+  air, or what earlier ones left if that's less, to a microgram a second. Once they've asked for
+  100 %, it gets none, so a chain never takes more than there is.
+- Working out the inlets and the steps always ends, and never overflows or fails a range check.
+
+**The verdict on each step.**
+- Its last column says `wet`, `fog` or `frost` just when it condenses water, and `frost` just when
+  that's below 0 °C. It says `dry` just when a coil cools without condensing, `idle` only if the air
+  is unchanged, and `short` only if the shares so far are over 100 %.
+- Its explanation begins "Wet coil", "Dry coil" or "Fog" just when that's so, and never "No fog" if
+  there's some. Condensed water is never written as 0.00.
+
+**Your work.**
+- Any difference from the plan that was last saved or opened is an unsaved change. A plan counts as
+  saved only after its file has been written, and never by an edit or an undo.
+- With unsaved changes, the screen quits or opens another chain only at a `y` to its question.
+  Ctrl-C isn't covered, and is only tested.
+- Without a `y`, a save overwrites only the chain's own file, and only if that holds the plan that
+  was last saved or opened.
 - The JSON that's written for a chain stands for exactly that chain.
 
 ## What's only tested or checked
-- The curve's own values, relative humidity, pressure from altitude and the conversion from L/s to
-  mass are floating point, and are tested against published values. That the curve never falls is
-  checked each time it's made.
-- Whole chains are compared with a separate plain model, which has another formula for saturation.
-  That's what checks the size of each mix's share.
-- The chart, the figures as they're shown, the keys and the forms are tested. So are reopening a
-  chain, a power cut or a second save during a save, and the questions before work is lost.
-- The proofs are about calculations that finish. That none overflows or fails a range check is
-  tested at the ends of every range, and checked as it runs.
+- The formulas for the curve, the pressure at an altitude, relative humidity and the air's volume
+  are tested against published values, and so is reading the curve between its points. The proofs
+  take them as they are. That the curve is in range and never falls is checked each time it's made.
+- Each step of a chain is compared with a separate plain model, which has another formula for
+  saturation. That covers the air, the energy, the water and whether it condenses, except that the
+  last isn't judged within 0.3 % of the curve, where the two formulas may differ.
+- The chart, the figures as they're shown, the keys and the forms are tested. So is putting each
+  verdict on the screen, at the right step.
+- That a question appears just when it's due, and that saving, opening and quitting then work, is
+  tested against a model in which someone else also changes the files. Reopening a chain is tested,
+  and so are a power cut, a full disk and a second save during a save.
+- That the totals and the drawing don't overflow or fail a range check is tested, and checked as
+  the program runs.
 
 ## The code
 | In src/ | What it has |
