@@ -84,3 +84,10 @@ test "it says so if that chain can't be opened" {
   Env.arguments = ["jobs/roof"]
   expect main() == 2
 }
+
+test "a folder that isn't there is refused before any work is done" {
+  run_as_written()
+  Env.arguments = ["--folder", "jbos"]
+  Stdin.after(1s, "q")
+  expect main() == 1 and Log.lines.any(line => line.contains("jbos"))
+}
