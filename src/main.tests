@@ -1,4 +1,5 @@
 // These tests run the real main on a fake terminal. Time is simulated, so waiting takes no time.
+import file_details
 import sockets { FakeSignals }
 import system { FakeDisk, FakeEnv, FakeLog, FakeStdin, FakeStdout }
 import unix { FakeTerminal }
@@ -90,4 +91,33 @@ test "a folder that isn't there is refused before any work is done" {
   Env.arguments = ["--folder", "jbos"]
   Stdin.after(1s, "q")
   expect main() == 1 and Log.lines.any(line => line.contains("jbos"))
+}
+
+// Every kind of thing that a path can name, and whether it leads to a folder.
+table Place       | path: Str    | is_folder: Bool {
+  folder          | "jobs"       | true
+  with_slash      | "jobs/"      | true
+  link_to_folder  | "to-jobs"    | true
+  nothing         | "gone"       | false
+  below_nothing   | "gone/jobs"  | false
+  link_to_nothing | "to-gone"    | false
+  file            | "notes"      | false
+  below_file      | "notes/jobs" | false
+  link_to_file    | "to-notes"   | false
+}
+
+test "whatever --folder names, the screen opens just when a chain can be saved there" {
+  run_as_written()
+  io.make_folders("jobs")
+  io.save("notes", "")
+  file_details.make_symlink("jobs", "to-jobs")
+  file_details.make_symlink("gone", "to-gone")
+  file_details.make_symlink("notes", "to-notes")
+
+  place = each(Place.all)
+  Env.arguments = ["--folder", place.path]
+  Stdin.after(1s, "msroof\r\x03\x03")
+  _ = main()
+  expect Stdout.out.contains("Outdoor air") == Fs.files.has("jobs/roof.air.json")
+  expect Stdout.out.contains("Outdoor air") == place.is_folder
 }
