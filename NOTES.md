@@ -37,5 +37,6 @@
 - Saving again under the chain's own name asks only if something else has changed the file.
 - A chain's name has no slash or backslash, and doesn't start with a dot. A file that has an unknown
   field or a value out of range isn't opened.
+- The program doesn't start if `--folder` isn't a folder that's there already.
 - Ctrl-C asks about unsaved changes as `q` does, and a second one exits with 130. A signal or a
   closed terminal ends the program without saving.

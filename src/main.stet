@@ -38,6 +38,10 @@ fn run_on_screen(edit state: Screen, shelf: Shelf) -> ui.Ending {
 fn main() -> u8 {
   options = cli.read<Options>("moist-air") catch e { return cli.report(e) }
   shelf = Shelf.new(if options.folder is some(folder) { folder.path() } else { "." })
+
+  // No other folder can be chosen from the screen, so finding this out at a save would be too late.
+  shelf.check_folder() catch e { return io.report(1, "moist-air: can't use the folder: {e}") }
+
   app = if options.chain is some(typed) {
     name = name_from(typed) else return cli.report(
       cli.invalid("moist-air", "CHAIN is a name, not a path. Give its folder with --folder")

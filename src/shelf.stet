@@ -21,6 +21,12 @@ pub type Shelf { folder: Path }
 
 pub fn Shelf.new(folder: Path) -> Shelf { Shelf { folder } }
 
+// Fails unless the folder is there. One that can only be read will do, for looking at its chains.
+pub fn Shelf.check_folder(self) {
+  found = io.stat(@folder) else fail io.error(@folder, :missing)
+  if found.kind is not :folder { fail io.error(@folder, :not_folder) }
+}
+
 fn Shelf.path_of(self, name: Name) -> Path { "{@folder}/{name}.air.json" }
 
 pub fn Shelf.names(self) -> List<Name> {
