@@ -111,6 +111,12 @@ test "a mix that finds no return air left is short, and not foggy" {
     == ("short", "Earlier steps leave only 0 % of the return air for this one", "0.00")
 }
 
+test "a mix that makes fog still says that it's short of return air" {
+  chain = Chain.new(Plan { ..winter, steps: [:mix(70), :mix(70)] })
+  expect cell(chain, :step(1), :remark) == "fog"
+  expect explanation(chain, :step(1)).contains("only 30 %")
+}
+
 test "a step is said to condense just when it shows some water" (plan: Plan) {
   chain = Chain.new(plan)
   for index, leg in chain.legs {
