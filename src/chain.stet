@@ -6,6 +6,9 @@ import ./saturation { Curve, Ratio, Temperature, degree }
 // Each inlet may bring half of the largest stream. The largest airflow brings about a third.
 type InletFlow = Int where 0 <= it <= max_dry_flow / 2
 
+// Any airflow but 0 brings at least this much, so even 0.1 % of it isn't lost to rounding.
+const min_inlet_flow = 2000
+
 // An inlet's air. Unlike an Air, it still has a state when none of it flows.
 pub data Source { dry: InletFlow, ratio: Ratio, temperature: Temperature }
 
@@ -28,14 +31,25 @@ spec fn is_as_entered(curve: Curve, source: Source, inlet: Inlet) -> Bool {
 fn Source.new(curve: Curve, inlet: Inlet) -> Source {
   claim never panics
   claim if inlet.liters_a_second > 0 { result.dry > 0 }
+  claim if inlet.liters_a_second == 0 { result.dry == 0 }
   claim is_as_entered(curve, result, inlet)
   claim result.ratio <= curve.limit(result.temperature)
 
   temperature = temperature_of(inlet.celsius)
   ratio = curve.ratio_at(temperature, to_float(inlet.relative_humidity) / 100.0)
   grams = to_float(inlet.liters_a_second) / curve.specific_volume(temperature, ratio)
+  prove if inlet.liters_a_second == 0 { grams * 1e6 == 0.0 }
+  prove if inlet.liters_a_second == 0 { (grams * 1e6).round() == 0.0 }
   dry = (grams * 1e6).round().to_int() else panic("the volume is above 0")
   Source { dry, ratio, temperature }
+}
+
+proof fn no_flow_is_faint(curve: Curve, source: Source, inlet: Inlet) {
+  require is_as_entered(curve, source, inlet)
+
+  claim if inlet.liters_a_second > 0 { source.dry >= min_inlet_flow }
+
+  prove 0.5 <= curve.specific_volume(source.temperature, source.ratio) <= 5.0
 }
 
 // A stream of this air.
@@ -132,6 +146,7 @@ pub type Chain {
 }
   claim is_clear(@curve, @outdoor) and is_clear(@curve, @supply)
   claim @return_air.ratio <= @curve.limit(@return_air.temperature)
+  claim @return_air.dry == 0 or @return_air.dry >= min_inlet_flow
   claim every leg in @legs { is_sound(@curve, leg) }
 
   // What a mix adds is return air.
@@ -187,6 +202,7 @@ pub fn Chain.new(plan: Plan) -> Chain {
   source = Source.new(curve, plan.outdoor)
   outdoor = source.draw(source.dry)
   return_air = Source.new(curve, plan.return_air)
+  proof no_flow_is_faint(curve, return_air, plan.return_air)
   var chain = Chain { curve, outdoor, return_air, legs: [], supply: outdoor }
   for step in plan.steps { chain.add(step) }
 
@@ -252,6 +268,23 @@ pub proof fn each_mix_gets_its_share(chain: Chain, index: Size) {
   prove leg.entering.dry == chain.outdoor.dry + available * before / 1000
   prove leg.outcome.air.dry == chain.outdoor.dry + available * (before + due) / 1000
   prove leg.outcome.air.dry == leg.entering.dry + leg.added_dry()
+}
+
+// Whether a step asks for more return air than the earlier ones leave, judged from their shares.
+pub spec fn asks_for_too_much(chain: Chain, index: Size) -> Bool {
+  left = max(1000 - chain.legs[..index].sum(leg => asked_by(leg.step)), 0)
+  chain.return_air.dry > 0 and asked_by(chain.legs[index].step) > left
+}
+
+// Rounding neither hides a shortage nor makes one up.
+pub proof fn shortage_shows(chain: Chain, index: Size) {
+  require index < chain.legs.size
+
+  spec leg = chain.legs[index]
+  claim asks_for_too_much(chain, index)
+    == (leg.added_dry() < chain.return_air.dry * asked_by(leg.step) / 1000)
+
+  each_mix_gets_its_share(chain, index)
 }
 
 // The totals for a whole chain. What comes in is the outdoor air, and the return air that's used.

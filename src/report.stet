@@ -2,7 +2,7 @@
 import ./air { Air }
 import ./app { Row }
 import ./chain {
-  Chain, Leg, asked_by, blends_beyond_saturation, each_mix_gets_its_share, is_sound, temperature_of,
+  Chain, Leg, asks_for_too_much, blends_beyond_saturation, is_sound, shortage_shows, temperature_of,
 }
 import ./figures { celsius, compact, entered, fixed, kilograms_an_hour, kilowatts }
 import ./plan { Percent }
@@ -77,11 +77,12 @@ pub fn cell(chain: Chain, row: Row, column: Column) -> Text {
     is_true_remark(chain.curve, chain.legs[index], result)
   }
 
-  // No mix is called short while the shares so far fit in 100 %.
-  claim if row is :step(index) and column is :remark and result == "short" {
-    chain.legs[..index + 1].sum(leg => asked_by(leg.step)) > 1000
+  // There's room for one word, and condensing comes first.
+  claim if row is :step(index) and column is :remark {
+    (result == "short")
+      == (asks_for_too_much(chain, index) and not must_condense(chain.curve, chain.legs[index]))
   } by {
-    if row is :step(index) { each_mix_gets_its_share(chain, index) }
+    if row is :step(index) { shortage_shows(chain, index) }
   }
 
   // However little water there is, it's never shown as none.
@@ -142,6 +143,13 @@ fn remark(chain: Chain, leg: Leg) -> Text {
 // A sentence about the selected row. For a step, it says why water does or doesn't condense.
 pub fn explanation(chain: Chain, row: Row) -> Text {
   claim if row is :step(index) { is_true_explanation(chain.curve, chain.legs[index], result) }
+
+  // Whatever else happens in a mix, it never passes for one that got all it asked for.
+  claim if row is :step(index) and asks_for_too_much(chain, index) {
+    result.contains("Earlier steps leave only")
+  } by {
+    if row is :step(index) { shortage_shows(chain, index) }
+  }
 
   match row {
     :outdoor => "The chain starts with {dry_air(chain.outdoor.dry)}. Enter types its values."
