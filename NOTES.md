@@ -28,7 +28,6 @@
 - A new heater or coil starts 5 °C from the air that reaches it, to a whole degree. A new mix takes
   the share of return air that the others leave.
 - Mixes get their shares in order. Once they've asked for 100 %, a later one gets no return air.
-- A mix that's short of return air and also condenses says `fog` or `frost`, and not `short`.
 - Fog is judged at the mix's temperature rounded down to 0.00001 °C. So a trickle that hardly warms
   saturated air, such as 1 L/s in 200,000, may show as `fog` with `<0.01` though it would just clear.
 - A run of nudges to one row is undone at once. Opening a chain clears the undo history.

@@ -56,7 +56,8 @@ To make the chain above from a new one, type `m`, `c`, Enter, `12`, Enter, `h`.
 
 Heating is red, cooling is cyan and mixing is green. A step's last column says `wet` or `dry` for a
 coil, `fog`, `frost` for water that condenses below 0 °C, `idle` if the step has nothing to do, and
-`short` if earlier mixes left it less return air than it asks for.
+`short` if earlier mixes left it less return air than it asks for. If a short mix also condenses, the
+column says `fog` or `frost`, and the sentence under the table says both when the step is selected.
 
 The model is in SI units, with ASHRAE's ideal-gas formulas from -50 to 60 °C. The coil is ideal, so
 all the air reaches its target, and it leaves saturated if that's below the dew point.
@@ -80,8 +81,10 @@ all the air reaches its target, and it leaves saturated if that's below the dew 
 
 **The verdict on each step.**
 - Its last column says `wet`, `fog` or `frost` just when it condenses water, and `frost` just when
-  that's below 0 °C. It says `dry` just when a coil cools without condensing, `idle` only if the air
-  is unchanged, and `short` only if the shares so far are over 100 %.
+  that's below 0 °C. It says `dry` just when a coil cools without condensing, and `idle` only if the
+  air is unchanged.
+- If a mix asks for more return air than the earlier shares leave, its explanation says so. Its last
+  column says `short` just when that's so and it doesn't condense.
 - Its explanation begins "Wet coil", "Dry coil" or "Fog" just when that's so, and never "No fog" if
   there's some. Condensed water is never written as 0.00.
 

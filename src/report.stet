@@ -183,12 +183,15 @@ fn mix_explanation(chain: Chain, leg: Leg, share: Percent) -> Text {
   claim if result.starts_with("No fog") { leg.outcome.condensed == 0 }
   claim not result.starts_with("Dry coil") and not result.starts_with("Wet coil")
 
-  if leg.outcome.condensed > 0 {
-    return "Fog: the mix is beyond saturation, so the excess condenses and warms it."
+  is_foggy = leg.outcome.condensed > 0
+  if is_short(chain, leg, share) {
+    left = percent_of(leg.added_dry(), chain.return_air.dry)
+    shortage = "Earlier steps leave only {left} of the return air for this one."
+    return if is_foggy { "Fog condenses. {shortage}" } else { shortage }
   }
 
-  if is_short(chain, leg, share) {
-    return "Earlier steps leave only {percent_of(leg.added_dry(), chain.return_air.dry)} of the return air for this one."
+  if is_foggy {
+    return "Fog: the mix is beyond saturation, so the excess condenses and warms it."
   }
 
   added = percent_of(leg.added_dry(), leg.outcome.air.dry)
