@@ -117,6 +117,18 @@ test "a mix that makes fog still says that it's short of return air" {
   expect explanation(chain, :step(1)).contains("only 30 %")
 }
 
+// The dew point is 20.003 °C.
+test "a wet coil's explanation doesn't give its own target as the dew point" {
+  outdoor = Inlet { celsius: 20.1, relative_humidity: 99.4, liters_a_second: 500 }
+  chain = Chain.new(Plan { ..Plan.new(), outdoor, steps: [:cool(20)] })
+  expect explanation(chain, :step(0)).contains("goes below its dew point of 20.01 °C")
+}
+
+test "a short mix's explanation doesn't give its own share as what's left" {
+  chain = Chain.new(Plan { ..Plan.new(), steps: [:mix(70.1), :mix(30)] })
+  expect explanation(chain, :step(1)).contains("only 29.9 %")
+}
+
 test "a step is said to condense just when it shows some water" (plan: Plan) {
   chain = Chain.new(plan)
   for index, leg in chain.legs {
