@@ -1,4 +1,4 @@
-import ./plan { Inlet, Plan, Step }
+import ./plan { Amount, Inlet, Plan, Step, nearest_celsius }
 
 const winter = Plan {
   altitude_meters: 0,
@@ -138,4 +138,40 @@ test "a step is said to condense just when it shows some water" (plan: Plan) {
     expect (sentence.starts_with("Wet coil") or sentence.starts_with("Fog")) == is_wet
     expect (cell(chain, :step(index), :condensed) != "0.00") == is_wet
   }
+}
+
+// The number that follows these words, as a technician would read it.
+fn figure_after(sentence: Str, words: Str) -> F64? {
+  rest = try sentence.cut_text(words).1
+  (try rest.words().first()).to_float()
+}
+
+test "a coil is wet just when it's set below the dew point that it shows" (base: Plan) {
+  before = Chain.new(base)
+  dew_point = before.supply.dew_point(before.curve)
+  for tenths in -1..=1 {
+    target = nearest_celsius(Amount.units(dew_point.floor_div(10_000) + tenths))
+    chain = Chain.new(Plan { ..base, steps: base.steps + [:heat(60), :cool(target)] })
+    sentence = explanation(chain, :step(chain.legs.size - 1))
+
+    // The dew point may be off the curve, and a coil that's set to 60 °C is idle.
+    if dew_point == coldest or target == 60 { continue }
+    shown = figure_after(sentence, "dew point of") else panic("it shows no dew point")
+    expect sentence.starts_with("Wet coil") == (plan.to_float(target) < shown)
+    expect (shown - F64(dew_point) / 1e5).abs() < 0.01
+  }
+}
+
+test "the shares of return air that are shown add up as they were typed" (
+  base: Plan,
+  first: Percent,
+  second: Percent,
+) {
+  chain = Chain.new(Plan { ..base, steps: [:mix(first), :mix(second)] })
+  has_air = base.return_air.liters_a_second > 0
+  taken: Amount = if has_air { min(first + second, 100) } else { 0 }
+  expect figure_after(explanation(chain, :return_air), "take") == plan.to_float(taken)
+
+  left = figure_after(explanation(chain, :step(1)), "leave only")
+  expect left == if has_air and first + second > 100 { plan.to_float(100 - first) } else { none }
 }
