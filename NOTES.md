@@ -32,6 +32,8 @@
   saturated air, such as 1 L/s in 200,000, may show as `fog` with `<0.01` though it would just clear.
 - A run of nudges to one row is undone at once. Opening a chain clears the undo history.
 - Any condensed water shows as at least `<0.01`, and a dew point that's off the curve as `≤-50`.
+- A coil's explanation rounds the dew point up to 0.01 °C, so the coil is wet just when it's set
+  below that figure. The table rounds it to the nearest tenth, so a coil set to that may be wet.
 - Below 80 columns, the table leaves out the dew point, the enthalpy and the airflow.
 - Saving again under the chain's own name asks only if something else has changed the file.
 - A chain's name has no slash or backslash, and doesn't start with a dot. A file that has an unknown

@@ -5,8 +5,8 @@ import ./chain {
   Chain, Leg, asks_for_too_much, blends_beyond_saturation, is_sound, shortage_shows, temperature_of,
 }
 import ./figures { celsius, compact, entered, fixed, kilograms_an_hour, kilowatts }
-import ./plan { Percent }
-import ./saturation { Curve, coldest }
+import ./plan { Amount, Percent }
+import ./saturation { Curve, Temperature, coldest, degree }
 
 pub table Column | title: Str   | width: Size {
   label          | "Step"       | 16
@@ -97,7 +97,7 @@ pub fn cell(chain: Chain, row: Row, column: Column) -> Text {
     :temperature => celsius(air.temperature)
     :humidity => fixed(chain.curve.humidity(air.temperature, air.ratio()) * 100.0, 0)
     :moisture => compact(F64(air.ratio()) / 1e6)
-    :dew_point => dew_point(chain.curve, air)
+    :dew_point => dew_point(air.dew_point(chain.curve))
     :enthalpy => compact(air.specific_enthalpy(), 1)
     :airflow => fixed(air.liters_a_second(chain.curve), 0)
     :duty => leg.map(found => signed_kilowatts(found.outcome.duty)) else ""
@@ -118,8 +118,7 @@ fn description(chain: Chain, row: Row) -> Text {
   }
 }
 
-fn dew_point(curve: Curve, air: Air, places: Int = 1) -> Text {
-  temperature = air.dew_point(curve)
+fn dew_point(temperature: Temperature, places: Int = 1) -> Text {
   if temperature == coldest { "≤{celsius(coldest, 0)}" } else { celsius(temperature, places) }
 }
 
@@ -154,7 +153,7 @@ pub fn explanation(chain: Chain, row: Row) -> Text {
   match row {
     :outdoor => "The chain starts with {dry_air(chain.outdoor.dry)}. Enter types its values."
     :return_air => {
-      used = percent_of(chain.supply.dry - chain.outdoor.dry, max(chain.return_air.dry, 1))
+      used = share_of_return(chain, chain.supply.dry - chain.outdoor.dry)
       "Mix steps take {used} of the return's {dry_air(chain.return_air.dry)}."
     }
     :step(index) => step_explanation(chain, chain.legs[index])
@@ -166,7 +165,9 @@ fn step_explanation(chain: Chain, leg: Leg) -> Text {
 
   claim is_true_explanation(chain.curve, leg, result)
 
-  dew = "{dew_point(chain.curve, leg.entering, places: 2)} °C"
+  // It's rounded up, so a target is below this figure just when it's below the dew point itself.
+  hundredths = leg.entering.dew_point(chain.curve).ceil_div(degree / 100)
+  dew = "{dew_point(hundredths * (degree / 100), places: 2)} °C"
   is_wet = leg.outcome.condensed > 0
   match leg.step {
     :mix(share) => mix_explanation(chain, leg, share)
@@ -185,7 +186,7 @@ fn mix_explanation(chain: Chain, leg: Leg, share: Percent) -> Text {
 
   is_foggy = leg.outcome.condensed > 0
   if is_short(chain, leg, share) {
-    left = percent_of(leg.added_dry(), chain.return_air.dry)
+    left = share_of_return(chain, leg.added_dry())
     shortage = "Earlier steps leave only {left} of the return air for this one."
     return if is_foggy { "Fog condenses. {shortage}" } else { shortage }
   }
@@ -203,6 +204,12 @@ fn is_short(chain: Chain, leg: Leg, share: Percent) -> Bool {
 }
 
 fn dry_air(micrograms: Int) -> Text { "{fixed(F64(micrograms) / 1e9, 3)} kg/s of dry air" }
+
+// To a tenth, as shares are typed.
+fn share_of_return(chain: Chain, dry: Int) -> Text {
+  whole = max(chain.return_air.dry, 1)
+  "{entered(Amount.units((dry * 1000 + whole / 2) / whole))} %"
+}
 
 fn percent_of(part: Int, whole: Int) -> Text { "{fixed(F64(part) / F64(whole) * 100.0, 0)} %" }
 
