@@ -38,6 +38,8 @@ fn Source.new(curve: Curve, inlet: Inlet) -> Source {
   temperature = temperature_of(inlet.celsius)
   ratio = curve.ratio_at(temperature, to_float(inlet.relative_humidity) / 100.0)
   grams = to_float(inlet.liters_a_second) / curve.specific_volume(temperature, ratio)
+
+  // An airflow of 0 stays 0 through the floats' rounding.
   prove if inlet.liters_a_second == 0 { grams * 1e6 == 0.0 }
   prove if inlet.liters_a_second == 0 { (grams * 1e6).round() == 0.0 }
   dry = (grams * 1e6).round().to_int() else panic("the volume is above 0")
@@ -49,6 +51,7 @@ proof fn no_flow_is_faint(curve: Curve, source: Source, inlet: Inlet) {
 
   claim if inlet.liters_a_second > 0 { source.dry >= min_inlet_flow }
 
+  // Even at 5 m³/kg, 0.1 L/s is 20,000 micrograms a second.
   prove 0.5 <= curve.specific_volume(source.temperature, source.ratio) <= 5.0
 }
 
