@@ -100,12 +100,14 @@ all the air reaches its target, and it leaves saturated if that's below the dew 
 ## What's only tested or checked
 - The formulas for the curve, the pressure at an altitude, relative humidity and the air's volume
   are tested against published values, and so is reading the curve between its points. The proofs
-  take them as they are. That the curve is in range and never falls is checked each time it's made.
+  take them as they are, so a mix within about 0.001 °C of the true curve may be judged either way.
+  That the curve is in range and never falls is checked each time it's made.
 - Each step of a chain is compared with a separate plain model, which has another formula for
   saturation. That covers the air, the energy, the water and whether it condenses, except that the
   last isn't judged within 0.3 % of the curve, where the two formulas may differ.
 - The chart, the figures as they're shown, the keys and the forms are tested. So is putting each
-  verdict on the screen, at the right step.
+  verdict on the screen, at the right step, and that the dew point and the shares in an explanation
+  agree with it.
 - That a question appears just when it's due, and that saving, opening and quitting then work, is
   tested against a model in which someone else also changes the files. Reopening a chain is tested,
   and so are a power cut, a full disk and a second save during a save.
