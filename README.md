@@ -22,7 +22,7 @@ RA Return air     24.0   50  9.30   12.9  47.8   1500
  1 Mix 100% RA    26.0   53 11.05   15.6  54.3   2000    0.00       0.00
  2 Cool to 12.0   12.0  100  8.73   12.0  34.1   1900  -46.52      19.33 wet
  3 Heat to 17.0   17.0   72  8.73   12.0  39.2   1933  +11.85       0.00
-Wet coil: the air goes below its dew point of 15.56 °C, so water condenses.
+Wet coil: the air goes below its dew point of 15.57 °C, so water condenses.
 Energy kW  125.9 in + 11.85 heating = 90.94 out + 46.52 cooling + 0.27 drain
 Water kg/h 92.22 in = 72.89 out + 19.33 condensed
 h heat  c cool  m mix  ↑↓ select  ←→ nudge  , . fine  [ ] reorder  x delete
