@@ -1,23 +1,7 @@
 # Notes
 
 ## Open questions about the spec
-- **Does "stays above the dew point" mean the air or the coil's surface?** A real coil can be wet
-  while its air leaves above the dew point. We take it to mean the air, so the coil is ideal: all
-  the air reaches the set temperature, and none bypasses it.
-- **What does a mix step mix?** A chain starts with the outdoor air, and each mix step adds a share
-  of the return air. Return air that no step takes is exhausted, and is in no balance.
-- **Where does fog go?** It drains at the step that makes it, and counts as condensed water. It
-  isn't carried on, to evaporate in a later heater.
-- **How finely must fog be judged?** The curve is straight between tenths of a degree, and is read
-  at the mix's temperature rounded down to 0.00001 °C. So a mix within about 0.001 °C of saturation
-  may be judged either way. 0.1 L/s at 23 °C and 20 % into 200,000 L/s of saturated air at 24 °C
-  says `fog`, though it clears, and saturated streams 0.1 °C apart may say "No fog". Finer
-  arithmetic would narrow that, or the screen could say "on the curve" in place of either verdict.
-- **Should unsaved changes outlive the program?** A signal, a closed terminal, or Ctrl-C while it's
-  asking whether to quit, loses them. It could write a recovery file, and offer that next time.
-- **Should chains be reached through links?** The limits in package.stet refuse a link that leads
-  out of the working folder or the chains' folder, even as `--folder`, so give the real path. A link
-  within the folder opens, but can't be saved over. Looser limits would also trust a planted link.
+None.
 
 ## Rules that must always hold
 1. Cooling that stays at or above the dew point leaves the moisture alone, and cooling below it
@@ -29,15 +13,35 @@
 5. Streams mix by their mass of dry air, and a chain never uses more return air than there is.
 6. A saved chain reopens just as it was, and no key overwrites another chain or discards unsaved
    changes without a question.
+7. A mixing box delivers the airflow that was set, to 0.1 L/s, with at least the outdoor share that
+   was set. A chain has one box at most, and no mix before it.
 
 ## Other rules that a user would notice
+- The coil is ideal, so "above the dew point" is about the air, and not the coil's surface.
+- A mix adds a share of the return air. Return air that no step takes is exhausted, and is in no
+  balance.
+- Fog drains at the step that makes it, and counts as condensed water. A mix within about 0.001 °C
+  of saturation may be judged either way.
 - An airflow is from 0 to 200,000 L/s, at the inlet's own conditions. The outdoor airflow can't be
   0, since the chain starts with it, so enter 0.1 for full recirculation.
 - Values are typed to a tenth, with a point and not a comma. One that's out of range is refused,
   while a nudge stops at the end of the range.
 - A new heater or coil starts 5 °C from the air that reaches it, to a whole degree. A new mix takes
-  the share of return air that the others leave.
-- Mixes get their shares in order. Once they've asked for 100 %, a later one gets no return air.
+  the share of return air that the box and the other mixes leave, rounded down to a tenth.
+- Mixes get their shares in order, each of the whole return air, from what the box leaves. Once
+  that's gone, a later one gets no return air.
+- A box has an airflow from 10 to 100,000 L/s, which is that of the air leaving it, an outdoor share
+  from 1 to 100 % by dry air mass, and a target from -50 to 60 °C or `off`. A new one has 2,000 L/s,
+  25 % and no target. Nudges move its target if it has one, and otherwise the share that was set.
+- With a target, a box takes the share from the set one to 100 % whose air leaves nearest to it,
+  and the lowest of those that are equally near. If there's too little return air for its share,
+  it's short, and takes the lowest higher one for which there's enough. Its label has that share.
+- A box's last column says `fog` or `frost`, else `short`, else `limit` if it misses its target by
+  more than 0.1 °C, and never `idle`. Its explanation says all that apply.
+- A box decides the outdoor airflow, which the heaters and coils before it work on too. The typed
+  one is kept, and applies again without the box.
+- A key that would add a second box, or put a mix before the box, changes nothing. It says why until
+  the next key. A file that has either isn't opened.
 - A run of nudges to one row is undone at once. Opening a chain clears the undo history.
 - Any condensed water shows as at least `<0.01`, and a dew point that's off the curve as `≤-50`.
 - A coil's explanation rounds the dew point up to 0.01 °C, so the coil is wet just when it's set
@@ -46,6 +50,8 @@
 - Saving again under the chain's own name asks only if something else has changed the file.
 - A chain's name has no slash or backslash, and doesn't start with a dot. A file that has an unknown
   field or a value out of range isn't opened.
+- A link that leads out of the working folder or the chains' folder is refused, even as `--folder`.
+  A link within the folder opens, but can't be saved over.
 - The program doesn't start if `--folder` isn't a folder that's there already.
 - Ctrl-C asks about unsaved changes as `q` does. At the question that either asks, it exits with 130
-  and doesn't save.
+  and doesn't save. A signal or a closed terminal loses unsaved changes too, with no recovery file.
