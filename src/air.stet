@@ -68,6 +68,13 @@ pub spec fn is_clear(curve: Curve, air: Air) -> Bool {
   air.vapor <= air.dry * curve.limit(air.temperature)
 }
 
+// A larger stream of the same air.
+pub fn Air.times(self, factor: Int) -> Air {
+  require factor >= 1 and @dry * factor <= max_dry_flow
+
+  Air { ..self, dry: @dry * factor, vapor: @vapor * factor, enthalpy: @enthalpy * factor }
+}
+
 pub fn Air.ratio(self) -> Ratio { Ratio(@vapor / @dry) }
 
 // In kilojoules for each kilogram of dry air.
@@ -125,6 +132,11 @@ pub data Outcome {
   duty: i128 = 0,
   // This drains away as a liquid, at the temperature of the air that leaves.
   condensed: WaterFlow = 0,
+}
+
+// The same outcome, for a larger stream.
+pub fn Outcome.times(self, factor: Int) -> Outcome {
+  Outcome { air: @air.times(factor), duty: @duty * factor, condensed: @condensed * factor }
 }
 
 // The energy that goes down the drain with the condensed water.

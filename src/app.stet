@@ -1,6 +1,9 @@
 // The state of the interface, and what the technician can do to it. There are no ports here.
 import ./chain { Chain }
-import ./plan { Amount, Celsius, Percent, Plan, Step, nearest_celsius, nearest_percent }
+import ./plan {
+  Amount, Celsius, MixingBox, Percent, Plan, Step, nearest_celsius, nearest_outdoor_percent,
+  nearest_percent,
+}
 import ./saturation { degree }
 import ./shelf { Name }
 
@@ -152,6 +155,7 @@ pub fn App.nudge(edit self, nudge: Nudge) {
       :heat(target) => :heat(nudged(target, nudge))
       :cool(target) => :cool(nudged(target, nudge))
       :mix(share) => :mix(nearest_percent(share + nudge.percent))
+      :box(box) => :box(nudged_box(box, nudge))
     }
   }
 
@@ -159,3 +163,7 @@ pub fn App.nudge(edit self, nudge: Nudge) {
 }
 
 fn nudged(celsius: Celsius, nudge: Nudge) -> Celsius { nearest_celsius(celsius + nudge.celsius) }
+
+fn nudged_box(box: MixingBox, nudge: Nudge) -> MixingBox {
+  MixingBox { ..box, outdoor_percent: nearest_outdoor_percent(box.outdoor_percent + nudge.percent) }
+}

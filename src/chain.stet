@@ -1,6 +1,10 @@
 // Follows the outdoor air through a plan's steps.
+part mixing_box
+
 import ./air { Air, Outcome, balances, is_clear, is_saturated, max_dry_flow }
-import ./plan { Celsius, Inlet, Percent, Plan, Step, nearest_percent, to_float }
+import ./plan {
+  Amount, BoxAirflow, Celsius, Inlet, MixingBox, Percent, Plan, Step, nearest_percent, to_float,
+}
 import ./saturation { Curve, Ratio, Temperature, degree }
 
 // Each inlet may bring half of the largest stream. The largest airflow brings about a third.
@@ -61,8 +65,16 @@ pub fn Source.draw(self, dry: air.DryFlow) -> Air { Air.new(dry, i128(dry) * @ra
 // The dry air in a share of the flow.
 pub fn Source.share(self, percent: Percent) -> InletFlow { @dry * percent.units / 1000 }
 
-// One step's part of the chain. `added` is the return air that a mix step got, if it got any.
-pub data Leg { step: Step, entering: Air, added: Air? = none, outcome: Outcome }
+// One step's part of the chain.
+pub data Leg {
+  step: Step,
+  entering: Air,
+  // The return air that a mix or a box got, if it got any.
+  added: Air? = none,
+  outcome: Outcome,
+  // The outdoor share that a box would have taken, if it had too little return air for that.
+  short_of: Amount? = none,
+}
 
 pub fn Leg.added_dry(self) -> Int {
   if @added is some(added) { added.dry } else { 0 }
@@ -114,7 +126,7 @@ pub spec fn is_sound(curve: Curve, leg: Leg) -> Bool {
       and (leg.outcome.condensed == 0 or after.vapor == after.dry * curve.limit(after.temperature))
       and (leg.outcome.duty < 0) == (after.temperature < before.temperature)
       and leg.outcome.duty <= 0
-    :mix(_) => leg.outcome.duty == 0
+    :mix(_) | :box(_) => leg.outcome.duty == 0
       and (leg.outcome.condensed > 0) == blends_beyond_saturation(curve, leg)
       and (leg.outcome.condensed == 0 or is_saturated(curve, after))
       and if leg.added is some(added) {
@@ -144,7 +156,9 @@ pub type Chain {
   pub readonly legs: List<Leg>,
   // The air that leaves the last step.
   pub readonly supply: Air,
-  // The share of the return air that the mixes have taken.
+  // The dry air of the return that the box leaves for the mixes, or all of it if there's no box.
+  pub readonly spare: InletFlow,
+  // The share of the return air that the mixes have asked for, up to 100 %.
   taken: Percent = 0,
 }
   claim is_clear(@curve, @outdoor) and is_clear(@curve, @supply)
@@ -203,13 +217,24 @@ pub fn Chain.new(plan: Plan) -> Chain {
 
   curve = Curve.new(saturation.pressure_at(to_float(plan.altitude_meters)))
   source = Source.new(curve, plan.outdoor)
-  outdoor = source.draw(source.dry)
   return_air = Source.new(curve, plan.return_air)
   proof no_flow_is_faint(curve, return_air, plan.return_air)
-  var chain = Chain { curve, outdoor, return_air, legs: [], supply: outdoor }
-  for step in plan.steps { chain.add(step) }
+
+  // The box is worked out first, since it decides how much outdoor air the chain starts with.
+  box_leg = box_leg_of(curve, plan.steps, source, return_air)
+  outdoor = source.draw(box_leg?.entering.dry else source.dry)
+  spare = return_air.dry - (box_leg?.added_dry() else 0)
+  var chain = Chain { curve, outdoor, return_air, legs: [], supply: outdoor, spare }
+  for step in plan.steps {
+    if step is :box(_) and box_leg is some(leg) { chain.add_box(leg) } else { chain.add(step) }
+  }
 
   chain
+}
+
+fn Chain.add_box(edit self, take leg: Leg) {
+  @supply = leg.outcome.air
+  @legs.push(leg)
 }
 
 fn Chain.add(edit self, step: Step) {
@@ -218,14 +243,15 @@ fn Chain.add(edit self, step: Step) {
 
   // It's the running total that's rounded. If each share were, those that add up to 100 % could
   // leave a microgram for a later mix, which is enough to fog the air from a wet coil.
+  earlier = min(@return_air.share(@taken), @spare)
   if step is :mix(share) { @taken = nearest_percent(@taken + share) }
-  granted = @return_air.share(@taken) - (@supply.dry - @outdoor.dry)
+  granted = min(@return_air.share(@taken), @spare) - earlier
   leg = follow(@curve, step, @supply, @return_air, granted)
   @supply = leg.outcome.air
   @legs.push(leg)
 }
 
-// `granted` is the dry air that a mix gets from the return.
+// `granted` is the dry air that a mix or a box gets from the return.
 fn follow(curve: Curve, step: Step, entering: Air, return_air: Source, granted: InletFlow) -> Leg {
   proved require is_clear(curve, entering)
   proved require return_air.ratio <= curve.limit(return_air.temperature)
@@ -233,7 +259,7 @@ fn follow(curve: Curve, step: Step, entering: Air, return_air: Source, granted: 
   claim result.step == step and result.entering == entering
   claim is_sound(curve, result)
   claim if result.added is some(added) { is_from(return_air, added) }
-  claim result.added_dry() == if step is :mix(_) { granted } else { 0 }
+  claim result.added_dry() == if step is :mix(_) | :box(_) { granted } else { 0 }
 
   match step {
     :heat(target) => {
@@ -242,7 +268,7 @@ fn follow(curve: Curve, step: Step, entering: Air, return_air: Source, granted: 
       Leg { step, entering, outcome }
     }
     :cool(target) => Leg { step, entering, outcome: entering.cool(curve, temperature_of(target)) }
-    :mix(_) => {
+    :mix(_) | :box(_) => {
       if granted == 0 {
         return Leg { step, entering, outcome: Outcome { air: entering } }
       }

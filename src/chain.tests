@@ -68,6 +68,17 @@ test "every corner of the ranges can be worked out" {
   expect chain.supply.temperature == -50 * degree
 }
 
+test "a box delivers its airflow at every corner of the ranges" {
+  altitude_meters: Meters = each(-500, 5000)
+  outdoor = inlet(each(-50, 60), each(0, 100), 0.1)
+  return_air = inlet(each(-50, 60), each(0, 100), each(0.1, 200_000))
+  box = MixingBox { liters_a_second: each(10, 100_000), outdoor_percent: each(1, 50) }
+  chain = Chain.new(Plan { altitude_meters, outdoor, return_air, steps: [:box(box), :mix(100)] })
+  delivered = chain.legs[0].outcome.air.liters_a_second(chain.curve)
+  expect (delivered - to_float(box.liters_a_second)).abs() < 0.01
+  expect chain.supply.dry == chain.outdoor.dry + chain.return_air.dry
+}
+
 // By hand, 2.319 kg/s brings in 125.88 kW. The coil leaves 79.08 kW in it, and drains 0.27 kW.
 test "the balance keeps heating and cooling apart" {
   balance = summer([:mix(100), :cool(12), :heat(17)]).balance()

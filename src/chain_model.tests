@@ -2,7 +2,7 @@
 // a technician would. It has another formula for saturation (Buck's), and calls none of the code's.
 import ./air { Air, kilograms_an_hour, kilowatts }
 import ./chain { Chain, Leg }
-import ./plan { Amount, Inlet, Plan, Step }
+import ./plan { Amount, Inlet, MixingBox, Plan, Step }
 
 data State { kilograms: F64, celsius: F64, ratio: F64 }
 
@@ -39,12 +39,17 @@ fn wet_enthalpy(pascals: F64, t: F64, water: F64) -> F64 {
   enthalpy(t, vapor) + (water - vapor) * 4.186 * t
 }
 
+// The kilograms of dry air in a cubic meter.
+fn density(pascals: F64, celsius: F64, ratio: F64) -> F64 {
+  dry_pascals = pascals * 0.622 / (0.622 + ratio)
+  dry_pascals / (287.05 * (celsius + 273.15))
+}
+
 fn state_of(pascals: F64, inlet: Inlet) -> State {
   celsius = number(inlet.celsius)
   ratio = ratio_at(pascals, celsius, number(inlet.relative_humidity) / 100.0)
-  dry_pascals = pascals * 0.622 / (0.622 + ratio)
-  density = dry_pascals / (287.05 * (celsius + 273.15))
-  State { kilograms: density * number(inlet.liters_a_second) / 1000.0, celsius, ratio }
+  kilograms = density(pascals, celsius, ratio) * number(inlet.liters_a_second) / 1000.0
+  State { kilograms, celsius, ratio }
 }
 
 fn State.heat(self, target: F64) -> Stage {
@@ -85,19 +90,59 @@ fn State.mix(self, pascals: F64, other: State) -> Stage {
   }
 }
 
-fn model(plan: Plan) -> Model {
-  pascals = 101_325.0 * (1.0 - 0.0065 * number(plan.altitude_meters) / 288.15).pow(5.25588)
-  outdoor = state_of(pascals, plan.outdoor)
+fn pascals_at(plan: Plan) -> F64 {
+  101_325.0 * (1.0 - 0.0065 * number(plan.altitude_meters) / 288.15).pow(5.25588)
+}
+
+// What a box would do at some share. Its dry air is in kilograms a second.
+data Trial { outdoor: F64, returned: F64, celsius: F64 }
+
+fn trial(plan: Plan, tenths: Int) -> Trial {
+  pascals = pascals_at(plan)
+  share = F64(tenths) / 1000.0
+  return_air = State { ..state_of(pascals, plan.return_air), kilograms: 1.0 - share }
+  var state = State { ..state_of(pascals, plan.outdoor), kilograms: share }
+  for step in plan.steps {
+    match step {
+      :heat(target) => state = state.heat(number(target)).state
+      :cool(target) => state = state.cool(pascals, number(target)).state
+      :mix(_) => break
+      :box(box) => {
+        mixed = state.mix(pascals, return_air).state
+        kilograms =
+          density(pascals, mixed.celsius, mixed.ratio) * number(box.liters_a_second) / 1000.0
+        return Trial {
+          outdoor: kilograms * share,
+          returned: kilograms * (1.0 - share),
+          celsius: mixed.celsius,
+        }
+      }
+    }
+  }
+
+  panic("the plan has no box")
+}
+
+// A box's share is given, since the two formulas may put it a step apart. It's judged on its own.
+fn model(plan: Plan, box_share: Int? = none) -> Model {
+  pascals = pascals_at(plan)
+  var outdoor = state_of(pascals, plan.outdoor), boxed = 0.0
+  if box_share is some(tenths) {
+    Trial { outdoor: kilograms, returned, .. } = trial(plan, tenths)
+    (outdoor.kilograms, boxed) = (kilograms, returned)
+  }
+
   return_air = state_of(pascals, plan.return_air)
   var state = outdoor, stages = List<Stage>(), percent_left: Amount = 100
   for step in plan.steps {
     stage = match step {
       :heat(target) => state.heat(number(target))
       :cool(target) => state.cool(pascals, number(target))
+      :box(_) => state.mix(pascals, State { ..return_air, kilograms: boxed })
       :mix(share) => {
-        percent = min(share, percent_left)
-        percent_left -= percent
-        kilograms = return_air.kilograms * number(percent) / 100.0
+        left = max(return_air.kilograms * number(percent_left) / 100.0 - boxed, 0.0)
+        percent_left -= min(share, percent_left)
+        kilograms = min(return_air.kilograms * number(share) / 100.0, left)
         state.mix(pascals, State { ..return_air, kilograms })
       }
     }
@@ -150,9 +195,28 @@ fn expect_same_step(leg: Leg, stage: Stage, rounding: F64) {
   expect_same_water(outcome.condensed, stage.condensed, stage.state, water_in, rounding)
 }
 
+// There's enough return air for the share in use, and for none between it and the one wanted.
+fn expect_right_share(plan: Plan, box: MixingBox, leg: Leg) {
+  share = leg.outdoor_percent().units
+  wanted = leg.short_of?.units else share
+  expect wanted == box.outdoor_percent.units and (wanted < share) == (leg.short_of is not none)
+
+  available = state_of(pascals_at(plan), plan.return_air).kilograms
+  expect trial(plan, share).returned <= available * 1.0005
+  if wanted < share { expect trial(plan, share - 1).returned > available * 0.9995 }
+}
+
 fn expect_agreement(plan: Plan) {
   chain = Chain.new(plan)
-  Model { outdoor, return_air, stages } = model(plan)
+  var box_share: Int? = none
+  for leg in chain.legs {
+    :box(box) = leg.step else continue
+    box_share = leg.outdoor_percent().units
+    expect_right_share(plan, box, leg)
+    expect (leg.outcome.air.liters_a_second(chain.curve) - number(box.liters_a_second)).abs() < 0.01
+  }
+
+  Model { outdoor, return_air, stages } = model(plan, box_share)
   expect_same_air(chain.outdoor, outdoor, rounding_in(outdoor, 1))
   if return_air.kilograms == 0.0 {
     expect chain.return_air.dry == 0
@@ -180,6 +244,14 @@ fn expect_agreement(plan: Plan) {
 }
 
 test "a chain agrees with the plain model" (plan: Plan) { expect_agreement(plan) }
+
+test "a chain with a box agrees with the plain model" (base: Plan, box: MixingBox) {
+  others = base.steps.filter(step => step is not :box(_))
+  at = others.find_where(step => step is :mix(_)) else others.size / 2
+  var steps = others
+  steps.insert(at, :box(box))
+  expect_agreement(Plan { ..base, steps })
+}
 
 test "small shares of the smallest airflow aren't lost to rounding" {
   expect_agreement(Plan {

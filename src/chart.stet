@@ -190,7 +190,7 @@ pub fn color_of(chain: Chain, row: Row) -> tui.Color {
   match chain.legs[index].step {
     :heat(_) => :red
     :cool(_) => :cyan
-    :mix(_) => :green
+    :mix(_) | :box(_) => :green
   }
 }
 

@@ -1,7 +1,7 @@
 // Typing exact values for a row, or for the site. A value that's left blank stays as it was.
 import ./app { Row }
 import ./figures { entered }
-import ./plan { Amount, Inlet, Plan }
+import ./plan { Amount, Inlet, MixingBox, Plan }
 
 pub table Field   | title: Str          | unit: Str | low: Amount | high: Amount {
   temperature     | "Temperature"       | "°C"      | -50         | 60
@@ -11,6 +11,8 @@ pub table Field   | title: Str          | unit: Str | low: Amount | high: Amount
   heat_target     | "Heat to"           | "°C"      | -50         | 60
   cool_target     | "Cool to"           | "°C"      | -50         | 60
   share           | "Share of return"   | "%"       | 0           | 100
+  box_airflow     | "Airflow"           | "L/s"     | 10          | 100_000
+  outdoor_share   | "Outdoor share"     | "%"       | 1           | 100
   altitude        | "Altitude"          | "m"       | -500        | 5000
 }
 
@@ -41,6 +43,10 @@ pub fn Form.new(plan: Plan, subject: Subject) -> Form {
       :heat(current) => [Entry { field: :heat_target, current }]
       :cool(current) => [Entry { field: :cool_target, current }]
       :mix(current) => [Entry { field: :share, current }]
+      :box(box) => [
+        Entry { field: :box_airflow, current: box.liters_a_second },
+        Entry { field: :outdoor_share, current: box.outdoor_percent },
+      ]
     }
   }
 
@@ -78,6 +84,7 @@ pub fn Form.applied_to(self, take plan: Plan) -> Plan {
       :heat(_) => :heat(values[0])
       :cool(_) => :cool(values[0])
       :mix(_) => :mix(values[0])
+      :box(_) => :box(MixingBox { liters_a_second: values[0], outdoor_percent: values[1] })
     }
   }
 

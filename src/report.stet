@@ -45,7 +45,7 @@ spec fn must_condense(curve: Curve, leg: Leg) -> Bool {
   match leg.step {
     :heat(_) => false
     :cool(target) => temperature_of(target) < leg.entering.dew_point(curve)
-    :mix(_) => blends_beyond_saturation(curve, leg)
+    :mix(_) | :box(_) => blends_beyond_saturation(curve, leg)
   }
 }
 
@@ -59,7 +59,7 @@ spec fn is_true_remark(curve: Curve, leg: Leg, word: Str) -> Bool {
   freezes = leg.outcome.air.temperature < 0
   (word == "dry") == cools_without_condensing(curve, leg)
     and (word == "wet") == (condenses and not freezes and leg.step is :cool(_))
-    and (word == "fog") == (condenses and not freezes and leg.step is :mix(_))
+    and (word == "fog") == (condenses and not freezes and leg.step is :mix(_) | :box(_))
     and (word == "frost") == (condenses and freezes)
     and (word != "idle" or leg.outcome.air == leg.entering)
 }
@@ -68,7 +68,7 @@ spec fn is_true_explanation(curve: Curve, leg: Leg, sentence: Str) -> Bool {
   condenses = must_condense(curve, leg)
   sentence.starts_with("Dry coil") == cools_without_condensing(curve, leg)
     and sentence.starts_with("Wet coil") == (condenses and leg.step is :cool(_))
-    and sentence.starts_with("Fog") == (condenses and leg.step is :mix(_))
+    and sentence.starts_with("Fog") == (condenses and leg.step is :mix(_) | :box(_))
     and not (sentence.starts_with("No fog") and condenses)
 }
 
@@ -114,6 +114,7 @@ fn description(chain: Chain, row: Row) -> Text {
       :heat(target) => "Heat to {target}"
       :cool(target) => "Cool to {target}"
       :mix(share) => "Mix {entered(share)}% RA"
+      :box(_) => "Box {entered(chain.legs[index].outdoor_percent())}% OA"
     }
   }
 }
@@ -131,7 +132,8 @@ fn remark(chain: Chain, leg: Leg) -> Text {
   is_wet = leg.outcome.condensed > 0
   if is_wet and leg.outcome.air.temperature < 0 { return "frost" }
   match leg.step {
-    :mix(_) if is_wet => "fog"
+    :mix(_) | :box(_) if is_wet => "fog"
+    :box(_) => if leg.short_of is none { "" } else { "short" }
     :mix(share) if is_short(chain, leg, share) => "short"
     _ if leg.outcome.air == leg.entering => "idle"
     :cool(_) => if is_wet { "wet" } else { "dry" }
@@ -171,6 +173,7 @@ fn step_explanation(chain: Chain, leg: Leg) -> Text {
   is_wet = leg.outcome.condensed > 0
   match leg.step {
     :mix(share) => mix_explanation(chain, leg, share)
+    :box(_) => box_explanation(chain, leg)
     _ if leg.outcome.duty == 0 =>
       "Idle, since the air arrives at {celsius(leg.entering.temperature)} °C."
     :heat(_) => "Heating leaves the moisture unchanged."
@@ -197,6 +200,24 @@ fn mix_explanation(chain: Chain, leg: Leg, share: Percent) -> Text {
 
   added = percent_of(leg.added_dry(), leg.outcome.air.dry)
   "No fog. By dry air mass, the return air added here is {added} of the mix."
+}
+
+fn box_explanation(chain: Chain, leg: Leg) -> Text {
+  fog = if leg.outcome.condensed > 0 { "Fog condenses." } else { "No fog." }
+  outdoor = liters(chain.outdoor.liters_a_second(chain.curve))
+  returned = liters(leg.added?.liters_a_second(chain.curve) else 0.0)
+  shortage = if leg.short_of is some(share) {
+    " It's short of the return air for {entered(share)} %."
+  } else {
+    ""
+  }
+
+  "{fog} It draws {outdoor} of outdoor air and {returned} of return air.{shortage}"
+}
+
+// As in the table, but to a tenth if it's small, since a box may draw as little as 0.1 L/s.
+fn liters(airflow: F64) -> Text {
+  "{fixed(airflow, if airflow < 10.0 { 1 } else { 0 }).without_trailing_zeros()} L/s"
 }
 
 fn is_short(chain: Chain, leg: Leg, share: Percent) -> Bool {

@@ -38,6 +38,25 @@ test "a file that's damaged or out of range is refused" {
   expect here().open("a") fails json.Error { .. }
 }
 
+const box_json = `{"box":{"liters_a_second":2000.0,"outdoor_percent":25.0}}`
+
+fn open_with_steps(steps: Str) -> Plan {
+  Fs.files["a.air.json"] = cooled_json.replace(`{"mix":100.0},{"cool":12.5}`, steps).into_bytes()
+  here().open("a")
+}
+
+test "a file opens only if it has one box at most, in range, with no mix before it" {
+  expect open_with_steps(`{"heat":5},` + box_json + `,{"mix":10}`).steps.size == 3
+  refused: List<Text> = [
+    box_json + `,{"heat":5},` + box_json,
+    `{"mix":0},{"heat":5},` + box_json,
+    box_json.replace("2000.0", "9.9"),
+    box_json.replace("25.0", "0.9"),
+  ]
+
+  expect open_with_steps(each(refused)) fails json.Error { .. }
+}
+
 test "only chains are listed" {
   for file in ["b.air.json", "a.air.json", "notes.json", ".air.json"] { Fs.files[file] = [] }
   expect here().names() == ["a", "b"]
