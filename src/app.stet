@@ -1,8 +1,8 @@
 // The state of the interface, and what the technician can do to it. There are no ports here.
 import ./chain { Chain }
 import ./plan {
-  Amount, Celsius, MixingBox, Percent, Plan, Step, nearest_celsius, nearest_outdoor_percent,
-  nearest_percent,
+  Amount, Celsius, MixingBox, Percent, Plan, Step, is_in_order, nearest_celsius,
+  nearest_outdoor_percent, nearest_percent,
 }
 import ./saturation { degree }
 import ./shelf { Name }
@@ -19,7 +19,7 @@ pub fn row_at(position: Size) -> Row {
   }
 }
 
-pub type StepKind = heat | cool | mix
+pub type StepKind = heat | cool | mix | box
 pub type Direction = earlier | later
 
 pub table Nudge | celsius: Amount | percent: Amount {
@@ -27,6 +27,12 @@ pub table Nudge | celsius: Amount | percent: Amount {
   up            | 0.5             | 5
   slightly_down | -0.1            | -1
   slightly_up   | 0.1             | 1
+}
+
+// Why a step can't be added or moved.
+pub table Refusal | reason: Str {
+  second_box      | "A chain has one box at most, and this one has its box already."
+  mix_before_box  | "A mix can't come before the box, which decides how much air reaches it."
 }
 
 // A new heater or coil starts this many degrees from the air that reaches it.
@@ -107,12 +113,21 @@ pub fn App.set_values(edit self, take plan: Plan) {
   @change(plan, @selected)
 }
 
+// Fails, and changes nothing, if these steps are in an order that a plan can't have.
+fn App.set_steps(edit self, take steps: List<Step>, selected_step: Size) {
+  require selected_step < steps.size
+
+  if steps.count(step => step is :box(_)) > 1 { fail Refusal.second_box }
+  if not is_in_order(steps) { fail Refusal.mix_before_box }
+  @change(Plan { ..@plan, steps }, selected_step + inlet_count)
+}
+
 // Adds a step after the selected row, and selects it.
 pub fn App.add_step(edit self, kind: StepKind) {
   index = if @selected_row() is :step(before) { before + 1 } else { 0 }
   var steps = copy @plan.steps
   steps.insert(index, suggested_step(kind, @plan, index))
-  @change(Plan { ..@plan, steps }, index + inlet_count)
+  @set_steps(steps, index)
 }
 
 // A new step should show on the chart at once. A mix takes the return air that no other step does.
@@ -124,6 +139,7 @@ fn suggested_step(kind: StepKind, plan: Plan, index: Size) -> Step {
     :heat => :heat(nearest_celsius(Amount.units((whole_degrees + first_change) * 10)))
     :cool => :cool(nearest_celsius(Amount.units((whole_degrees - first_change) * 10)))
     :mix => :mix(nearest_percent(100 - Amount.units(taken)))
+    :box => :box(MixingBox { liters_a_second: 2000, outdoor_percent: 25 })
   }
 }
 
@@ -142,7 +158,7 @@ pub fn App.move_step(edit self, direction: Direction) {
   if not 0 <= other < @plan.steps.size { return }
   var steps = copy @plan.steps
   steps.swap(index, other)
-  @change(Plan { ..@plan, steps }, other + inlet_count)
+  @set_steps(steps, other)
 }
 
 // Changes a step's target or share, or an inlet's temperature. It stops at the end of the range.

@@ -42,6 +42,11 @@ pub const topics: List<Topic> = [
       + "real fog may be carried downstream.",
   },
   Topic {
+    title: "Box",
+    text: "Its outdoor share is of dry air mass, not a blade position. Its airflow is that of the "
+      + "air leaving it, whatever the share.",
+  },
+  Topic {
     title: "Frost",
     text: "Below 0 °C, RH and dew point are over ice. Most sensors give RH over water, which "
       + "reads lower. Frost is counted as liquid, so its heat of freezing (13 % more latent "

@@ -1,4 +1,4 @@
-import ./plan { Inlet, Plan, Step }
+import ./plan { Inlet, MixingBox, Plan, Step }
 
 fn picture(plan: Plan, size: (Int, Int), selected: Row = :outdoor) -> Frame {
   var frame = Frame.new(size)
@@ -72,6 +72,15 @@ test "each kind of step has its color, and the selected one's label stands out" 
 
   expect runs.filter(run => run.style.reverse).map(run => run.text) == ["2"]
   expect frame.text().count("●") == 5
+}
+
+test "a box is drawn as a mix of the same two streams is" {
+  outdoor = Inlet { celsius: -10, relative_humidity: 90, liters_a_second: 1000 }
+  return_air = Inlet { celsius: 28, relative_humidity: 70, liters_a_second: 1000 }
+  mixed = Plan { altitude_meters: 0, outdoor, return_air, steps: [:mix(100)] }
+  box = MixingBox { liters_a_second: 1000, outdoor_percent: 53.9 }
+  expect picture(Plan { ..mixed, steps: [:box(box)] }, (80, 14)).runs()
+    == picture(mixed, (80, 14)).runs()
 }
 
 test "rows with the same air share a label" {

@@ -25,7 +25,7 @@ pub data OpenPrompt { names: List<Name>, selected: Size = 0, problem: Text = "" 
 pub type Departure = quit | open(Name, Plan)
 
 const hint = Style { dim: true }
-const alert = Style { color: :red, bold: true }
+pub const alert = Style { color: :red, bold: true }
 
 pub fn show(edit dialog: Dialog, edit app: App, shelf: Shelf) {
   next = match edit dialog {

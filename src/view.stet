@@ -1,7 +1,7 @@
 // What the screen shows, and what each key does.
 import extra/term_ui as ui
 import extra/tui { Run, Style }
-import ./app { App, row_at }
+import ./app { App, Refusal, row_at }
 import ./assumptions
 import ./chain { Chain }
 import ./chart
@@ -28,6 +28,8 @@ pub data Screen {
   dialog: Dialog = :closed,
   // Gives the chart all the room but the selected row's.
   is_zoomed: Bool = false,
+  // Why the last key changed nothing.
+  refusal: Refusal? = none,
 }
 
 // This runs again after every key, so it changes the state only inside a handler.
@@ -59,10 +61,17 @@ pub fn show(edit screen: Screen, shelf: Shelf) {
       balances(chain)
     }
 
+    if screen.refusal is some(refusal) { ui.text(refusal.reason, style: dialogs.alert) }
     key_lines()
   })
 
-  editing_keys(edit app)
+  // A refusal is shown until the next key, which then does what it usually does.
+  ui.intercept_keys(_ => {
+    screen.refusal = none
+    false
+  })
+
+  editing_keys(edit app) catch refusal { screen.refusal = refusal }
   if ui.is_pressed(:enter) {
     screen.dialog = :form(Form.new(app.plan, :row(app.selected_row())))
   }
@@ -92,6 +101,7 @@ fn editing_keys(edit app: App) {
   if is_typed('h') { app.add_step(:heat) }
   if is_typed('c') { app.add_step(:cool) }
   if is_typed('m') { app.add_step(:mix) }
+  if is_typed('b') { app.add_step(:box) }
   if is_typed('x') or ui.is_pressed(:delete) { app.remove_step() }
   if is_typed('[') { app.move_step(:earlier) }
   if is_typed(']') { app.move_step(:later) }
@@ -108,10 +118,11 @@ fn key_lines() {
     ("h", "heat"),
     ("c", "cool"),
     ("m", "mix"),
+    ("b", "box"),
     ("↑↓", "select"),
     ("←→", "nudge"),
     (", .", "fine"),
-    ("[ ]", "reorder"),
+    ("[ ]", "move"),
     ("x", "delete"),
   ])
   key_line([

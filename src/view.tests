@@ -1,6 +1,6 @@
 // A Session runs the view with no terminal.
 import system { FakeDisk }
-import ./plan { Inlet, Plan, Step }
+import ./plan { Inlet, MixingBox, Plan, Step }
 
 with Fs, Disk, FileInfo, FileControl = FakeDisk.new()
 
@@ -93,7 +93,7 @@ test "undo takes back an edit, or a run of nudges to one row" {
   expect steps_after("mc{left}{up}{left}u") == steps_after("mc{left}")
 }
 
-const editing_choices = ["h", "c", "m", "x", "[", "]", ",", ".", "u", up, down, left, right]
+const editing_choices = ["h", "c", "m", "b", "x", "[", "]", ",", ".", "u", up, down, left, right]
 
 test "any edits can all be undone" (choices: List<u8>) {
   keys = choices.first_items(40).map(choice => editing_choices[choice % editing_choices.size])
@@ -132,6 +132,70 @@ test "Esc drops what was typed, and letters in a form aren't commands" {
   expect screen.app.plan == Plan.new() and screen.dialog is :closed
 }
 
+const new_box = MixingBox { liters_a_second: 2000, outdoor_percent: 25 }
+
+fn box_after(keys: Str) -> MixingBox {
+  :box(box) = steps_after(keys)[0] else panic("the first step isn't a box")
+  box
+}
+
+test "b adds a box, which is moved, deleted and undone like any step" {
+  expect steps_after("b") == [:box(new_box)]
+  expect steps_after("hb[") == [:box(new_box), :heat(37)]
+  expect steps_after("m{up}b") == [:box(new_box), :mix(100)]
+  expect steps_after("bxu") == steps_after("b") and steps_after("bu").is_empty()
+}
+
+test "the typed outdoor airflow applies again once the box is deleted" {
+  expect selected_words(frame_after(Plan.new(), "b{up}{up}")).ends_with(" 514")
+  expect selected_words(frame_after(Plan.new(), "bx{up}")).ends_with(" 500")
+  expect app_after("b{up}{up}\r\r\r\r").plan.outdoor.liters_a_second == 500
+}
+
+test "nudges move a box's share, and stop at the end of its range" {
+  expect box_after("b{right}") == MixingBox { ..new_box, outdoor_percent: 30 }
+  expect box_after("b{left},,.").outdoor_percent == 19
+  expect box_after("b{left.repeat(9)}").outdoor_percent == 1
+  expect box_after("b{right.repeat(19)}").outdoor_percent == 100
+}
+
+test "Enter types a box's values, and refuses those out of range" {
+  expect box_after("b\r1234.5\r33.3\r")
+    == MixingBox { liters_a_second: 1234.5, outdoor_percent: 33.3 }
+  (keys, range) = each(("9.9\r", "from 10 to 100000 L/s"), ("\r0\r", "from 1 to 100 %"))
+  (screen, frame) = after(Plan.new(), "b\r{keys}")
+  expect screen.app.plan.steps == [:box(new_box)] and frame.text().contains(range)
+}
+
+test "a key that would add a second box, or put a mix before it, changes nothing and says why" {
+  (before, key, reason) = each(
+    ("bm", "b", "one box at most"),
+    ("bm{up}{up}", "b", "one box at most"),
+    ("bm", "[", "can't come before the box"),
+    ("bm{up}", "]", "can't come before the box"),
+    ("bm{up}{up}", "m", "can't come before the box"),
+    ("bm{up}{up}{up}", "m", "can't come before the box"),
+    ("hb{up}", "m", "can't come before the box"),
+    ("mh", "b", "can't come before the box"),
+  )
+
+  zoom = each("", "z")
+  (screen, frame) = after(Plan.new(), "{zoom}{before}{key}")
+  expect screen.app == app_after(before) and frame.text().contains(reason)
+}
+
+test "a refusal is shown until the next key, which isn't lost" {
+  key = each(up, "h", "z", "u")
+  expect frame_after(Plan.new(), "bb{key}").text() == frame_after(Plan.new(), "b{key}").text()
+  expect frame_after(Plan.new(), "bbb").text().contains("one box at most")
+}
+
+test "the key hints show b, and all fit in 80 columns" {
+  expect frame_after(Plan.new(), "")
+    .text()
+    .contains("h heat  c cool  m mix  b box  ↑↓ select  ←→ nudge  , . fine  [ ] move  x delete")
+}
+
 test "the main assumptions are always shown, with the site's pressure" {
   expect frame_after(Plan.new(), "z").text().contains("0 m, 101.3 kPa · ideal coil")
   expect frame_after(Plan.new(), "a1600\r").text().contains("1600 m, 83.5 kPa")
@@ -143,6 +207,7 @@ test "? shows every word of the assumptions and their limits" {
     for word in topic.text.words() { expect shown.contains(word) }
   }
 
+  expect shown.contains("share is of dry air mass, not a blade position")
   expect shown.contains("Esc closes this.")
   expect after(Plan.new(), "?{each(escape, "?", "\r")}").0.dialog is :closed
 }
