@@ -181,5 +181,9 @@ pub fn App.nudge(edit self, nudge: Nudge) {
 fn nudged(celsius: Celsius, nudge: Nudge) -> Celsius { nearest_celsius(celsius + nudge.celsius) }
 
 fn nudged_box(box: MixingBox, nudge: Nudge) -> MixingBox {
+  if box.target_celsius is some(target) {
+    return MixingBox { ..box, target_celsius: nudged(target, nudge) }
+  }
+
   MixingBox { ..box, outdoor_percent: nearest_outdoor_percent(box.outdoor_percent + nudge.percent) }
 }

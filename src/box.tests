@@ -1,15 +1,15 @@
 // The mixing box as a technician reads it: the table's cells and the sentence under it.
 import ./app { Row }
 import ./chain { Chain }
-import ./plan { Amount, Inlet, MixingBox, Plan, Step }
+import ./plan { Amount, Celsius, Inlet, MixingBox, Plan, Step }
 import ./report { Column, cell, explanation }
 
 fn inlet(celsius: Amount, relative_humidity: Amount, liters_a_second: Amount) -> Inlet {
   Inlet { celsius, relative_humidity, liters_a_second }
 }
 
-fn box(liters_a_second: Amount, outdoor_percent: Amount) -> Step {
-  :box(MixingBox { liters_a_second, outdoor_percent })
+fn box(liters_a_second: Amount, outdoor_percent: Amount, target: Celsius? = none) -> Step {
+  :box(MixingBox { liters_a_second, outdoor_percent, target_celsius: target })
 }
 
 fn chain_of(outdoor: Inlet, return_air: Inlet, steps: [Step]) -> Chain {
@@ -73,4 +73,67 @@ test "a mix after a box adds to the airflow, from what the box leaves" {
   short = summer([box(2000, 50), :cool(12), :mix(50)])
   expect summary(short, 2) == " 3 Mix 50% RA|14.5|2400|short"
   expect explanation(short, :step(2)).contains("leave only 34.6 %")
+}
+
+fn aimed_at_13(outdoor: Inlet) -> Chain {
+  chain_of(outdoor, inlet(22, 30, 2000), [box(2000, 20, target: 13)])
+}
+
+test "a box takes the share that meets its target" {
+  chain = aimed_at_13(inlet(5, 80, 500))
+  expect summary(chain, 0) == " 1 Box 53% OA|13.0|2000|"
+  expect explanation(chain, :step(0)).contains("It draws 1030 L/s of outdoor air")
+  expect explanation(chain, :step(0)).ends_with("It meets its target of 13.0 °C.")
+}
+
+test "a box that can't meet its target comes as near as it may, and says so" {
+  (celsius, expected) = each(
+    (180, " 1 Box 100% OA|18.0|2000|limit"),
+    (300, " 1 Box 20% OA|23.6|2000|limit"),
+    (220, " 1 Box 20% OA|22.0|2000|limit"),
+  )
+
+  chain = aimed_at_13(inlet(Amount.units(celsius), 50, 500))
+  expect summary(chain, 0) == expected
+  expect explanation(chain, :step(0)).ends_with("It misses its target of 13.0 °C.")
+}
+
+test "a miss of just 0.1 °C isn't remarked on" {
+  expect summary(aimed_at_13(inlet(13.1, 50, 500)), 0) == " 1 Box 100% OA|13.1|2000|"
+  expect summary(aimed_at_13(inlet(13.2, 50, 500)), 0) == " 1 Box 100% OA|13.2|2000|limit"
+  expect summary(summer([box(2000, 20, target: 32.1)]), 0) == " 1 Box 100% OA|32.0|2000|"
+  expect summary(summer([box(2000, 20, target: 32.2)]), 0) == " 1 Box 100% OA|32.0|2000|limit"
+}
+
+// With no moisture, 22.7 % gives 12.92 °C and 22.8 % gives 12.88 °C.
+test "of two shares that are equally near, a box takes the lower" {
+  chain = chain_of(inlet(-18, 0, 500), inlet(22, 0, 2000), [box(2000, 20, target: 12.9)])
+  expect summary(chain, 0) == " 1 Box 22.7% OA|12.9|2000|"
+}
+
+test "a heater before a box works on just the outdoor air that the box draws" {
+  chain = chain_of(inlet(-20, 80, 500), inlet(22, 30, 2000), [:heat(0), box(2000, 20, target: 13)])
+  expect summary(chain, 1) == " 2 Box 41.1% OA|13.0|2000|"
+  expect cell(chain, :outdoor, :airflow) == "724"
+  expect explanation(chain, :step(1)).contains("724 L/s of outdoor air")
+  expect cells(chain, :step(0), [:airflow, :duty]) == "781|+20.32"
+}
+
+test "a box counts the warming by fog" {
+  chain = chain_of(inlet(-10, 90, 500), inlet(28, 60, 3000), [box(3000, 20, target: 10)])
+  expect summary(chain, 0) == " 1 Box 49.6% OA|10.0|3000|fog"
+  expect cells(chain, :step(0), [:humidity, :condensed]) == "100|3.47"
+}
+
+test "the last column has what matters most, and the explanation has it all" {
+  (return_airflow, word) = each((10_000, "fog"), (2000, "frost"))
+  returned = inlet(28, 70, Amount.units(return_airflow))
+  chain = chain_of(inlet(-10, 90, 500), returned, [box(3000, 20, target: 30)])
+  sentence = explanation(chain, :step(0))
+  expect cell(chain, :step(0), :remark) == word and sentence.starts_with("Fog condenses.")
+  expect sentence.contains("short of the return air for 20 %") and sentence.contains("misses")
+
+  clear = summer([box(2000, 10, target: 26)], return_airflow: 1000)
+  expect cell(clear, :step(0), :remark) == "short"
+  expect explanation(clear, :step(0)).ends_with("for 24.8 %. It misses its target of 26.0 °C.")
 }

@@ -195,11 +195,22 @@ fn expect_same_step(leg: Leg, stage: Stage, rounding: F64) {
   expect_same_water(outcome.condensed, stage.condensed, stage.state, water_in, rounding)
 }
 
-// There's enough return air for the share in use, and for none between it and the one wanted.
+// The share wanted is the one set, or the best for the target. There's enough return air for the
+// share in use, and if that's higher, there isn't for the one below it.
 fn expect_right_share(plan: Plan, box: MixingBox, leg: Leg) {
   share = leg.outdoor_percent().units
   wanted = leg.short_of?.units else share
-  expect wanted == box.outdoor_percent.units and (wanted < share) == (leg.short_of is not none)
+  lowest = box.outdoor_percent.units
+  expect lowest <= wanted and (wanted < share) == (leg.short_of is not none)
+  if box.target_celsius is some(target) {
+    // Its neighbors would show a slip, and the ends a search that went the wrong way.
+    miss = (trial(plan, wanted).celsius - number(target)).abs()
+    for other in [lowest, max(wanted - 1, lowest), min(wanted + 1, 1000), 1000] {
+      expect miss <= (trial(plan, other).celsius - number(target)).abs() + 0.03
+    }
+  } else {
+    expect wanted == lowest
+  }
 
   available = state_of(pascals_at(plan), plan.return_air).kilograms
   expect trial(plan, share).returned <= available * 1.0005

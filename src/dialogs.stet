@@ -58,11 +58,13 @@ fn value_form(edit form: Form, edit app: App) -> Dialog? {
     for index, edit entry in form.entries {
       ui.row(gap: 1, () => {
         ui.label(entry.field.title, width: :fixed(18))
-        if ui.text_input("value {index}", edit entry.typed, placeholder: entered(entry.current)) {
+        placeholder = entry.current.map(entered) else "off"
+        if ui.text_input("value {index}", edit entry.typed, placeholder: placeholder) {
           entered_at = index
         }
 
-        ui.label(entry.field.range(), style: hint, width: :fixed(18))
+        off = if entry.field.can_be_off() { ", off" } else { "" }
+        ui.label("{entry.field.range()}{off}", style: hint, width: :fixed(18))
       })
     }
 
@@ -75,7 +77,7 @@ fn value_form(edit form: Form, edit app: App) -> Dialog? {
 // Enter moves to the next value, and at the last one it applies them all.
 fn submit(edit form: Form, index: Int, edit app: App) -> Dialog? {
   form.problem.clear()
-  if form.entries[index].value() is none { return refuse(edit form, index) }
+  if not form.entries[index].is_valid() { return refuse(edit form, index) }
   if index + 1 < form.entries.size {
     ui.focus("value {index + 1}")
     return none
@@ -87,8 +89,9 @@ fn submit(edit form: Form, index: Int, edit app: App) -> Dialog? {
 }
 
 fn refuse(edit form: Form, index: Int) -> Dialog? {
-  form.problem =
-    "Type a number from {form.entries[index].field.range()}, to one decimal place at most."
+  field = form.entries[index].field
+  off = if field.can_be_off() { ", or off" } else { "" }
+  form.problem = "Type a number from {field.range()}, to one decimal place at most{off}."
   ui.focus("value {index}")
   none
 }

@@ -13,15 +13,26 @@ pub table Field   | title: Str          | unit: Str | low: Amount | high: Amount
   share           | "Share of return"   | "%"       | 0           | 100
   box_airflow     | "Airflow"           | "L/s"     | 10          | 100_000
   outdoor_share   | "Outdoor share"     | "%"       | 1           | 100
+  box_target      | "Target"            | "°C"      | -50         | 60
   altitude        | "Altitude"          | "m"       | -500        | 5000
 }
 
 pub fn Field.range(self) -> Text { "{entered(@low)} to {entered(@high)} {@unit}" }
 
-pub data Entry { field: Field, current: Amount, typed: Text = "" }
+pub fn Field.can_be_off(self) -> Bool { self is :box_target }
 
-// The value, or none if what's typed isn't a number in the field's range.
-pub fn Entry.value(self) -> Amount? {
+// `current` is none for a value that's off.
+pub data Entry { field: Field, current: Amount?, typed: Text = "" }
+
+pub fn Entry.is_valid(self) -> Bool { @is_off() or @value() is not none }
+
+fn Entry.is_off(self) -> Bool {
+  if @typed.is_blank() { return @current is none }
+  @field.can_be_off() and @typed.trim().equals_no_case_ascii("off")
+}
+
+// The value, or none if it's off or what's typed isn't a number in the field's range.
+fn Entry.value(self) -> Amount? {
   if @typed.is_blank() { return @current }
   amount = try Amount.read(@typed.trim())
   if @field.low <= amount <= @field.high { amount } else { none }
@@ -46,6 +57,7 @@ pub fn Form.new(plan: Plan, subject: Subject) -> Form {
       :box(box) => [
         Entry { field: :box_airflow, current: box.liters_a_second },
         Entry { field: :outdoor_share, current: box.outdoor_percent },
+        Entry { field: :box_target, current: box.target_celsius },
       ]
     }
   }
@@ -72,9 +84,10 @@ pub fn Form.title(self) -> Text {
 
 // Returns the plan that the form was opened on, with its values put in.
 pub fn Form.applied_to(self, take plan: Plan) -> Plan {
-  var values = List<Amount>()
-  for index, entry in @entries { values.push(entry.value() else fail Invalid { index }) }
+  if @entries.find_where(entry => not entry.is_valid()) is some(index) { fail Invalid { index } }
 
+  // Only a box's target can be off, and it comes last.
+  values = @entries.filter_map(entry => entry.value())
   var changed = plan
   match @subject {
     :site => changed.altitude_meters = values[0]
@@ -84,7 +97,11 @@ pub fn Form.applied_to(self, take plan: Plan) -> Plan {
       :heat(_) => :heat(values[0])
       :cool(_) => :cool(values[0])
       :mix(_) => :mix(values[0])
-      :box(_) => :box(MixingBox { liters_a_second: values[0], outdoor_percent: values[1] })
+      :box(_) => :box(MixingBox {
+        liters_a_second: values[0],
+        outdoor_percent: values[1],
+        target_celsius: values.get(2),
+      })
     }
   }
 

@@ -19,5 +19,12 @@ test "a plan takes both ends of every field's range, and the form takes nothing 
     form.entries[index].typed = "{end}"
   }
 
-  expect Form.new(form.applied_to(plan), subject).entries.map(entry => entry.current) == ends
+  reopened = Form.new(form.applied_to(plan), subject)
+  expect reopened.entries.filter_map(entry => entry.current) == ends
+}
+
+test "only a box's target can be off" {
+  field = each(Field.all)
+  expect Entry { field, current: 20, typed: each("off", " OFF ") }.is_valid()
+    == (field is :box_target)
 }

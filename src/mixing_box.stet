@@ -51,9 +51,28 @@ fn Leg.times(self, factor: Int) -> Leg {
   }
 }
 
+// How far from a target the air would leave at this share.
+fn Dampers.miss(self, curve: Curve, share: Share, target: Celsius) -> Int {
+  (@sample(curve, share).outcome.air.temperature - temperature_of(target)).abs()
+}
+
+// The share that the box takes if it has enough return air. Every share is tried, since fog bends
+// the line between the two temperatures, and many shares may be equally near.
+fn Dampers.wanted_share(self, curve: Curve) -> Share {
+  lowest: Share = @box.outdoor_percent.units
+  target = @box.target_celsius else return lowest
+  var best = lowest, best_miss = @miss(curve, lowest, target)
+  for share in lowest + 1..all_outdoor + 1 {
+    miss = @miss(curve, share, target)
+    if miss < best_miss { (best, best_miss) = (share, miss) }
+  }
+
+  best
+}
+
 // The box's leg at the share that it takes.
 fn Dampers.leg(self, curve: Curve) -> Leg {
-  wanted: Share = @box.outdoor_percent.units
+  wanted = @wanted_share(curve)
 
   // This ends by 100 %, which needs no return air.
   var share = wanted

@@ -15,8 +15,13 @@ pub type OutdoorPercent = Amount where 1 <= it <= 100
 // The airflow is measured at the inlet's own temperature and humidity.
 pub data Inlet { celsius: Celsius, relative_humidity: Percent, liters_a_second: LitersASecond }
 
-// The airflow is that of the air that leaves the box, and the share is by dry air mass.
-pub data MixingBox { liters_a_second: BoxAirflow, outdoor_percent: OutdoorPercent }
+// The airflow is that of the air that leaves the box, and the share is by dry air mass. With a
+// target, the share is the least that the box may take.
+pub data MixingBox {
+  liters_a_second: BoxAirflow,
+  outdoor_percent: OutdoorPercent,
+  target_celsius: Celsius? = none,
+}
 
 // A heater and a coil have a target, and a mix has its share of the return airflow.
 pub type Step = heat(Celsius) | cool(Celsius) | mix(Percent) | box(MixingBox)

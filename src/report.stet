@@ -5,7 +5,7 @@ import ./chain {
   Chain, Leg, asks_for_too_much, blends_beyond_saturation, is_sound, shortage_shows, temperature_of,
 }
 import ./figures { celsius, compact, entered, fixed, kilograms_an_hour, kilowatts }
-import ./plan { Amount, Percent }
+import ./plan { Amount, Celsius, MixingBox, Percent }
 import ./saturation { Curve, Temperature, coldest, degree }
 
 pub table Column | title: Str   | width: Size {
@@ -133,7 +133,12 @@ fn remark(chain: Chain, leg: Leg) -> Text {
   if is_wet and leg.outcome.air.temperature < 0 { return "frost" }
   match leg.step {
     :mix(_) | :box(_) if is_wet => "fog"
-    :box(_) => if leg.short_of is none { "" } else { "short" }
+    :box(_) if leg.short_of is not none => "short"
+    :box(box) => if box.target_celsius is some(target) and misses(leg, target) {
+      "limit"
+    } else {
+      ""
+    }
     :mix(share) if is_short(chain, leg, share) => "short"
     _ if leg.outcome.air == leg.entering => "idle"
     :cool(_) => if is_wet { "wet" } else { "dry" }
@@ -173,7 +178,7 @@ fn step_explanation(chain: Chain, leg: Leg) -> Text {
   is_wet = leg.outcome.condensed > 0
   match leg.step {
     :mix(share) => mix_explanation(chain, leg, share)
-    :box(_) => box_explanation(chain, leg)
+    :box(box) => box_explanation(chain, leg, box)
     _ if leg.outcome.duty == 0 =>
       "Idle, since the air arrives at {celsius(leg.entering.temperature)} °C."
     :heat(_) => "Heating leaves the moisture unchanged."
@@ -202,7 +207,7 @@ fn mix_explanation(chain: Chain, leg: Leg, share: Percent) -> Text {
   "No fog. By dry air mass, the return air added here is {added} of the mix."
 }
 
-fn box_explanation(chain: Chain, leg: Leg) -> Text {
+fn box_explanation(chain: Chain, leg: Leg, box: MixingBox) -> Text {
   fog = if leg.outcome.condensed > 0 { "Fog condenses." } else { "No fog." }
   outdoor = liters(chain.outdoor.liters_a_second(chain.curve))
   returned = liters(leg.added?.liters_a_second(chain.curve) else 0.0)
@@ -212,7 +217,17 @@ fn box_explanation(chain: Chain, leg: Leg) -> Text {
     ""
   }
 
-  "{fog} It draws {outdoor} of outdoor air and {returned} of return air.{shortage}"
+  aim = match box.target_celsius {
+    some(target) if misses(leg, target) => " It misses its target of {target} °C."
+    some(target) => " It meets its target of {target} °C."
+    none => ""
+  }
+
+  "{fog} It draws {outdoor} of outdoor air and {returned} of return air.{shortage}{aim}"
+}
+
+fn misses(leg: Leg, target: Celsius) -> Bool {
+  (leg.outcome.air.temperature - temperature_of(target)).abs() > degree / 10
 }
 
 // As in the table, but to a tenth if it's small, since a box may draw as little as 0.1 L/s.

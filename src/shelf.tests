@@ -52,6 +52,7 @@ test "a file opens only if it has one box at most, in range, with no mix before 
     `{"mix":0},{"heat":5},` + box_json,
     box_json.replace("2000.0", "9.9"),
     box_json.replace("25.0", "0.9"),
+    box_json.replace("25.0", `25.0,"target_celsius":60.1`),
   ]
 
   expect open_with_steps(each(refused)) fails json.Error { .. }

@@ -160,11 +160,36 @@ test "nudges move a box's share, and stop at the end of its range" {
 }
 
 test "Enter types a box's values, and refuses those out of range" {
-  expect box_after("b\r1234.5\r33.3\r")
+  expect box_after("b\r1234.5\r33.3\r\r")
     == MixingBox { liters_a_second: 1234.5, outdoor_percent: 33.3 }
   (keys, range) = each(("9.9\r", "from 10 to 100000 L/s"), ("\r0\r", "from 1 to 100 %"))
   (screen, frame) = after(Plan.new(), "b\r{keys}")
   expect screen.app.plan.steps == [:box(new_box)] and frame.text().contains(range)
+}
+
+test "a box keeps its target and its least share until off is typed" {
+  cold = Plan {
+    ..Plan.new(),
+    outdoor: Inlet { celsius: 5, relative_humidity: 80, liters_a_second: 500 },
+    return_air: Inlet { celsius: 22, relative_humidity: 30, liters_a_second: 2000 },
+  }
+
+  (screen, frame) = after(cold, "b\r\r20\r13\r\r\r\r\rsroof\r")
+  expect selected_words(frame).starts_with("1 Box 53% OA 13.0")
+  box = MixingBox { liters_a_second: 2000, outdoor_percent: 20, target_celsius: 13 }
+  expect screen.app.plan.steps == [:box(box)] and steps_after("o\r") == [:box(box)]
+  expect selected_words(frame_after(cold, "o\r\r\r\roff\r")).starts_with("1 Box 20% OA")
+}
+
+test "the form shows that a target is off, and says that it can be" {
+  shown = frame_after(Plan.new(), "b\r").text()
+  expect shown.contains("-50 to 60 °C, off") and shown.count("off") == 2
+  expect frame_after(Plan.new(), "b\r\r\rnone\r").text().contains("or off.")
+}
+
+test "nudges move a box's target if it has one" {
+  expect box_after("b\r\r\r13\r{right}{right},") == MixingBox { ..new_box, target_celsius: 13.9 }
+  expect box_after("b\r\r\r-49.8\r{left}") == MixingBox { ..new_box, target_celsius: -50 }
 }
 
 test "a key that would add a second box, or put a mix before it, changes nothing and says why" {
