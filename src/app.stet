@@ -132,15 +132,19 @@ pub fn App.add_step(edit self, kind: StepKind) {
 
 // A new step should show on the chart at once. A mix takes the return air that no other step does.
 fn suggested_step(kind: StepKind, plan: Plan, index: Size) -> Step {
-  entering = Chain.new(Plan { ..plan, steps: plan.steps[..index] }).supply
-  whole_degrees = (entering.temperature + degree / 2).floor_div(degree)
-  taken = plan.steps.sum(step => if step is :mix(share) { share.units } else { 0 })
   match kind {
-    :heat => :heat(nearest_celsius(Amount.units((whole_degrees + first_change) * 10)))
-    :cool => :cool(nearest_celsius(Amount.units((whole_degrees - first_change) * 10)))
-    :mix => :mix(nearest_percent(100 - Amount.units(taken)))
+    :heat => :heat(near_entering(plan, index, first_change))
+    :cool => :cool(near_entering(plan, index, -first_change))
+    :mix => :mix(Chain.new(plan).unused_share())
     :box => :box(MixingBox { liters_a_second: 2000, outdoor_percent: 25 })
   }
+}
+
+// A whole temperature, this many degrees from the air that reaches a step.
+fn near_entering(plan: Plan, index: Size, change: Int) -> Celsius {
+  entering = Chain.new(Plan { ..plan, steps: plan.steps[..index] }).supply
+  whole_degrees = (entering.temperature + degree / 2).floor_div(degree)
+  nearest_celsius(Amount.units((whole_degrees + change) * 10))
 }
 
 pub fn App.remove_step(edit self) {

@@ -137,3 +137,27 @@ test "the last column has what matters most, and the explanation has it all" {
   expect cell(clear, :step(0), :remark) == "short"
   expect explanation(clear, :step(0)).ends_with("for 24.8 %. It misses its target of 26.0 °C.")
 }
+
+// With both inlets alike, each box here takes just what the mixes before the coil don't.
+test "a box that uses up the return air leaves nothing to fog the air from a wet coil" {
+  celsius = Amount.units(each(200..240))
+  first: List<Step> = each([box(2000, 25)], [box(1000, 25), :mix(50)])
+  steps = first + [:cool(5), :mix(10)]
+  chain = chain_of(inlet(celsius, 50, 500), inlet(celsius, 50, 1500), steps)
+  expect cell(chain, :step(steps.size - 3), :remark) == ""
+  expect cells(chain, :step(steps.size - 1), [:condensed, :remark]) == "0.00|short"
+}
+
+// The box leaves 34.596 %.
+test "a mix that a box leaves short doesn't give its own share as what's left" {
+  expect explanation(summer([box(2000, 50), :mix(34.6)]), :step(1)).contains("leave only 34.5 %")
+  expect cell(summer([box(2000, 50), :mix(34.5)]), :step(1), :remark) == ""
+}
+
+test "the inlets' explanations count what the box takes" {
+  expect explanation(summer([box(2000, 50)]), :return_air)
+    == "The box and any mixes take 65.4 % of the return's 1.756 kg/s of dry air."
+  expect explanation(summer([box(2000, 50), :mix(20)]), :return_air).contains("take 85.4 %")
+  expect explanation(summer([box(2000, 50)]), :outdoor)
+    == "The box draws 1.148 kg/s of dry air, in place of the typed airflow."
+}

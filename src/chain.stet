@@ -65,6 +65,11 @@ pub fn Source.draw(self, dry: air.DryFlow) -> Air { Air.new(dry, i128(dry) * @ra
 // The dry air in a share of the flow.
 pub fn Source.share(self, percent: Percent) -> InletFlow { @dry * percent.units / 1000 }
 
+// The largest share of the flow that this much dry air is enough for.
+pub fn Source.share_within(self, dry: InletFlow) -> Percent {
+  if dry >= @dry { 100 } else { Amount.units((dry * 1000 + 999) / @dry) }
+}
+
 // One step's part of the chain.
 pub data Leg {
   step: Step,
@@ -223,13 +228,20 @@ pub fn Chain.new(plan: Plan) -> Chain {
   // The box is worked out first, since it decides how much outdoor air the chain starts with.
   box_leg = box_leg_of(curve, plan.steps, source, return_air)
   outdoor = source.draw(box_leg?.entering.dry else source.dry)
-  spare = return_air.dry - (box_leg?.added_dry() else 0)
+  spare = left_for_mixes(return_air, box_leg?.added_dry() else 0)
   var chain = Chain { curve, outdoor, return_air, legs: [], supply: outdoor, spare }
   for step in plan.steps {
     if step is :box(_) and box_leg is some(leg) { chain.add_box(leg) } else { chain.add(step) }
   }
 
   chain
+}
+
+pub fn Chain.has_box(self) -> Bool { @legs.any(leg => leg.step is :box(_)) }
+
+// The share of the return air that one more mix could have, with none of them short.
+pub fn Chain.unused_share(self) -> Percent {
+  nearest_percent(@return_air.share_within(@spare) - @taken)
 }
 
 fn Chain.add_box(edit self, take leg: Leg) {

@@ -76,7 +76,9 @@ test "a box delivers its airflow at every corner of the ranges" {
   chain = Chain.new(Plan { altitude_meters, outdoor, return_air, steps: [:box(box), :mix(100)] })
   delivered = chain.legs[0].outcome.air.liters_a_second(chain.curve)
   expect (delivered - to_float(box.liters_a_second)).abs() < 0.01
-  expect chain.supply.dry == chain.outdoor.dry + chain.return_air.dry
+
+  // The mix gets the rest of the return air, but for the box's rounding.
+  expect 0 <= chain.outdoor.dry + chain.return_air.dry - chain.supply.dry < 1000
 }
 
 // By hand, 2.319 kg/s brings in 125.88 kW. The coil leaves 79.08 kW in it, and drains 0.27 kW.

@@ -7,6 +7,7 @@ part of chain
 // A box's outdoor share, in tenths of a percent. It's also the micrograms of that air in a sample.
 type Share = Int where 10 <= it <= all_outdoor
 const all_outdoor = 1000
+const sample_dry = 1000
 
 // The share of outdoor air that a box is using.
 pub fn Leg.outdoor_percent(self) -> Amount {
@@ -27,7 +28,7 @@ fn microgram_after(curve: Curve, outdoor: Source, steps: [Step]) -> Air {
 data Dampers { box: MixingBox, microgram: Air, return_air: Source }
 
 fn Dampers.sample(self, curve: Curve, share: Share) -> Leg {
-  follow(curve, :box(@box), @microgram.times(share), @return_air, all_outdoor - share)
+  follow(curve, :box(@box), @microgram.times(share), @return_air, sample_dry - share)
 }
 
 // The box's leg at this share, whether or not there's enough return air for it.
@@ -94,4 +95,12 @@ fn box_leg_of(curve: Curve, steps: [Step], outdoor: Source, return_air: Source) 
   }
 
   none
+}
+
+// A box draws a whole number of samples, so it may leave a trace of return air that's only
+// rounding. If a mix got that once the rest had gone, it could fog the air from a wet coil.
+fn left_for_mixes(return_air: Source, drawn: InletFlow) -> InletFlow {
+  left = return_air.dry - drawn
+  whole_share = return_air.share(return_air.share_within(left))
+  if left - whole_share < sample_dry { whole_share } else { left }
 }

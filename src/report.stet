@@ -158,10 +158,13 @@ pub fn explanation(chain: Chain, row: Row) -> Text {
   }
 
   match row {
+    :outdoor if chain.has_box() =>
+      "The box draws {dry_air(chain.outdoor.dry)}, in place of the typed airflow."
     :outdoor => "The chain starts with {dry_air(chain.outdoor.dry)}. Enter types its values."
     :return_air => {
+      takers = if chain.has_box() { "The box and any mixes" } else { "Mix steps" }
       used = share_of_return(chain, chain.supply.dry - chain.outdoor.dry)
-      "Mix steps take {used} of the return's {dry_air(chain.return_air.dry)}."
+      "{takers} take {entered(used)} % of the return's {dry_air(chain.return_air.dry)}."
     }
     :step(index) => step_explanation(chain, chain.legs[index])
   }
@@ -194,8 +197,9 @@ fn mix_explanation(chain: Chain, leg: Leg, share: Percent) -> Text {
 
   is_foggy = leg.outcome.condensed > 0
   if is_short(chain, leg, share) {
-    left = share_of_return(chain, leg.added_dry())
-    shortage = "Earlier steps leave only {left} of the return air for this one."
+    // A box may leave so nearly enough that it would round to the mix's own share.
+    left = min(share_of_return(chain, leg.added_dry()), share - 0.1)
+    shortage = "Earlier steps leave only {entered(left)} % of the return air for this one."
     return if is_foggy { "Fog condenses. {shortage}" } else { shortage }
   }
 
@@ -242,9 +246,9 @@ fn is_short(chain: Chain, leg: Leg, share: Percent) -> Bool {
 fn dry_air(micrograms: Int) -> Text { "{fixed(F64(micrograms) / 1e9, 3)} kg/s of dry air" }
 
 // To a tenth, as shares are typed.
-fn share_of_return(chain: Chain, dry: Int) -> Text {
+fn share_of_return(chain: Chain, dry: Int) -> Amount {
   whole = max(chain.return_air.dry, 1)
-  "{entered(Amount.units((dry * 1000 + whole / 2) / whole))} %"
+  Amount.units((dry * 1000 + whole / 2) / whole)
 }
 
 fn percent_of(part: Int, whole: Int) -> Text { "{fixed(F64(part) / F64(whole) * 100.0, 0)} %" }

@@ -152,6 +152,13 @@ test "the typed outdoor airflow applies again once the box is deleted" {
   expect app_after("b{up}{up}\r\r\r\r").plan.outdoor.liters_a_second == 500
 }
 
+test "a new mix takes the return air that the box leaves, and isn't short" {
+  keys = "b\r\r50\r\rm"
+  expect steps_after(keys)[1] == :mix(34.5)
+  expect selected_words(frame_after(Plan.new(), keys)).ends_with("0.00 0.00")
+  expect steps_after("{keys}{left}mm")[1..] == [:mix(29.5), :mix(5), :mix(0)]
+}
+
 test "nudges move a box's share, and stop at the end of its range" {
   expect box_after("b{right}") == MixingBox { ..new_box, outdoor_percent: 30 }
   expect box_after("b{left},,.").outdoor_percent == 19
