@@ -36,6 +36,7 @@ It needs a UTF-8 terminal, of 80 by 24 or more to show everything. A larger one 
     tmp/main                                # starts a new chain
     tmp/main summer --folder examples       # opens the chain above
     tmp/main pool-hall --folder examples    # a winter mix that makes fog
+    tmp/main free-cooling --folder examples # a mixing box that reaches 13 °C with its coil idle
 
 To make the chain above from a new one, type `m`, `c`, Enter, `12`, Enter, `h`.
 

@@ -142,6 +142,7 @@ fn suggested_step(kind: StepKind, plan: Plan, index: Size) -> Step {
 
 // A whole temperature, this many degrees from the air that reaches a step.
 fn near_entering(plan: Plan, index: Size, change: Int) -> Celsius {
+  // allow(slow-guard): one more pass over the steps, at a key that redraws them all
   entering = Chain.new(Plan { ..plan, steps: plan.steps[..index] }).supply
   whole_degrees = (entering.temperature + degree / 2).floor_div(degree)
   nearest_celsius(Amount.units((whole_degrees + change) * 10))
@@ -152,6 +153,8 @@ pub fn App.remove_step(edit self) {
   var steps = copy @plan.steps
   _ = steps.remove(index)
   selected = min(@selected, steps.size + inlet_count - 1)
+
+  // allow(slow-guard): one more pass over the steps, at a key that redraws them all
   @change(Plan { ..@plan, steps }, selected)
 }
 

@@ -24,6 +24,14 @@ test "a file in the first format opens" {
   expect here().open("a") == cooled
 }
 
+const free_cooling_json: [u8] = embed "../examples/free-cooling.air.json"
+
+test "the example with a box opens, and is written just as a save would write it" {
+  Fs.files["a.air.json"] = copy free_cooling_json
+  example = here().open("a")
+  expect example.steps[0] is :box(_) and contents_for(example).bytes == free_cooling_json
+}
+
 test "a file that's damaged or out of range is refused" {
   (good, bad) = each(
     ("12.5", "61"),

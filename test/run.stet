@@ -4,7 +4,7 @@ import net
 import settings
 import tasks
 import extra/tui
-import /src/plan { Inlet, Plan, Step }
+import /src/plan { Inlet, MixingBox, Plan, Step }
 import /src/shelf { Shelf }
 
 // Plays the program's output on `screen`, which is a terminal emulator, until that shows `text`.
@@ -50,6 +50,21 @@ fn long_chain() -> Plan {
   Plan { altitude_meters: 5000, outdoor: inlet, return_air: inlet, steps }
 }
 
+// The most work that a box can have: every share makes fog and is tried for the target, and then
+// for return air, of which there's none.
+fn hardest_box() -> Plan {
+  outdoor = Inlet { celsius: 60, relative_humidity: 100, liters_a_second: 0.1 }
+  box = MixingBox { liters_a_second: 100_000, outdoor_percent: 1, target_celsius: 60 }
+  cycle: List<Step> = [:heat(60), :cool(-50)]
+  steps = List.filled_by(3000, index => cycle[index % cycle.size]) + [:box(box)]
+  Plan {
+    altitude_meters: 5000,
+    outdoor,
+    return_air: Inlet { ..outdoor, liters_a_second: 0 },
+    steps,
+  }
+}
+
 fn main() {
   // The README's session, and then the same chain in a second run.
   run_session([("mc\r12\r", "Wet coil"), ("h", "11.85 heating"), ("ssummer\r", "summer    ")])
@@ -57,4 +72,7 @@ fn main() {
 
   Shelf.new(".").save("long", long_chain(), :nothing)
   run_session([("o\r", "3000 Heat"), ("x", "Wet coil"), ("u", "3000 Heat")])
+
+  Shelf.new(".").save("hardest", hardest_box(), :nothing)
+  run_session([("o\r", "3001 Box 100%"), (",", "target of 59.9"), ("u", "target of 60.0")])
 }
