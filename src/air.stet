@@ -72,7 +72,26 @@ pub spec fn is_clear(curve: Curve, air: Air) -> Bool {
 pub fn Air.times(self, factor: Int) -> Air {
   require factor >= 1 and @dry * factor <= max_dry_flow
 
+  claim never panics
+  claim result.dry == @dry * factor and result.vapor == @vapor * factor
+  claim result.enthalpy == @enthalpy * factor and result.temperature == @temperature
+
+  // The enthalpy is between those of two temperatures, and so it fits.
+  spec (dry, vapor) = (@dry * factor, @vapor * factor)
+  prove 0 <= vapor <= dry * whole_ratio
+  prove handbook_enthalpy(dry, vapor, @temperature) <= @enthalpy * factor
+  prove @enthalpy * factor < handbook_enthalpy(dry, vapor, @temperature + 1)
+  prove handbook_enthalpy(dry, vapor, @temperature) >= -(1 << 120)
+  prove handbook_enthalpy(dry, vapor, @temperature + 1) <= 1 << 120
   Air { ..self, dry: @dry * factor, vapor: @vapor * factor, enthalpy: @enthalpy * factor }
+}
+
+pub proof fn scaling_keeps_the_state(curve: Curve, air: Air, factor: Int) {
+  require factor >= 1 and air.dry * factor <= max_dry_flow
+
+  claim air.times(factor).ratio() == air.ratio()
+  claim is_clear(curve, air.times(factor)) == is_clear(curve, air)
+  claim is_saturated(curve, air.times(factor)) == is_saturated(curve, air)
 }
 
 pub fn Air.ratio(self) -> Ratio { Ratio(@vapor / @dry) }
@@ -134,9 +153,14 @@ pub data Outcome {
   condensed: WaterFlow = 0,
 }
 
-// The same outcome, for a larger stream.
+// The same mix, for larger streams.
 pub fn Outcome.times(self, factor: Int) -> Outcome {
-  Outcome { air: @air.times(factor), duty: @duty * factor, condensed: @condensed * factor }
+  require factor >= 1 and @air.dry * factor <= max_dry_flow
+  require @duty == 0 and @condensed <= i128(@air.dry) * whole_ratio
+
+  claim never panics
+
+  Outcome { air: @air.times(factor), condensed: @condensed * factor }
 }
 
 // The energy that goes down the drain with the condensed water.
@@ -151,6 +175,14 @@ pub spec fn balances(outcome: Outcome, dry: Int, water: Int, enthalpy: Int) -> B
   outcome.air.dry == dry
     and outcome.air.vapor + outcome.condensed == water
     and outcome.air.enthalpy + outcome.drained_enthalpy() == enthalpy + outcome.duty
+}
+
+pub proof fn scaling_keeps_the_balance(outcome: Outcome, water: Int, enthalpy: Int, factor: Int) {
+  require factor >= 1 and outcome.air.dry * factor <= max_dry_flow
+  require outcome.duty == 0 and outcome.condensed <= outcome.air.dry * whole_ratio
+  require balances(outcome, outcome.air.dry, water, enthalpy)
+
+  claim balances(outcome.times(factor), outcome.air.dry * factor, water * factor, enthalpy * factor)
 }
 
 // Heats the air to a target. Air that's already as warm passes through.

@@ -124,6 +124,8 @@ fn App.set_steps(edit self, take steps: List<Step>, selected_step: Size) {
 
 // Adds a step after the selected row, and selects it.
 pub fn App.add_step(edit self, kind: StepKind) {
+  claim if fails { identical(self, old self) }
+
   index = if @selected_row() is :step(before) { before + 1 } else { 0 }
   var steps = copy @plan.steps
   steps.insert(index, suggested_step(kind, @plan, index))
@@ -160,6 +162,8 @@ pub fn App.remove_step(edit self) {
 
 // The selection moves with the step.
 pub fn App.move_step(edit self, direction: Direction) {
+  claim if fails { identical(self, old self) }
+
   :step(index) = @selected_row() else return
   other = if direction is :earlier { index - 1 } else { index + 1 }
   if not 0 <= other < @plan.steps.size { return }

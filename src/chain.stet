@@ -22,13 +22,18 @@ pub fn temperature_of(celsius: Celsius) -> Temperature {
   celsius.units * (degree / 10)
 }
 
-// Whether a source has an inlet's temperature, its relative humidity to 0.01 % and its airflow to
-// 0.00001 L/s. This converts in the other direction from `Source.new`, as the table does.
-spec fn is_as_entered(curve: Curve, source: Source, inlet: Inlet) -> Bool {
+// Whether a source has an inlet's temperature, and its relative humidity to 0.01 %.
+spec fn has_state_of(curve: Curve, source: Source, inlet: Inlet) -> Bool {
   humidity = curve.humidity(source.temperature, source.ratio)
-  liters = F64(source.dry) / 1e6 * curve.specific_volume(source.temperature, source.ratio)
   source.temperature == inlet.celsius.units * 10_000
     and (humidity - F64(inlet.relative_humidity.units) / 1000.0).abs() <= 0.0001
+}
+
+// Whether it also has its airflow, to 0.00001 L/s. This converts in the other direction from
+// `Source.new`, as the table does.
+spec fn is_as_entered(curve: Curve, source: Source, inlet: Inlet) -> Bool {
+  liters = F64(source.dry) / 1e6 * curve.specific_volume(source.temperature, source.ratio)
+  has_state_of(curve, source, inlet)
     and (liters - F64(inlet.liters_a_second.units) / 10.0).abs() <= 0.00001
 }
 
@@ -67,6 +72,10 @@ pub fn Source.share(self, percent: Percent) -> InletFlow { @dry * percent.units 
 
 // The largest share of the flow that this much dry air is enough for.
 pub fn Source.share_within(self, dry: InletFlow) -> Percent {
+  claim never panics
+  claim @share(result) <= dry
+  claim result == 100 or @dry * (result.units + 1) / 1000 > dry
+
   if dry >= @dry { 100 } else { Amount.units((dry * 1000 + 999) / @dry) }
 }
 
@@ -108,6 +117,11 @@ pub spec fn asked_by(step: Step) -> Int {
 
 // The share that these legs get between them, which is what they ask for until it's all gone.
 pub spec fn granted_to(legs: [Leg]) -> Int { min(legs.sum(leg => asked_by(leg.step)), 1000) }
+
+// The return air that a box among these legs draws.
+pub spec fn boxed_by(legs: [Leg]) -> Int {
+  legs.sum(leg => if leg.step is :box(_) { leg.added_dry() } else { 0 })
+}
 
 // Whether a leg's two streams together have more water than they can hold as vapor.
 pub spec fn blends_beyond_saturation(curve: Curve, leg: Leg) -> Bool {
@@ -170,8 +184,11 @@ pub type Chain {
   claim @return_air.ratio <= @curve.limit(@return_air.temperature)
   claim @return_air.dry == 0 or @return_air.dry >= min_inlet_flow
   claim every leg in @legs { is_sound(@curve, leg) }
+  claim every leg in @legs {
+    if leg.step is :box(box) { delivers(@curve, box, leg) }
+  }
 
-  // What a mix adds is return air.
+  // What a mix or a box adds is return air.
   claim every leg in @legs {
     if leg.added is some(added) { is_from(@return_air, added) }
   }
@@ -190,12 +207,20 @@ pub type Chain {
       - @legs.sum(leg => leg.cooling())
       + @legs.sum(leg => leg.outcome.drained_enthalpy())
 
-  // After each step, the air has gained just the return air that's been granted so far.
+  // The mixes may have all the return air that a box doesn't draw, to a milligram a second.
+  claim 0 <= boxed_by(@legs) and 0 <= @return_air.dry - boxed_by(@legs) - @spare < 1000
+  claim if boxed_by(@legs) == 0 { @spare == @return_air.dry }
+
+  // After each step, the air has gained just what's been drawn or granted so far.
   claim every index, leg in @legs {
-    leg.outcome.air.dry == @outdoor.dry + @return_air.dry * granted_to(@legs[..index + 1]) / 1000
+    leg.outcome.air.dry
+      == @outdoor.dry
+        + boxed_by(@legs[..index + 1])
+        + min(@return_air.dry * granted_to(@legs[..index + 1]) / 1000, @spare)
   }
   claim @taken.units == granted_to(@legs)
-  claim @supply.dry == @outdoor.dry + @return_air.dry * @taken.units / 1000
+  claim @supply.dry
+    == @outdoor.dry + boxed_by(@legs) + min(@return_air.dry * @taken.units / 1000, @spare)
 
   // No more return air is used than there is.
   claim @outdoor.dry <= max_dry_flow / 2
@@ -218,7 +243,22 @@ pub fn Chain.new(plan: Plan) -> Chain {
   }
 
   claim is_from(outdoor_source, result.outdoor)
-  claim is_as_entered(result.curve, outdoor_source, plan.outdoor)
+  claim has_state_of(result.curve, outdoor_source, plan.outdoor)
+  claim if plan.steps.all(step => step is not :box(_)) {
+    is_as_entered(result.curve, outdoor_source, plan.outdoor)
+  }
+
+  // A box's leg is the one that its dampers pick.
+  claim every leg in result.legs {
+    if leg.step is :box(_) {
+      dampers_of(
+        result.curve,
+        plan.steps,
+        Source.new(result.curve, plan.outdoor),
+        result.return_air,
+      ) is some(dampers) and leg == dampers.leg()
+    }
+  }
 
   curve = Curve.new(saturation.pressure_at(to_float(plan.altitude_meters)))
   source = Source.new(curve, plan.outdoor)
@@ -226,11 +266,29 @@ pub fn Chain.new(plan: Plan) -> Chain {
   proof no_flow_is_faint(curve, return_air, plan.return_air)
 
   // The box is worked out first, since it decides how much outdoor air the chain starts with.
-  box_leg = box_leg_of(curve, plan.steps, source, return_air)
+  box_leg = dampers_of(curve, plan.steps, source, return_air)?.leg()
   outdoor = source.draw(box_leg?.entering.dry else source.dry)
-  spare = left_for_mixes(return_air, box_leg?.added_dry() else 0)
-  var chain = Chain { curve, outdoor, return_air, legs: [], supply: outdoor, spare }
-  for step in plan.steps {
+  spec site = curve
+  var chain = Chain { curve, outdoor, return_air, legs: [], supply: outdoor, spare: return_air.dry }
+  for index, step in plan.steps {
+    invariant chain.curve == site and chain.outdoor == outdoor and chain.return_air == return_air
+    invariant chain.legs.map(leg => leg.step) == plan.steps[..index]
+    invariant every leg in chain.legs {
+      if leg.step is :box(_) { box_leg == leg }
+    }
+
+    invariant if every earlier in 0..index { plan.steps[earlier] is :heat(_) | :cool(_) } {
+      chain.supply == delivered_by(site, plan.steps[..index], source).draw(outdoor.dry)
+        and chain.taken == 0
+        and boxed_by(chain.legs) == 0
+    }
+
+    prove if step is :box(_) {
+      every earlier in 0..index { plan.steps[earlier] is :heat(_) | :cool(_) }
+    }
+
+    spec delivered = delivered_by(site, plan.steps[..index], source)
+    proof any_flow_ends_alike(site, step, delivered, outdoor.dry)
     if step is :box(_) and box_leg is some(leg) { chain.add_box(leg) } else { chain.add(step) }
   }
 
@@ -245,12 +303,32 @@ pub fn Chain.unused_share(self) -> Percent {
 }
 
 fn Chain.add_box(edit self, take leg: Leg) {
+  proved require leg.step is :box(box) and delivers(@curve, box, leg)
+  proved require leg.entering == @supply and is_sound(@curve, leg)
+  proved require if leg.added is some(added) { is_from(@return_air, added) }
+  proved require @taken == 0 and boxed_by(@legs) == 0 and leg.added_dry() <= @return_air.dry
+
+  claim never panics
+  claim @legs == old @legs + [leg]
+
+  prove every index in 0..@legs.size { granted_to(@legs[..index + 1]) == 0 }
+  @spare = left_for_mixes(@return_air, leg.added_dry())
   @supply = leg.outcome.air
   @legs.push(leg)
 }
 
 fn Chain.add(edit self, step: Step) {
+  proved require step is not :box(_)
+
   claim never panics
+  claim @legs.size == (old @legs).size + 1 and @legs[..@legs.size - 1] == old @legs
+  claim boxed_by(@legs) == boxed_by(old @legs)
+  claim if step is :heat(target) { @supply == (old @supply).heat(temperature_of(target)).air }
+  claim if step is :cool(target) {
+    @supply == (old @supply).cool(@curve, temperature_of(target)).air
+  }
+
+  claim if step is not :mix(_) { @taken == old @taken }
   claim @legs.map(leg => leg.step) == (old @legs).map(leg => leg.step) + [step]
 
   // It's the running total that's rounded. If each share were, those that add up to 100 % could
@@ -291,28 +369,45 @@ fn follow(curve: Curve, step: Step, entering: Air, return_air: Source, granted: 
   }
 }
 
+// The return air that the box and the mixes before this step leave.
+pub spec fn left_before(chain: Chain, index: Size) -> Int {
+  max(chain.spare - chain.return_air.dry * granted_to(chain.legs[..index]) / 1000, 0)
+}
+
 // A mix gets its share of the return air, to a microgram a second, unless the mixes ask for more
-// than there is. Then it gets what's left, which is none at all once they've asked for 100 %.
+// than the box leaves. Then it gets what's left, which is none at all once they've asked for 100 %.
 pub proof fn each_mix_gets_its_share(chain: Chain, index: Size) {
-  require index < chain.legs.size
+  require index < chain.legs.size and chain.legs[index].step is not :box(_)
 
   spec leg = chain.legs[index]
   spec available = chain.return_air.dry
   spec earlier = chain.legs[..index].sum(each => asked_by(each.step))
   spec due = min(asked_by(leg.step), max(1000 - earlier, 0))
-  claim available * due / 1000 <= leg.added_dry() <= available * due / 1000 + 1
+  spec left = left_before(chain, index)
+  claim min(available * due / 1000, left)
+    <= leg.added_dry()
+    <= min(available * due / 1000 + 1, left)
+  claim if chain.spare == available { available * due / 1000 <= leg.added_dry() }
   claim if due == 0 { leg.added is none }
 
   // What it adds is the difference between two running totals.
   spec before = granted_to(chain.legs[..index])
   prove granted_to(chain.legs[..index + 1]) == before + due
-  prove leg.entering.dry == chain.outdoor.dry + available * before / 1000
-  prove leg.outcome.air.dry == chain.outdoor.dry + available * (before + due) / 1000
+  spec unmixed = chain.outdoor.dry + boxed_by(chain.legs[..index])
+  prove boxed_by(chain.legs[..index + 1]) == boxed_by(chain.legs[..index])
+  prove leg.entering.dry == unmixed + min(available * before / 1000, chain.spare)
+  prove leg.outcome.air.dry == unmixed + min(available * (before + due) / 1000, chain.spare)
   prove leg.outcome.air.dry == leg.entering.dry + leg.added_dry()
 }
 
-// Whether a step asks for more return air than the earlier ones leave, judged from their shares.
+// Whether a mix asks for more return air than the earlier steps leave. Unless a box has drawn
+// some, that's judged from the shares alone.
 pub spec fn asks_for_too_much(chain: Chain, index: Size) -> Bool {
+  if boxed_by(chain.legs) > 0 {
+    return chain.return_air.dry * asked_by(chain.legs[index].step) / 1000
+      > left_before(chain, index)
+  }
+
   left = max(1000 - chain.legs[..index].sum(leg => asked_by(leg.step)), 0)
   chain.return_air.dry > 0 and asked_by(chain.legs[index].step) > left
 }
@@ -325,7 +420,7 @@ pub proof fn shortage_shows(chain: Chain, index: Size) {
   claim asks_for_too_much(chain, index)
     == (leg.added_dry() < chain.return_air.dry * asked_by(leg.step) / 1000)
 
-  each_mix_gets_its_share(chain, index)
+  if leg.step is not :box(_) { each_mix_gets_its_share(chain, index) }
 }
 
 // The totals for a whole chain. What comes in is the outdoor air, and the return air that's used.

@@ -65,6 +65,27 @@ pub fn blend(first: Air, second: Air) -> Air {
   Air { dry, vapor, enthalpy, temperature }
 }
 
+pub proof fn blend_scales(first: Air, second: Air, factor: Int) {
+  require factor >= 1 and (first.dry + second.dry) * factor <= max_dry_flow
+
+  claim blend(first.times(factor), second.times(factor)) == blend(first, second).times(factor)
+
+  // Both have the same flows, and only one temperature goes with those.
+  spec large = blend(first.times(factor), second.times(factor))
+  spec scaled = blend(first, second).times(factor)
+  prove large.dry == scaled.dry
+  prove large.vapor == scaled.vapor
+  prove large.enthalpy == scaled.enthalpy
+  flows_fix_the_temperature(large, scaled)
+}
+
+proof fn flows_fix_the_temperature(first: Air, second: Air) {
+  require first.dry == second.dry and first.vapor == second.vapor
+  require first.enthalpy == second.enthalpy
+
+  claim first.temperature == second.temperature
+}
+
 // Finds the temperature at which enough water has condensed for the air to hold the rest.
 fn condense_fog(curve: Curve, foggy: Air, warmest: Temperature) -> Outcome {
   proved require not is_clear(curve, foggy)

@@ -9,88 +9,253 @@ type Share = Int where 10 <= it <= all_outdoor
 const all_outdoor = 1000
 const sample_dry = 1000
 
+// How many samples make up a box's airflow, which is 200,000,000 of them at 0.5 m³/kg.
+type SampleCount = Int where 1 <= it <= 250_000_000
+
 // The share of outdoor air that a box is using.
 pub fn Leg.outdoor_percent(self) -> Amount {
   Amount.units(@entering.dry * all_outdoor / @outcome.air.dry)
 }
 
-// A microgram a second of the outdoor air, as these heaters and coils deliver it.
-fn microgram_after(curve: Curve, outdoor: Source, steps: [Step]) -> Air {
-  var microgram = outdoor.draw(1)
-  for step in steps {
-    microgram = follow(curve, step, microgram, outdoor, 0).outcome.air
-  }
-
-  microgram
+// Whether the air that leaves has this airflow, to 0.01 L/s.
+spec fn has_airflow(curve: Curve, leaving: Air, airflow: BoxAirflow) -> Bool {
+  (leaving.liters_a_second(curve) - F64(airflow.units) / 10.0).abs() <= 0.01
 }
 
-// A box, with the two airs that it can draw on.
-data Dampers { box: MixingBox, microgram: Air, return_air: Source }
+// Whether a box delivers the airflow that was set, with at least the outdoor share that was set.
+spec fn delivers(curve: Curve, box: MixingBox, leg: Leg) -> Bool {
+  has_airflow(curve, leg.outcome.air, box.liters_a_second)
+    and leg.entering.dry * 1000 >= leg.outcome.air.dry * box.outdoor_percent.units
+}
 
-fn Dampers.sample(self, curve: Curve, share: Share) -> Leg {
-  follow(curve, :box(@box), @microgram.times(share), @return_air, sample_dry - share)
+// A box, with the outdoor air as it reaches the box, and the return air.
+type Dampers { curve: Curve, box: MixingBox, outdoor: Source, return_air: Source }
+  claim @outdoor.ratio <= @curve.limit(@outdoor.temperature)
+  claim @return_air.ratio <= @curve.limit(@return_air.temperature)
+
+// Whether a leg is a true mix of the box's two airs, with exactly this share of the outdoor one.
+spec fn Dampers.is_mix_at(self, leg: Leg, share: Int) -> Bool {
+  leg.step == :box(@box)
+    and is_sound(@curve, leg)
+    and leg.entering == @outdoor.draw(leg.entering.dry)
+    and (if leg.added is some(added) { is_from(@return_air, added) })
+    and leg.entering.dry * 1000 == leg.outcome.air.dry * share
+}
+
+fn Dampers.sample(self, share: Share) -> Leg {
+  claim never panics
+  claim terminates
+  claim @is_mix_at(result, share) and result.outcome.air.dry == sample_dry
+
+  follow(@curve, :box(@box), @outdoor.draw(share), @return_air, sample_dry - share)
 }
 
 // The box's leg at this share, whether or not there's enough return air for it.
-fn Dampers.leg_at(self, curve: Curve, share: Share) -> Leg {
-  sample = @sample(curve, share)
-  sample.times(samples_in(curve, sample.outcome.air, @box.liters_a_second))
+fn Dampers.leg_at(self, share: Share) -> Leg {
+  claim never panics
+  claim terminates
+  claim @is_mix_at(result, share)
+  claim has_airflow(@curve, result.outcome.air, @box.liters_a_second)
+  claim result.outcome.air.dry <= max_dry_flow / 2
+  claim result.outcome.air.temperature == @sample(share).outcome.air.temperature
+
+  sample = @sample(share)
+  count = samples_in(@curve, sample.outcome.air, @box.liters_a_second)
+  proof scaling_keeps_a_mix(@curve, sample, count)
+  sample.times(count)
 }
 
 // It's rounded down, so that a box that needs just the return air that there is isn't short.
-fn samples_in(curve: Curve, sample: Air, airflow: BoxAirflow) -> Int {
-  grams = to_float(airflow) / curve.specific_volume(sample.temperature, sample.ratio())
-  (grams * 1000.0).floor().to_int() else panic("the volume is above 0")
+fn samples_in(curve: Curve, sample: Air, airflow: BoxAirflow) -> SampleCount {
+  proved require sample.dry == sample_dry
+
+  claim never panics
+  claim has_airflow(curve, sample.times(result), airflow)
+
+  volume = curve.specific_volume(sample.temperature, sample.ratio())
+  prove 0.5 <= volume <= 5.0
+  grams = to_float(airflow) / volume
+  count: SampleCount = (grams * 1000.0).floor().to_int() else panic("the volume is above 0")
+  proof air.scaling_keeps_the_state(curve, sample, count)
+  prove (F64(count) - grams * 1000.0).abs() <= 1.001
+  prove (F64(count) / 1000.0 * volume - to_float(airflow)).abs() <= 0.006
+  prove (F64(sample_dry * count) / 1e6 * volume - to_float(airflow)).abs() <= 0.007
+  prove sample.times(count).liters_a_second(curve) == F64(sample_dry * count) / 1e6 * volume
+  count
 }
 
-fn Leg.times(self, factor: Int) -> Leg {
+fn Leg.times(self, factor: SampleCount) -> Leg {
+  proved require @outcome.air.dry == sample_dry and @entering.dry + @added_dry() == sample_dry
+  proved require @outcome.duty == 0 and @outcome.condensed <= sample_dry * saturation.whole_ratio
+
+  claim never panics
+
   Leg {
     ..self,
     entering: @entering.times(factor),
-    added: @added.map(added => added.times(factor)),
+    added: if @added is some(added) { added.times(factor) } else { none },
     outcome: @outcome.times(factor),
   }
 }
 
+proof fn scaling_keeps_a_mix(curve: Curve, sample: Leg, count: SampleCount) {
+  require sample.step is :box(_) and is_sound(curve, sample)
+  require sample.outcome.air.dry == sample_dry
+
+  claim is_sound(curve, sample.times(count))
+
+  if sample.added is some(added) { air.blend_scales(sample.entering, added, count) }
+  spec large = sample.times(count)
+  spec water = sample.entering.vapor + sample.added_vapor()
+  spec enthalpy = sample.entering.enthalpy + sample.added_enthalpy()
+  air.scaling_keeps_the_balance(sample.outcome, water, enthalpy, count)
+  prove large.entering.dry + large.added_dry() == sample_dry * count
+  prove large.entering.vapor + large.added_vapor() == water * count
+  prove large.entering.enthalpy + large.added_enthalpy() == enthalpy * count
+  air.scaling_keeps_the_state(curve, sample.entering, count)
+  air.scaling_keeps_the_state(curve, sample.outcome.air, count)
+  if sample.added is some(added) {
+    air.scaling_keeps_the_state(curve, air.blend(sample.entering, added), count)
+  }
+}
+
 // How far from a target the air would leave at this share.
-fn Dampers.miss(self, curve: Curve, share: Share, target: Celsius) -> Int {
-  (@sample(curve, share).outcome.air.temperature - temperature_of(target)).abs()
+fn Dampers.miss(self, share: Share, target: Celsius) -> Int {
+  claim never panics
+  claim terminates
+  claim result == (@leg_at(share).outcome.air.temperature - target.units * 10_000).abs()
+
+  (@sample(share).outcome.air.temperature - temperature_of(target)).abs()
 }
 
 // The share that the box takes if it has enough return air. Every share is tried, since fog bends
 // the line between the two temperatures, and many shares may be equally near.
-fn Dampers.wanted_share(self, curve: Curve) -> Share {
+fn Dampers.wanted_share(self) -> Share {
+  claim never panics
+  claim terminates
+  claim result >= @box.outdoor_percent.units
+  claim if @box.target_celsius is none { result == @box.outdoor_percent.units }
+
+  // No share that it may take is nearer the target, and no lower one is as near.
+  claim if @box.target_celsius is some(target) {
+    every other in @box.outdoor_percent.units..1001 {
+      @miss(result, target) <= @miss(other, target)
+        and (other >= result or @miss(result, target) < @miss(other, target))
+    }
+  }
+
   lowest: Share = @box.outdoor_percent.units
   target = @box.target_celsius else return lowest
-  var best = lowest, best_miss = @miss(curve, lowest, target)
+  var best = lowest, best_miss = @miss(lowest, target)
   for share in lowest + 1..all_outdoor + 1 {
-    miss = @miss(curve, share, target)
+    invariant lowest <= best < share and best_miss == @miss(best, target)
+    invariant every other in lowest..share {
+      best_miss <= @miss(other, target) and (other >= best or best_miss < @miss(other, target))
+    }
+
+    miss = @miss(share, target)
     if miss < best_miss { (best, best_miss) = (share, miss) }
   }
 
   best
 }
 
+// The lowest share from the wanted one up for which there's enough return air.
+fn Dampers.share_with_enough(self, wanted: Share) -> Share {
+  claim never panics
+  claim terminates
+  claim result >= wanted and @leg_at(result).added_dry() <= @return_air.dry
+  claim every lower in wanted..result { @leg_at(lower).added_dry() > @return_air.dry }
+
+  for share in wanted..all_outdoor {
+    invariant every lower in wanted..share { @leg_at(lower).added_dry() > @return_air.dry }
+
+    if @leg_at(share).added_dry() <= @return_air.dry { return share }
+  }
+
+  all_outdoor
+}
+
 // The box's leg at the share that it takes.
-fn Dampers.leg(self, curve: Curve) -> Leg {
-  wanted = @wanted_share(curve)
+fn Dampers.leg(self) -> Leg {
+  claim never panics
+  claim terminates
+  claim @is_mix_at(result, @share_with_enough(@wanted_share()))
+  claim result.outdoor_percent().units == @share_with_enough(@wanted_share())
+  claim delivers(@curve, @box, result)
+  claim result.added_dry() <= @return_air.dry and result.outcome.air.dry <= max_dry_flow / 2
 
-  // This ends by 100 %, which needs no return air.
-  var share = wanted
-  while @leg_at(curve, share).added_dry() > @return_air.dry { share += 1 }
+  // It's short just when there's too little return air for the share that it wants.
+  claim (result.short_of is some(share) and share.units == @wanted_share())
+    == (@leg_at(@wanted_share()).added_dry() > @return_air.dry)
+  claim (result.short_of is none) == (@leg_at(@wanted_share()).added_dry() <= @return_air.dry)
 
-  Leg {
-    ..@leg_at(curve, share),
-    short_of: if share > wanted { Amount.units(wanted) } else { none },
+  wanted = @wanted_share()
+  share = @share_with_enough(wanted)
+  Leg { ..@leg_at(share), short_of: if share > wanted { Amount.units(wanted) } else { none } }
+}
+
+// The state in which a heater or a coil leaves this air, which is the same at any airflow.
+fn Source.after(self, curve: Curve, step: Step) -> Source {
+  match step {
+    :heat(target) => Source { ..self, temperature: max(@temperature, temperature_of(target)) }
+    :cool(target) if temperature_of(target) < @temperature => {
+      temperature = temperature_of(target)
+      Source { ..self, temperature, ratio: min(@ratio, curve.limit(temperature)) }
+    }
+    else => self
   }
 }
 
-// The leg of the box among these steps, if there is one.
-fn box_leg_of(curve: Curve, steps: [Step], outdoor: Source, return_air: Source) -> Leg? {
+// So the box is set for just the air that then reaches it.
+proof fn any_flow_ends_alike(curve: Curve, step: Step, source: Source, dry: air.DryFlow) {
+  spec expected = source.after(curve, step).draw(dry)
+  claim if step is :heat(target) {
+    source.draw(dry).heat(temperature_of(target)).air == expected
+  }
+
+  claim if step is :cool(target) {
+    source.draw(dry).cool(curve, temperature_of(target)).air == expected
+  }
+}
+
+spec fn delivered_by(curve: Curve, steps: [Step], outdoor: Source) -> Source {
+  last = steps.last() else return outdoor
+  delivered_by(curve, steps[..steps.size - 1], outdoor).after(curve, last)
+}
+
+// The dampers of the box among these steps, if there is one.
+fn dampers_of(curve: Curve, steps: [Step], outdoor: Source, return_air: Source) -> Dampers? {
+  proved require outdoor.ratio <= curve.limit(outdoor.temperature)
+  proved require return_air.ratio <= curve.limit(return_air.temperature)
+
+  claim never panics
+  claim terminates
+  claim (result is none) == steps.all(step => step is not :box(_))
+  claim if result is some(dampers) {
+    dampers.curve == curve
+      and dampers.return_air == return_air
+      and steps.find_where(step => step is :box(_)) is some(index)
+      and steps[index] == :box(dampers.box)
+      and dampers.outdoor == delivered_by(curve, steps[..index], outdoor)
+  }
+
+  var delivered = outdoor
   for index, step in steps {
+    invariant delivered == delivered_by(curve, steps[..index], outdoor)
+    invariant delivered.ratio <= curve.limit(delivered.temperature)
+    invariant every earlier in 0..index { steps[earlier] is not :box(_) }
+
     if step is :box(box) {
-      microgram = microgram_after(curve, outdoor, steps[..index])
-      return Dampers { box, microgram, return_air }.leg(curve)
+      return Dampers { curve, box, outdoor: delivered, return_air }
+    }
+
+    spec before = delivered
+    delivered = delivered.after(curve, step)
+    prove if step is :heat(_) {
+      curve.limit(before.temperature) <= curve.limit(delivered.temperature)
+    } by {
+      saturation.warmer_air_holds_more(curve, before.temperature, delivered.temperature)
     }
   }
 
@@ -100,6 +265,12 @@ fn box_leg_of(curve: Curve, steps: [Step], outdoor: Source, return_air: Source) 
 // A box draws a whole number of samples, so it may leave a trace of return air that's only
 // rounding. If a mix got that once the rest had gone, it could fog the air from a wet coil.
 fn left_for_mixes(return_air: Source, drawn: InletFlow) -> InletFlow {
+  require drawn <= return_air.dry
+
+  claim never panics
+  claim 0 <= return_air.dry - drawn - result < sample_dry
+  claim if drawn == 0 { result == return_air.dry }
+
   left = return_air.dry - drawn
   whole_share = return_air.share(return_air.share_within(left))
   if left - whole_share < sample_dry { whole_share } else { left }

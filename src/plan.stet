@@ -28,6 +28,12 @@ pub type Step = heat(Celsius) | cool(Celsius) | mix(Percent) | box(MixingBox)
 
 // A box decides how much air reaches it, so no step before it may bring in return air.
 pub fn is_in_order(steps: [Step]) -> Bool {
+  claim result == every later in 0..steps.size {
+    if steps[later] is :box(_) {
+      every earlier in 0..later { steps[earlier] is :heat(_) | :cool(_) }
+    }
+  }
+
   first = steps.find_where(step => step is :mix(_) | :box(_)) else return true
   not steps[first + 1..].any(step => step is :box(_))
 }

@@ -72,6 +72,17 @@ spec fn is_true_explanation(curve: Curve, leg: Leg, sentence: Str) -> Bool {
     and not (sentence.starts_with("No fog") and condenses)
 }
 
+spec fn is_short_box(leg: Leg) -> Bool { leg.step is :box(_) and leg.short_of is not none }
+
+// Whether it's a box whose air leaves more than 0.1 °C from its target.
+spec fn is_off_target(leg: Leg) -> Bool {
+  leg.step is :box(box)
+    and box.target_celsius is some(target)
+    and not (target.units - 1) * 10_000
+      <= leg.outcome.air.temperature
+      <= (target.units + 1) * 10_000
+}
+
 pub fn cell(chain: Chain, row: Row, column: Column) -> Text {
   claim if row is :step(index) and column is :remark {
     is_true_remark(chain.curve, chain.legs[index], result)
@@ -80,9 +91,17 @@ pub fn cell(chain: Chain, row: Row, column: Column) -> Text {
   // There's room for one word, and condensing comes first.
   claim if row is :step(index) and column is :remark {
     (result == "short")
-      == (asks_for_too_much(chain, index) and not must_condense(chain.curve, chain.legs[index]))
+      == ((asks_for_too_much(chain, index) or is_short_box(chain.legs[index]))
+        and not must_condense(chain.curve, chain.legs[index]))
   } by {
     if row is :step(index) { shortage_shows(chain, index) }
+  }
+
+  claim if row is :step(index) and column is :remark {
+    (result == "limit")
+      == (is_off_target(chain.legs[index])
+        and not is_short_box(chain.legs[index])
+        and not must_condense(chain.curve, chain.legs[index]))
   }
 
   // However little water there is, it's never shown as none.
@@ -157,6 +176,15 @@ pub fn explanation(chain: Chain, row: Row) -> Text {
     if row is :step(index) { shortage_shows(chain, index) }
   }
 
+  // Nor does a box, or for one that met its target.
+  claim if row is :step(index) and is_short_box(chain.legs[index]) {
+    result.contains("short of the return air")
+  }
+
+  claim if row is :step(index) and is_off_target(chain.legs[index]) {
+    result.contains("misses its target")
+  }
+
   match row {
     :outdoor if chain.has_box() =>
       "The box draws {dry_air(chain.outdoor.dry)}, in place of the typed airflow."
@@ -212,6 +240,10 @@ fn mix_explanation(chain: Chain, leg: Leg, share: Percent) -> Text {
 }
 
 fn box_explanation(chain: Chain, leg: Leg, box: MixingBox) -> Text {
+  claim result.starts_with("Fog") == (leg.outcome.condensed > 0)
+  claim if result.starts_with("No fog") { leg.outcome.condensed == 0 }
+  claim not result.starts_with("Dry coil") and not result.starts_with("Wet coil")
+
   fog = if leg.outcome.condensed > 0 { "Fog condenses." } else { "No fog." }
   outdoor = liters(chain.outdoor.liters_a_second(chain.curve))
   returned = liters(leg.added?.liters_a_second(chain.curve) else 0.0)
