@@ -78,11 +78,8 @@ pub fn Air.times(self, factor: Int) -> Air {
 
   // The enthalpy is between those of two temperatures, and so it fits.
   spec (dry, vapor) = (@dry * factor, @vapor * factor)
-  prove 0 <= vapor <= dry * whole_ratio
   prove handbook_enthalpy(dry, vapor, @temperature) <= @enthalpy * factor
   prove @enthalpy * factor < handbook_enthalpy(dry, vapor, @temperature + 1)
-  prove handbook_enthalpy(dry, vapor, @temperature) >= -(1 << 120)
-  prove handbook_enthalpy(dry, vapor, @temperature + 1) <= 1 << 120
   Air { ..self, dry: @dry * factor, vapor: @vapor * factor, enthalpy: @enthalpy * factor }
 }
 

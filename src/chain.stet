@@ -271,12 +271,12 @@ pub fn Chain.new(plan: Plan) -> Chain {
   spec site = curve
   var chain = Chain { curve, outdoor, return_air, legs: [], supply: outdoor, spare: return_air.dry }
   for index, step in plan.steps {
-    invariant chain.curve == site and chain.outdoor == outdoor and chain.return_air == return_air
     invariant chain.legs.map(leg => leg.step) == plan.steps[..index]
     invariant every leg in chain.legs {
       if leg.step is :box(_) { box_leg == leg }
     }
 
+    // Up to the box, the air is what its dampers were set for.
     invariant if every earlier in 0..index { plan.steps[earlier] is :heat(_) | :cool(_) } {
       chain.supply == delivered_by(site, plan.steps[..index], source).draw(outdoor.dry)
         and chain.taken == 0

@@ -73,9 +73,6 @@ pub proof fn blend_scales(first: Air, second: Air, factor: Int) {
   // Both have the same flows, and only one temperature goes with those.
   spec large = blend(first.times(factor), second.times(factor))
   spec scaled = blend(first, second).times(factor)
-  prove large.dry == scaled.dry
-  prove large.vapor == scaled.vapor
-  prove large.enthalpy == scaled.enthalpy
   flows_fix_the_temperature(large, scaled)
 }
 

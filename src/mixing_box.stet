@@ -149,6 +149,8 @@ fn Dampers.wanted_share(self) -> Share {
   var best = lowest, best_miss = @miss(lowest, target)
   for share in lowest + 1..all_outdoor + 1 {
     invariant lowest <= best < share and best_miss == @miss(best, target)
+
+    // `best` is the lowest of the nearest so far, since a tie doesn't replace it.
     invariant every other in lowest..share {
       best_miss <= @miss(other, target) and (other >= best or best_miss < @miss(other, target))
     }
@@ -168,8 +170,6 @@ fn Dampers.share_with_enough(self, wanted: Share) -> Share {
   claim every lower in wanted..result { @leg_at(lower).added_dry() > @return_air.dry }
 
   for share in wanted..all_outdoor {
-    invariant every lower in wanted..share { @leg_at(lower).added_dry() > @return_air.dry }
-
     if @leg_at(share).added_dry() <= @return_air.dry { return share }
   }
 
@@ -243,8 +243,6 @@ fn dampers_of(curve: Curve, steps: [Step], outdoor: Source, return_air: Source) 
   var delivered = outdoor
   for index, step in steps {
     invariant delivered == delivered_by(curve, steps[..index], outdoor)
-    invariant delivered.ratio <= curve.limit(delivered.temperature)
-    invariant every earlier in 0..index { steps[earlier] is not :box(_) }
 
     if step is :box(box) {
       return Dampers { curve, box, outdoor: delivered, return_air }
