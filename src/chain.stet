@@ -312,7 +312,7 @@ fn Chain.add_box(edit self, take leg: Leg) {
   claim @legs == old @legs + [leg]
 
   prove every index in 0..@legs.size { granted_to(@legs[..index + 1]) == 0 }
-  @spare = left_for_mixes(@return_air, leg.added_dry())
+  @spare = left_for_mixes(@return_air, leg.added_dry(), leg.outdoor_percent().units)
   @supply = leg.outcome.air
   @legs.push(leg)
 }

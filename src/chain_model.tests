@@ -264,6 +264,15 @@ test "a chain with a box agrees with the plain model" (base: Plan, box: MixingBo
   expect_agreement(Plan { ..base, steps })
 }
 
+test "what a short box leaves of a faint return airflow isn't taken for rounding" {
+  expect_agreement(Plan {
+    altitude_meters: 0,
+    outdoor: Inlet { celsius: -49.7, relative_humidity: 0, liters_a_second: 0.1 },
+    return_air: Inlet { celsius: 52.6, relative_humidity: 20.3, liters_a_second: 0.6 },
+    steps: [:box(MixingBox { liters_a_second: 11.9, outdoor_percent: 1 }), :mix(1.1)],
+  })
+}
+
 test "small shares of the smallest airflow aren't lost to rounding" {
   expect_agreement(Plan {
     altitude_meters: 0,

@@ -262,7 +262,7 @@ fn dampers_of(curve: Curve, steps: [Step], outdoor: Source, return_air: Source) 
 
 // A box draws a whole number of samples, so it may leave a trace of return air that's only
 // rounding. If a mix got that once the rest had gone, it could fog the air from a wet coil.
-fn left_for_mixes(return_air: Source, drawn: InletFlow) -> InletFlow {
+fn left_for_mixes(return_air: Source, drawn: InletFlow, share: Share) -> InletFlow {
   require drawn <= return_air.dry
 
   claim never panics
@@ -271,5 +271,7 @@ fn left_for_mixes(return_air: Source, drawn: InletFlow) -> InletFlow {
 
   left = return_air.dry - drawn
   whole_share = return_air.share(return_air.share_within(left))
-  if left - whole_share < sample_dry { whole_share } else { left }
+
+  // The rounding is at most one sample's return air, and the share's own microgram.
+  if left - whole_share <= sample_dry - share + 1 { whole_share } else { left }
 }
