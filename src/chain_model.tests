@@ -123,11 +123,15 @@ fn trial(plan: Plan, tenths: Int) -> Trial {
   panic("the plan has no box")
 }
 
-// A box's share is given, since the two formulas may put it a step apart. It's judged on its own.
-fn model(plan: Plan, box_share: Int? = none) -> Model {
+// These are given to the model, and judged on their own. The two formulas may put a box's share a
+// step apart, and the part of the return air that it leaves may be a small difference of large
+// flows.
+data BoxSetting { share: Int, part_left: F64 }
+
+fn model(plan: Plan, setting: BoxSetting? = none) -> Model {
   pascals = pascals_at(plan)
   var outdoor = state_of(pascals, plan.outdoor), boxed = 0.0
-  if box_share is some(tenths) {
+  if setting?.share is some(tenths) {
     Trial { outdoor: kilograms, returned, .. } = trial(plan, tenths)
     (outdoor.kilograms, boxed) = (kilograms, returned)
   }
@@ -140,7 +144,8 @@ fn model(plan: Plan, box_share: Int? = none) -> Model {
       :cool(target) => state.cool(pascals, number(target))
       :box(_) => state.mix(pascals, State { ..return_air, kilograms: boxed })
       :mix(share) => {
-        left = max(return_air.kilograms * number(percent_left) / 100.0 - boxed, 0.0)
+        part_left = number(percent_left) / 100.0 - (1.0 - (setting?.part_left else 1.0))
+        left = return_air.kilograms * max(part_left, 0.0)
         percent_left -= min(share, percent_left)
         kilograms = min(return_air.kilograms * number(share) / 100.0, left)
         state.mix(pascals, State { ..return_air, kilograms })
@@ -217,17 +222,27 @@ fn expect_right_share(plan: Plan, box: MixingBox, leg: Leg) {
   if wanted < share { expect trial(plan, share - 1).returned > available * 0.9995 }
 }
 
+// A box leaves what it doesn't draw. Its rounding is a microgram a second for each tenth of a
+// percent that's return air, and the inlet's and a share's are one more each.
+fn expect_right_remainder(plan: Plan, share: Int, micrograms: Int) {
+  available = state_of(pascals_at(plan), plan.return_air).kilograms
+  error = F64(micrograms) / 1e9 - (available - trial(plan, share).returned)
+  expect error.abs() <= available * 0.0005 + F64(1000 - share + 2) * 1e-9
+}
+
 fn expect_agreement(plan: Plan) {
   chain = Chain.new(plan)
-  var box_share: Int? = none
+  var setting: BoxSetting? = none
   for leg in chain.legs {
     :box(box) = leg.step else continue
-    box_share = leg.outdoor_percent().units
+    part_left = F64(chain.spare) / F64(max(chain.return_air.dry, 1))
+    setting = BoxSetting { share: leg.outdoor_percent().units, part_left }
     expect_right_share(plan, box, leg)
+    expect_right_remainder(plan, leg.outdoor_percent().units, chain.spare)
     expect (leg.outcome.air.liters_a_second(chain.curve) - number(box.liters_a_second)).abs() < 0.01
   }
 
-  Model { outdoor, return_air, stages } = model(plan, box_share)
+  Model { outdoor, return_air, stages } = model(plan, setting)
   expect_same_air(chain.outdoor, outdoor, rounding_in(outdoor, 1))
   if return_air.kilograms == 0.0 {
     expect chain.return_air.dry == 0
@@ -270,6 +285,15 @@ test "what a short box leaves of a faint return airflow isn't taken for rounding
     outdoor: Inlet { celsius: -49.7, relative_humidity: 0, liters_a_second: 0.1 },
     return_air: Inlet { celsius: 52.6, relative_humidity: 20.3, liters_a_second: 0.6 },
     steps: [:box(MixingBox { liters_a_second: 11.9, outdoor_percent: 1 }), :mix(1.1)],
+  })
+}
+
+test "a mix gets the little that the smallest box leaves" {
+  expect_agreement(Plan {
+    altitude_meters: 0,
+    outdoor: Inlet { celsius: -35.8, relative_humidity: 0, liters_a_second: 0.1 },
+    return_air: Inlet { celsius: 8.8, relative_humidity: 98.9, liters_a_second: 9.4 },
+    steps: [:box(MixingBox { liters_a_second: 10.2, outdoor_percent: 1 }), :cool(-39), :mix(0.1)],
   })
 }
 
