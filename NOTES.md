@@ -38,6 +38,7 @@ None.
   it's short, and takes the lowest higher one for which there's enough. Its label has that share.
 - A box's last column says `fog` or `frost`, else `short`, else `limit` if it misses its target by
   more than 0.1 °C, and never `idle`. Its explanation says all that apply.
+- A box's explanation gives an airflow below 10 L/s to a tenth.
 - A short mix's explanation gives what's left to the nearest tenth, but never as its own share.
 - A box decides the outdoor airflow, which the heaters and coils before it work on too. The typed
   one is kept, and applies again without the box.

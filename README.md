@@ -25,7 +25,7 @@ RA Return air     24.0   50  9.30   12.9  47.8   1500
 Wet coil: the air goes below its dew point of 15.57 °C, so water condenses.
 Energy kW  125.9 in + 11.85 heating = 90.94 out + 46.52 cooling + 0.27 drain
 Water kg/h 92.22 in = 72.89 out + 19.33 condensed
-h heat  c cool  m mix  ↑↓ select  ←→ nudge  , . fine  [ ] reorder  x delete
+h heat  c cool  m mix  b box  ↑↓ select  ←→ nudge  , . fine  [ ] move  x delete
 Enter type  a altitude  s save  o open  u undo  z zoom  ? limits  q quit
 ```
 
@@ -33,18 +33,19 @@ Enter type  a altitude  s save  o open  u undo  z zoom  ? limits  q quit
 It needs a UTF-8 terminal, of 80 by 24 or more to show everything. A larger one gives a finer chart.
 
     stet build
-    tmp/main                                # starts a new chain
-    tmp/main summer --folder examples       # opens the chain above
-    tmp/main pool-hall --folder examples    # a winter mix that makes fog
-    tmp/main free-cooling --folder examples # a mixing box that reaches 13 °C with its coil idle
+    tmp/main                                  # starts a new chain
+    tmp/main summer --folder examples         # opens the chain above
+    tmp/main pool-hall --folder examples      # a winter mix that makes fog
+    tmp/main free-cooling --folder examples   # a mixing box that reaches 13 °C with its coil idle
 
 To make the chain above from a new one, type `m`, `c`, Enter, `12`, Enter, `h`.
 
 | Key | What it does |
 |-|-|
 | ↑ ↓ | Selects an inlet or a step |
-| Enter | Types its values: an inlet's temperature, humidity and airflow, or a step's setting |
+| Enter | Types its values: an inlet's temperature, humidity and airflow, or a step's settings |
 | `h` `c` `m` | Adds a heater, a cooling coil or a mix with return air, after the selected row |
+| `b` | Adds a mixing box there, which sets the share of outdoor air at a fixed airflow |
 | ← → | Nudges a step by 0.5 °C or 5 %, or an inlet's temperature by 0.5 °C |
 | `,` `.` | Nudges by 0.1 °C or 1 % |
 | `[` `]` | Moves the step earlier or later |
@@ -57,37 +58,67 @@ To make the chain above from a new one, type `m`, `c`, Enter, `12`, Enter, `h`.
 
 Heating is red, cooling is cyan and mixing is green. A step's last column says `wet` or `dry` for a
 coil, `fog`, `frost` for water that condenses below 0 °C, `idle` if the step has nothing to do, and
-`short` if earlier mixes left it less return air than it asks for. If a short mix also condenses, the
-column says `fog` or `frost`, and the sentence under the table says both when the step is selected.
+`short` if earlier steps left it less return air than it asks for. If a short mix also condenses,
+the column says `fog` or `frost`, and the sentence under the table says both when the step is
+selected.
 
+### The mixing box
+A mix adds to the airflow, but a box keeps it fixed, as dampers and a fan do. Enter types its
+airflow, its share of outdoor air by dry air mass, and a target temperature or `off`. With a target,
+the share is a minimum, and the box takes the one whose air leaves nearest the target. Nudges move
+the target if there is one, and otherwise the share.
+
+Its label has the share in use, and the outdoor row has the air that it draws, in place of the typed
+airflow. Its last column says `fog` or `frost`, else `short` if it had to take a higher share for
+lack of return air, else `limit` if it misses its target by more than 0.1 °C. A chain has one box at
+most. Heaters and coils before it work on just the outdoor air, and mixes can only come after it.
+
+### The model
 The model is in SI units, with ASHRAE's ideal-gas formulas from -50 to 60 °C. The coil is ideal, so
 all the air reaches its target, and it leaves saturated if that's below the dew point.
 
 ## What's proved
 **The air.** These hold for every chain, against the saturation curve that the program works out.
 - A chain starts from the inlets that were entered, with their exact temperatures, their humidity to
-  0.01 % and their airflow to 0.00001 L/s. Its curve is the one for the altitude that was entered.
+  0.01 % and their airflow to 0.00001 L/s, except that a box decides the outdoor airflow. Its curve
+  is the one for the altitude that was entered.
 - A coil condenses water just when its target is below the dew point of the air that reaches it.
   Otherwise the moisture is unchanged, and a heater never changes it. A heater never takes heat
   out, and a coil never puts it in.
-- No air is left beyond saturation. A mix makes fog just when the two streams together are beyond
-  it. A coil condenses only down to the curve, and fog to within 0.00001 °C and 0.00003 g/kg of it.
+- No air is left beyond saturation. A mix or a box makes fog just when the two streams together are
+  beyond it. A coil condenses only down to the curve, and fog to within 0.00001 °C and 0.00003 g/kg
+  of it.
 - Dry air, water and energy balance exactly at each step, and from end to end. So a mix is weighted
   by dry air mass. Each temperature is the one that the air's enthalpy gives, rounded down to
   0.00001 °C, and saturation is judged there.
 - The steps run in order, each on the air from the one before. Each mix gets its share of the return
   air, or what earlier ones left if that's less, to a microgram a second. Once they've asked for
-  100 %, it gets none, so a chain never takes more than there is.
+  100 %, it gets none. The mixes share what a box doesn't draw, less up to a milligram a second for
+  its rounding. So a chain never takes more than there is.
 - Working out the inlets and the steps always ends, and never overflows or fails a range check.
+
+**The mixing box.**
+- It delivers the airflow that was set, to 0.01 L/s, with at least the outdoor share that was set.
+  Its share is exactly a whole number of tenths of a percent, by dry air mass.
+- Without a target, it wants the share that was set. With one, it wants the share from there to
+  100 % whose air leaves nearest the target, and the lowest of those that are equally near. That's
+  judged with any fog, and on the air that the heaters and coils before it really deliver.
+- It's short just when there's too little return air for that share, and then takes the lowest
+  higher one for which there's enough.
+- Adding or moving a step changes nothing if it's refused. That a plan has one box at most, and no
+  mix before it, is checked each time one is made or opened.
 
 **The verdict on each step.**
 - Its last column says `wet`, `fog` or `frost` just when it condenses water, and `frost` just when
   that's below 0 °C. It says `dry` just when a coil cools without condensing, and `idle` only if the
   air is unchanged.
-- If a mix asks for more return air than the earlier shares leave, its explanation says so. Its last
+- If a mix asks for more return air than the earlier steps leave, its explanation says so. Its last
   column says `short` just when that's so and it doesn't condense.
-- Its explanation begins "Wet coil", "Dry coil" or "Fog" just when that's so, and never "No fog" if
-  there's some. Condensed water is never written as 0.00.
+- A box's last column says `short` just when it's short and doesn't condense. It says `limit` just
+  when it misses its target by more than 0.1 °C, and neither condenses nor is short. Its explanation
+  always mentions a shortage or a miss.
+- A step's explanation begins "Wet coil", "Dry coil" or "Fog" just when that's so, and never "No
+  fog" if there's some. Condensed water is never written as 0.00.
 
 **Your work.**
 - Any difference from the plan that was last saved or opened is an unsaved change. A plan counts as
@@ -105,7 +136,10 @@ all the air reaches its target, and it leaves saturated if that's below the dew 
   That the curve is in range and never falls is checked each time it's made.
 - Each step of a chain is compared with a separate plain model, which has another formula for
   saturation. That covers the air, the energy, the water and whether it condenses, except that the
-  last isn't judged within 0.3 % of the curve, where the two formulas may differ.
+  last isn't judged within 0.3 % of the curve, where the two formulas may differ. The model is
+  given a box's share and the return air that it leaves, and judges those two on their own.
+- It's only tested that a box's explanation mentions no shortage or miss that isn't there, and that
+  its rounding neither makes it short nor leaves a trace of return air to fog a later mix.
 - The chart, the figures as they're shown, the keys and the forms are tested. So is putting each
   verdict on the screen, at the right step, and that the dew point and the shares in an explanation
   agree with it.
@@ -119,6 +153,6 @@ all the air reaches its target, and it leaves saturated if that's below the dew 
 | In src/ | What it has |
 |-|-|
 | saturation, air, mixing | The physics, in whole numbers |
-| plan, chain | What's entered, and what follows from it |
+| plan, chain, mixing_box | What's entered, and what follows from it |
 | app, form, shelf | Editing with undo, typed values and saved chains |
 | view, dialogs, chart, plot, report, figures, assumptions | The screen |
