@@ -65,12 +65,6 @@ pub fn show(edit screen: Screen, shelf: Shelf) {
     key_lines()
   })
 
-  // A refusal is shown until the next key, which then does what it usually does.
-  ui.intercept_keys(_ => {
-    screen.refusal = none
-    false
-  })
-
   editing_keys(edit app) catch refusal { screen.refusal = refusal }
   if ui.is_pressed(:enter) {
     screen.dialog = :form(Form.new(app.plan, :row(app.selected_row())))
@@ -83,8 +77,12 @@ pub fn show(edit screen: Screen, shelf: Shelf) {
   if is_typed('o') { screen.dialog = dialogs.list_chains(shelf) }
   if is_typed('q') { screen.dialog = dialogs.ask_to_leave(:quit, edit app) }
 
-  // Ctrl-C asks as q does, even from a dialog. A second one ends the program.
+  // This sees each key first. A second handler would cost another pass of the whole view.
   ui.intercept_keys(event => {
+    // A refusal is shown until the next key, which then does what it usually does.
+    screen.refusal = none
+
+    // Ctrl-C asks as q does, even from a dialog. A second one ends the program.
     must_ask = event is :key(:char('c'), :ctrl)
       and app.has_unsaved_changes()
       and screen.dialog is not :discard(:quit)
