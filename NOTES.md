@@ -1,7 +1,10 @@
 # Notes
 
 ## Open questions about the spec
-None.
+- The dew point's ticket doesn't say what happens when an inlet's temperature would be below its dew
+  point. That air is beyond saturation (rule 2), and lowering the dew point would change its
+  moisture (rule 8). So the form refuses it, a nudge stops at the dew point, and a file that has it
+  isn't opened. Is that what's wanted?
 
 ## Rules that must always hold
 1. Cooling that stays at or above the dew point leaves the moisture alone, and cooling below it
@@ -15,6 +18,8 @@ None.
    changes without a question.
 7. A mixing box delivers the airflow that was set, to 0.1 L/s, with at least the outdoor share that
    was set. A chain has one box at most, and no mix before it.
+8. An inlet that has a dew point shows that dew point in the table, and changing its temperature
+   never changes its moisture.
 
 ## Other rules that a user would notice
 - The coil is ideal, so "above the dew point" is about the air, and not the coil's surface.
@@ -26,6 +31,13 @@ None.
   0, since the chain starts with it, so enter 0.1 for full recirculation.
 - Values are typed to a tenth, with a point and not a comma. One that's out of range is refused,
   while a nudge stops at the end of the range.
+- An inlet's humidity is relative if it's a plain number, and a dew point if `d` or `D` follows the
+  number directly. A dew point is from -50 to 60 °C, and is over ice below 0 °C. No other field
+  takes the `d`.
+- An inlet keeps the kind of humidity that was last typed for it, which its form shows, as `55` or
+  `18d`. It holds that when its temperature or the altitude changes, and the other kind follows.
+- An inlet's dew point may equal its temperature, but can't be above it. The form judges the two as
+  they'd be once it's applied, so both can be lowered at once.
 - A new heater or coil starts 5 °C from the air that reaches it, to a whole degree. A new mix takes
   the share of return air that the box and the other mixes leave, rounded down to a tenth.
 - Mixes get their shares in order, each of the whole return air, from what the box leaves. Once
@@ -45,7 +57,8 @@ None.
 - A key that would add a second box, or put a mix before the box, changes nothing. It says why until
   the next key. A file that has either isn't opened.
 - A run of nudges to one row is undone at once. Opening a chain clears the undo history.
-- Any condensed water shows as at least `<0.01`, and a dew point that's off the curve as `≤-50`.
+- Any condensed water shows as at least `<0.01`, and a dew point at or off the curve's end as
+  `≤-50`, except that an inlet typed as `-50d` shows `-50.0`.
 - A coil's explanation rounds the dew point up to 0.01 °C, so the coil is wet just when it's set
   below that figure. The table rounds it to the nearest tenth, so a coil set to that may be wet.
 - Below 80 columns, the table leaves out the dew point, the enthalpy and the airflow.
