@@ -1,7 +1,7 @@
 // The state of the interface, and what the technician can do to it. There are no ports here.
 import ./chain { Chain }
 import ./plan {
-  Amount, Celsius, MixingBox, Percent, Plan, Step, is_in_order, nearest_celsius,
+  Amount, Celsius, Inlet, MixingBox, Percent, Plan, Step, is_in_order, nearest_celsius,
   nearest_outdoor_percent, nearest_percent,
 }
 import ./saturation { degree }
@@ -176,8 +176,8 @@ pub fn App.move_step(edit self, direction: Direction) {
 pub fn App.nudge(edit self, nudge: Nudge) {
   var plan = copy @plan
   match @selected_row() {
-    :outdoor => plan.outdoor.celsius = nudged(plan.outdoor.celsius, nudge)
-    :return_air => plan.return_air.celsius = nudged(plan.return_air.celsius, nudge)
+    :outdoor => plan.outdoor = nudged_inlet(plan.outdoor, nudge)
+    :return_air => plan.return_air = nudged_inlet(plan.return_air, nudge)
     :step(index) => plan.steps[index] = match plan.steps[index] {
       :heat(target) => :heat(nudged(target, nudge))
       :cool(target) => :cool(nudged(target, nudge))
@@ -190,6 +190,11 @@ pub fn App.nudge(edit self, nudge: Nudge) {
 }
 
 fn nudged(celsius: Celsius, nudge: Nudge) -> Celsius { nearest_celsius(celsius + nudge.celsius) }
+
+// It stops at a dew point, since colder air couldn't keep its moisture.
+fn nudged_inlet(inlet: Inlet, nudge: Nudge) -> Inlet {
+  Inlet { ..inlet, celsius: max(nudged(inlet.celsius, nudge), inlet.humidity.lowest_celsius()) }
+}
 
 fn nudged_box(box: MixingBox, nudge: Nudge) -> MixingBox {
   if box.target_celsius is some(target) {

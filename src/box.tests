@@ -5,7 +5,7 @@ import ./plan { Amount, Celsius, Inlet, MixingBox, Plan, Step }
 import ./report { Column, cell, explanation }
 
 fn inlet(celsius: Amount, relative_humidity: Amount, liters_a_second: Amount) -> Inlet {
-  Inlet { celsius, relative_humidity, liters_a_second }
+  Inlet { celsius, humidity: :relative(relative_humidity), liters_a_second }
 }
 
 fn box(liters_a_second: Amount, outdoor_percent: Amount, target: Celsius? = none) -> Step {

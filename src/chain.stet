@@ -22,11 +22,14 @@ pub fn temperature_of(celsius: Celsius) -> Temperature {
   celsius.units * (degree / 10)
 }
 
-// Whether a source has an inlet's temperature, and its relative humidity to 0.01 %.
+// Whether a source has an inlet's temperature, and either its relative humidity to 0.01 % or just
+// the moisture that saturates air at its dew point.
 spec fn has_state_of(curve: Curve, source: Source, inlet: Inlet) -> Bool {
   humidity = curve.humidity(source.temperature, source.ratio)
-  source.temperature == inlet.celsius.units * 10_000
-    and (humidity - F64(inlet.relative_humidity.units) / 1000.0).abs() <= 0.0001
+  source.temperature == inlet.celsius.units * 10_000 and match inlet.humidity {
+    :relative(percent) => (humidity - F64(percent.units) / 1000.0).abs() <= 0.0001
+    :dew_point(celsius) => source.ratio == curve.limit(celsius.units * 10_000)
+  }
 }
 
 // Whether it also has its airflow, to 0.00001 L/s. This converts in the other direction from
@@ -45,7 +48,11 @@ fn Source.new(curve: Curve, inlet: Inlet) -> Source {
   claim result.ratio <= curve.limit(result.temperature)
 
   temperature = temperature_of(inlet.celsius)
-  ratio = curve.ratio_at(temperature, to_float(inlet.relative_humidity) / 100.0)
+  ratio: Ratio = match inlet.humidity {
+    :relative(percent) => curve.ratio_at(temperature, to_float(percent) / 100.0)
+    :dew_point(celsius) => curve.limit(temperature_of(celsius))
+  }
+
   grams = to_float(inlet.liters_a_second) / curve.specific_volume(temperature, ratio)
 
   // An airflow of 0 stays 0 through the floats' rounding.

@@ -5,7 +5,7 @@ fn inlet(
   relative_humidity: Percent,
   liters_a_second: plan.LitersASecond,
 ) -> Inlet {
-  Inlet { celsius, relative_humidity, liters_a_second }
+  Inlet { celsius, humidity: :relative(relative_humidity), liters_a_second }
 }
 
 fn summer(steps: [Step]) -> Chain { Chain.new(Plan { ..Plan.new(), steps }) }

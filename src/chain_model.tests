@@ -47,7 +47,11 @@ fn density(pascals: F64, celsius: F64, ratio: F64) -> F64 {
 
 fn state_of(pascals: F64, inlet: Inlet) -> State {
   celsius = number(inlet.celsius)
-  ratio = ratio_at(pascals, celsius, number(inlet.relative_humidity) / 100.0)
+  ratio = match inlet.humidity {
+    :relative(percent) => ratio_at(pascals, celsius, number(percent) / 100.0)
+    :dew_point(dew_point) => ratio_at(pascals, number(dew_point), 1.0)
+  }
+
   kilograms = density(pascals, celsius, ratio) * number(inlet.liters_a_second) / 1000.0
   State { kilograms, celsius, ratio }
 }
@@ -282,8 +286,8 @@ test "a chain with a box agrees with the plain model" (base: Plan, box: MixingBo
 test "what a short box leaves of a faint return airflow isn't taken for rounding" {
   expect_agreement(Plan {
     altitude_meters: 0,
-    outdoor: Inlet { celsius: -49.7, relative_humidity: 0, liters_a_second: 0.1 },
-    return_air: Inlet { celsius: 52.6, relative_humidity: 20.3, liters_a_second: 0.6 },
+    outdoor: Inlet { celsius: -49.7, humidity: :relative(0), liters_a_second: 0.1 },
+    return_air: Inlet { celsius: 52.6, humidity: :relative(20.3), liters_a_second: 0.6 },
     steps: [:box(MixingBox { liters_a_second: 11.9, outdoor_percent: 1 }), :mix(1.1)],
   })
 }
@@ -291,8 +295,8 @@ test "what a short box leaves of a faint return airflow isn't taken for rounding
 test "a mix gets the little that the smallest box leaves" {
   expect_agreement(Plan {
     altitude_meters: 0,
-    outdoor: Inlet { celsius: -35.8, relative_humidity: 0, liters_a_second: 0.1 },
-    return_air: Inlet { celsius: 8.8, relative_humidity: 98.9, liters_a_second: 9.4 },
+    outdoor: Inlet { celsius: -35.8, humidity: :relative(0), liters_a_second: 0.1 },
+    return_air: Inlet { celsius: 8.8, humidity: :relative(98.9), liters_a_second: 9.4 },
     steps: [:box(MixingBox { liters_a_second: 10.2, outdoor_percent: 1 }), :cool(-39), :mix(0.1)],
   })
 }
@@ -300,8 +304,8 @@ test "a mix gets the little that the smallest box leaves" {
 test "small shares of the smallest airflow aren't lost to rounding" {
   expect_agreement(Plan {
     altitude_meters: 0,
-    outdoor: Inlet { celsius: -13.8, relative_humidity: 0, liters_a_second: 0.1 },
-    return_air: Inlet { celsius: 50.6, relative_humidity: 99.2, liters_a_second: 0.1 },
+    outdoor: Inlet { celsius: -13.8, humidity: :relative(0), liters_a_second: 0.1 },
+    return_air: Inlet { celsius: 50.6, humidity: :relative(99.2), liters_a_second: 0.1 },
     steps: [:mix(0.9), :mix(2.8)],
   })
 }
@@ -316,7 +320,7 @@ fn expect_agreement_across_the_curve(plans: [Plan]) {
 }
 
 fn inlet(celsius: Amount, relative_humidity: Amount) -> Inlet {
-  Inlet { celsius, relative_humidity, liters_a_second: 1000 }
+  Inlet { celsius, humidity: :relative(relative_humidity), liters_a_second: 1000 }
 }
 
 test "a coil starts to drip where the model does" {

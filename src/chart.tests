@@ -15,7 +15,7 @@ test "temperature runs along the bottom, and moisture up the side" {
 
 test "the window grows to hold the chain, but not past the curve's ends" {
   expect window_for(Chain.new(Plan.new())) == Window { left: 0, right: 35, top: 20 }
-  steamy = Inlet { celsius: 60, relative_humidity: 100, liters_a_second: 1 }
+  steamy = Inlet { celsius: 60, humidity: :relative(100), liters_a_second: 1 }
   extreme = Plan { ..Plan.new(), altitude_meters: 5000, outdoor: steamy, steps: [:cool(-50)] }
   expect window_for(Chain.new(extreme)) == Window { left: -50, right: 60, top: 400 }
 }
@@ -52,8 +52,8 @@ test "a wet coil's leg is the same however little air there is" {
 test "a foggy mix crosses the curve, and comes back to it warmer and drier" {
   (path, _, _) = last_path(Plan {
     altitude_meters: 0,
-    outdoor: Inlet { celsius: -10, relative_humidity: 90, liters_a_second: 1000 },
-    return_air: Inlet { celsius: 28, relative_humidity: 70, liters_a_second: 1000 },
+    outdoor: Inlet { celsius: -10, humidity: :relative(90), liters_a_second: 1000 },
+    return_air: Inlet { celsius: 28, humidity: :relative(70), liters_a_second: 1000 },
     steps: [:mix(100)],
   })
 
@@ -75,8 +75,8 @@ test "each kind of step has its color, and the selected one's label stands out" 
 }
 
 test "a box is drawn as a mix of the same two streams is" {
-  outdoor = Inlet { celsius: -10, relative_humidity: 90, liters_a_second: 1000 }
-  return_air = Inlet { celsius: 28, relative_humidity: 70, liters_a_second: 1000 }
+  outdoor = Inlet { celsius: -10, humidity: :relative(90), liters_a_second: 1000 }
+  return_air = Inlet { celsius: 28, humidity: :relative(70), liters_a_second: 1000 }
   mixed = Plan { altitude_meters: 0, outdoor, return_air, steps: [:mix(100)] }
   box = MixingBox { liters_a_second: 1000, outdoor_percent: 53.9 }
   expect picture(Plan { ..mixed, steps: [:box(box)] }, (80, 14)).runs()

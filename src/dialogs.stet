@@ -4,7 +4,6 @@ import extra/term_ui as ui
 import extra/tui { Style }
 import ./app { App }
 import ./assumptions
-import ./figures { entered }
 import ./form { Form }
 import ./plan { Plan }
 import ./shelf { Name, Occupied, Overwrite, Shelf, name_from }
@@ -58,7 +57,7 @@ fn value_form(edit form: Form, edit app: App) -> Dialog? {
     for index, edit entry in form.entries {
       ui.row(gap: 1, () => {
         ui.label(entry.field.title, width: :fixed(18))
-        placeholder = entry.current.map(entered) else "off"
+        placeholder = entry.current_text()
         if ui.text_input("value {index}", edit entry.typed, placeholder: placeholder) {
           entered_at = index
         }
@@ -77,7 +76,7 @@ fn value_form(edit form: Form, edit app: App) -> Dialog? {
 // Enter moves to the next value, and at the last one it applies them all.
 fn submit(edit form: Form, index: Int, edit app: App) -> Dialog? {
   form.problem.clear()
-  if not form.entries[index].is_valid() { return refuse(edit form, index) }
+  if form.problem_at(index) is not none { return refuse(edit form, index) }
   if index + 1 < form.entries.size {
     ui.focus("value {index + 1}")
     return none
@@ -89,9 +88,7 @@ fn submit(edit form: Form, index: Int, edit app: App) -> Dialog? {
 }
 
 fn refuse(edit form: Form, index: Int) -> Dialog? {
-  field = form.entries[index].field
-  off = if field.can_be_off() { ", or off" } else { "" }
-  form.problem = "Type a number from {field.range()}, to one decimal place at most{off}."
+  form.problem = form.problem_at(index) else panic("only an entry with a problem is refused")
   ui.focus("value {index}")
   none
 }

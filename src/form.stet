@@ -1,7 +1,7 @@
 // Typing exact values for a row, or for the site. A value that's left blank stays as it was.
 import ./app { Row }
 import ./figures { entered }
-import ./plan { Amount, Inlet, MixingBox, Plan }
+import ./plan { Amount, Humidity, Inlet, MixingBox, Plan }
 
 pub table Field   | title: Str          | unit: Str | low: Amount | high: Amount {
   temperature     | "Temperature"       | "°C"      | -50         | 60
@@ -22,14 +22,22 @@ pub fn Field.range(self) -> Text { "{entered(@low)} to {entered(@high)} {@unit}"
 pub fn Field.can_be_off(self) -> Bool { self is :box_target }
 
 // `current` is none for a value that's off.
-pub data Entry { field: Field, current: Amount?, typed: Text = "" }
+pub data Entry { field: Field, current: Amount?, was_dew_point: Bool = false, typed: Text = "" }
 
-pub fn Entry.is_valid(self) -> Bool { @is_off() or @value() is not none }
+// What a blank keeps, as it would be typed.
+pub fn Entry.current_text(self) -> Text {
+  amount = @current else return "off"
+  if @was_dew_point { "{entered(amount)}d" } else { entered(amount) }
+}
+
+fn Entry.is_valid(self) -> Bool { @is_off() or @value() is not none }
 
 fn Entry.is_off(self) -> Bool {
   if @typed.is_blank() { return @current is none }
   @field.can_be_off() and @typed.trim().equals_no_case_ascii("off")
 }
+
+fn Entry.is_dew_point(self) -> Bool { @typed.is_blank() and @was_dew_point }
 
 // The value, or none if it's off or what's typed isn't a number in the field's range.
 fn Entry.value(self) -> Amount? {
@@ -68,7 +76,10 @@ pub fn Form.new(plan: Plan, subject: Subject) -> Form {
 fn inlet_entries(inlet: Inlet, airflow: Field) -> List<Entry> {
   [
     Entry { field: :temperature, current: inlet.celsius },
-    Entry { field: :humidity, current: inlet.relative_humidity },
+    match inlet.humidity {
+      :relative(current) => Entry { field: :humidity, current }
+      :dew_point(current) => Entry { field: :humidity, current, was_dew_point: true }
+    },
     Entry { field: airflow, current: inlet.liters_a_second },
   ]
 }
@@ -82,17 +93,40 @@ pub fn Form.title(self) -> Text {
   }
 }
 
+// Why the entry at this index can't be applied, if it can't.
+pub fn Form.problem_at(self, index: Size) -> Text? {
+  entry = @entries[index]
+  if not entry.is_valid() {
+    off = if entry.field.can_be_off() { ", or off" } else { "" }
+    return "Type a number from {entry.field.range()}, to one decimal place at most{off}."
+  }
+
+  // It's the dew point that's refused, since it comes after the temperature, and may yet be
+  // lowered.
+  if entry.is_dew_point()
+      and entry.value() is some(dew_point)
+      and @entries[0].value() is some(celsius)
+      and dew_point > celsius {
+    return "A dew point of {entered(dew_point)} °C can't be above the temperature, "
+      + "which is {entered(celsius)} °C."
+  }
+
+  none
+}
+
 // Returns the plan that the form was opened on, with its values put in.
 pub fn Form.applied_to(self, take plan: Plan) -> Plan {
-  if @entries.find_where(entry => not entry.is_valid()) is some(index) { fail Invalid { index } }
+  for index in 0..@entries.size {
+    if @problem_at(index) is not none { fail Invalid { index } }
+  }
 
   // Only a box's target can be off, and it comes last.
   values = @entries.filter_map(entry => entry.value())
   var changed = plan
   match @subject {
     :site => changed.altitude_meters = values[0]
-    :row(:outdoor) => changed.outdoor = inlet_of(values)
-    :row(:return_air) => changed.return_air = inlet_of(values)
+    :row(:outdoor) => changed.outdoor = inlet_of(values, @entries[1].is_dew_point())
+    :row(:return_air) => changed.return_air = inlet_of(values, @entries[1].is_dew_point())
     :row(:step(index)) => changed.steps[index] = match changed.steps[index] {
       :heat(_) => :heat(values[0])
       :cool(_) => :cool(values[0])
@@ -108,6 +142,7 @@ pub fn Form.applied_to(self, take plan: Plan) -> Plan {
   changed
 }
 
-fn inlet_of(values: [Amount]) -> Inlet {
-  Inlet { celsius: values[0], relative_humidity: values[1], liters_a_second: values[2] }
+fn inlet_of(values: [Amount], has_dew_point: Bool) -> Inlet {
+  humidity: Humidity = if has_dew_point { :dew_point(values[1]) } else { :relative(values[1]) }
+  Inlet { celsius: values[0], humidity, liters_a_second: values[2] }
 }

@@ -67,8 +67,8 @@ test "that chain is opened whole, so saving it again changes nothing" {
   run_as_written()
   saved = Plan {
     altitude_meters: 1234.5,
-    outdoor: Inlet { celsius: -10.1, relative_humidity: 90.2, liters_a_second: 1000.3 },
-    return_air: Inlet { celsius: 28.4, relative_humidity: 70.5, liters_a_second: 900.6 },
+    outdoor: Inlet { celsius: -10.1, humidity: :relative(90.2), liters_a_second: 1000.3 },
+    return_air: Inlet { celsius: 28.4, humidity: :relative(70.5), liters_a_second: 900.6 },
     steps: [:mix(99.7), :cool(2.8), :heat(21.9)],
   }
 

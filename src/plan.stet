@@ -12,8 +12,48 @@ pub type LitersASecond = Amount where 0 <= it <= 200_000
 pub type BoxAirflow = Amount where 10 <= it <= 100_000
 pub type OutdoorPercent = Amount where 1 <= it <= 100
 
+// A dew point is over ice below 0 °C.
+pub type Humidity = relative(Percent) | dew_point(Celsius)
+
 // The airflow is measured at the inlet's own temperature and humidity.
-pub data Inlet { celsius: Celsius, relative_humidity: Percent, liters_a_second: LitersASecond }
+pub data Inlet { celsius: Celsius, humidity: Humidity, liters_a_second: LitersASecond }
+  where celsius >= humidity.lowest_celsius()
+
+// Any colder, and air with this humidity would be beyond saturation.
+pub fn Humidity.lowest_celsius(self) -> Celsius {
+  if self is :dew_point(celsius) { celsius } else { -50 }
+}
+
+// A file names an inlet's humidity by its kind, so one without dew points is as it always was.
+pub data SavedInlet {
+  celsius: Celsius,
+  relative_humidity: Percent? = none,
+  dew_point_celsius: Celsius? = none,
+  liters_a_second: LitersASecond,
+}
+
+pub Inlet is StandIn {
+  rejection =
+    "must have either a relative humidity, or a dew point that isn't above its temperature"
+
+  fn stand_in(self) -> SavedInlet {
+    saved = SavedInlet { celsius: @celsius, liters_a_second: @liters_a_second }
+    match @humidity {
+      :relative(percent) => SavedInlet { ..saved, relative_humidity: percent }
+      :dew_point(celsius) => SavedInlet { ..saved, dew_point_celsius: celsius }
+    }
+  }
+
+  fn from_stand_in(take saved: SavedInlet) -> Inlet? {
+    humidity: Humidity = match (saved.relative_humidity, saved.dew_point_celsius) {
+      (some(percent), none) => :relative(percent)
+      (none, some(celsius)) if celsius <= saved.celsius => :dew_point(celsius)
+      else => return none
+    }
+
+    Inlet { celsius: saved.celsius, humidity, liters_a_second: saved.liters_a_second }
+  }
+}
 
 // The airflow is that of the air that leaves the box, and the share is by dry air mass. With a
 // target, the share is the least that the box may take.
@@ -48,8 +88,8 @@ pub Plan is Json { is_saved = true }
 pub fn Plan.new() -> Plan {
   Plan {
     altitude_meters: 0,
-    outdoor: Inlet { celsius: 32, relative_humidity: 55, liters_a_second: 500 },
-    return_air: Inlet { celsius: 24, relative_humidity: 50, liters_a_second: 1500 },
+    outdoor: Inlet { celsius: 32, humidity: :relative(55), liters_a_second: 500 },
+    return_air: Inlet { celsius: 24, humidity: :relative(50), liters_a_second: 1500 },
     steps: [],
   }
 }

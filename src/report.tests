@@ -2,8 +2,8 @@ import ./plan { Amount, Inlet, Plan, Step, nearest_celsius }
 
 const winter = Plan {
   altitude_meters: 0,
-  outdoor: Inlet { celsius: -10, relative_humidity: 90, liters_a_second: 1000 },
-  return_air: Inlet { celsius: 28, relative_humidity: 70, liters_a_second: 1000 },
+  outdoor: Inlet { celsius: -10, humidity: :relative(90), liters_a_second: 1000 },
+  return_air: Inlet { celsius: 28, humidity: :relative(70), liters_a_second: 1000 },
   steps: [],
 }
 
@@ -29,7 +29,7 @@ test "each row gives the air, the energy and the water" {
 }
 
 test "return air that's dry and doesn't flow still has a row" {
-  still = Inlet { celsius: 20, relative_humidity: 0, liters_a_second: 0 }
+  still = Inlet { celsius: 20, humidity: :relative(0), liters_a_second: 0 }
   chain = Chain.new(Plan { ..Plan.new(), return_air: still })
   expect cells(chain, :return_air) == "RA Return air|20.0|0|0.00|≤-50|20.1|0|||"
 }
@@ -92,7 +92,7 @@ test "a coil is wet from its first drop" {
 }
 
 test "a mix is foggy from its first drop" {
-  outdoor = trickle(Inlet { ..winter.outdoor, celsius: 20, relative_humidity: 100 })
+  outdoor = trickle(Inlet { ..winter.outdoor, celsius: 20, humidity: :relative(100) })
   alike = Plan { ..winter, outdoor, return_air: outdoor, steps: [:mix(100)] }
   warmer = Plan { ..alike, return_air: Inlet { ..outdoor, celsius: 21 } }
   expect verdict(alike) == ("", "No fog", "0.00")
@@ -119,7 +119,7 @@ test "a mix that makes fog still says that it's short of return air" {
 
 // The dew point is 20.003 °C.
 test "a wet coil's explanation doesn't give its own target as the dew point" {
-  outdoor = Inlet { celsius: 20.1, relative_humidity: 99.4, liters_a_second: 500 }
+  outdoor = Inlet { celsius: 20.1, humidity: :relative(99.4), liters_a_second: 500 }
   chain = Chain.new(Plan { ..Plan.new(), outdoor, steps: [:cool(20)] })
   expect explanation(chain, :step(0)).contains("goes below its dew point of 20.01 °C")
 }

@@ -46,6 +46,24 @@ test "a file that's damaged or out of range is refused" {
   expect here().open("a") fails json.Error { .. }
 }
 
+fn open_with_humidity(members: Str) -> Plan {
+  Fs.files["a.air.json"] = cooled_json.replace(`"relative_humidity":55.0,`, members).into_bytes()
+  here().open("a")
+}
+
+test "an inlet in a file has one kind of humidity, and no dew point above its temperature" {
+  expect open_with_humidity(`"dew_point_celsius":32.0,`).outdoor.humidity == :dew_point(32)
+  refused = each(
+    "",
+    `"relative_humidity":null,`,
+    `"relative_humidity":55.0,"dew_point_celsius":18.0,`,
+    `"dew_point_celsius":32.1,`,
+    `"dew_point_celsius":-50.1,`,
+  )
+
+  expect open_with_humidity(refused) fails json.Error { .. }
+}
+
 const box_json = `{"box":{"liters_a_second":2000.0,"outdoor_percent":25.0}}`
 
 fn open_with_steps(steps: Str) -> Plan {

@@ -108,8 +108,8 @@ test "z gives the chart more room, and keeps the selected row" {
 
 test "Enter types an inlet's conditions and airflow" {
   plan = app_after("\r-10\r80\r750.5\r{down}\r\r35\r\r").plan
-  expect plan.outdoor == Inlet { celsius: -10, relative_humidity: 80, liters_a_second: 750.5 }
-  expect plan.return_air == Inlet { ..Plan.new().return_air, relative_humidity: 35 }
+  expect plan.outdoor == Inlet { celsius: -10, humidity: :relative(80), liters_a_second: 750.5 }
+  expect plan.return_air == Inlet { ..Plan.new().return_air, humidity: :relative(35) }
 }
 
 test "Enter types a step's setting, and a types the altitude" {
@@ -121,7 +121,7 @@ test "Enter types a step's setting, and a types the altitude" {
 test "a value that's refused stays in the form, to be corrected" {
   (screen, frame) = after(Plan.new(), "\r5\r101\r")
   expect screen.app.plan == Plan.new() and frame.text().contains("Type a number from 0 to 100 %")
-  expect app_after("\r5\r101\r\x7f\r\r").plan.outdoor.relative_humidity == 10
+  expect app_after("\r5\r101\r\x7f\r\r").plan.outdoor.humidity == :relative(10)
 
   // Tab goes past a value without checking it, so the last Enter comes back to it.
   expect app_after("\r99\t\t\r\x7f\r\r\r").plan.outdoor.celsius == 9
@@ -130,6 +130,27 @@ test "a value that's refused stays in the form, to be corrected" {
 test "Esc drops what was typed, and letters in a form aren't commands" {
   (screen, _) = after(Plan.new(), "\r5\rhcm{escape}")
   expect screen.app.plan == Plan.new() and screen.dialog is :closed
+}
+
+// A new chain, but for a dew point of 18 °C at both inlets.
+const muggy = Plan {
+  ..Plan.new(),
+  outdoor: Inlet { ..Plan.new().outdoor, humidity: :dew_point(18) },
+  return_air: Inlet { ..Plan.new().return_air, humidity: :dew_point(18) },
+}
+
+test "a nudge stops at an inlet's dew point" {
+  (row, label, liters) = each(("", "OA Outdoor air", 500), (down, "RA Return air", 1500))
+  frame = frame_after(muggy, "{row},{each(left, ",").repeat(150)}")
+  expect selected_words(frame) == "{label} 18.0 100 12.93 18.0 50.9 {liters}"
+}
+
+test "the form refuses a temperature below the dew point that it keeps" {
+  row = each("", down)
+  (screen, frame) = after(muggy, "{row}\r17.9{each("\r\r", "\r\r\r", "\t\t\r")}")
+  expect screen.app.plan == muggy and frame.text().contains("18 °C can't be above the temperature")
+  expect selected_words(frame_after(muggy, "{row}\r18\r\r\r")).contains(" 18.0 100 12.93 18.0 ")
+  expect selected_words(frame_after(muggy, "{row}\r10\r50\r\r")).contains(" 10.0 50 ")
 }
 
 const new_box = MixingBox { liters_a_second: 2000, outdoor_percent: 25 }
@@ -177,8 +198,8 @@ test "Enter types a box's values, and refuses those out of range" {
 test "a box keeps its target and its least share until off is typed" {
   cold = Plan {
     ..Plan.new(),
-    outdoor: Inlet { celsius: 5, relative_humidity: 80, liters_a_second: 500 },
-    return_air: Inlet { celsius: 22, relative_humidity: 30, liters_a_second: 2000 },
+    outdoor: Inlet { celsius: 5, humidity: :relative(80), liters_a_second: 500 },
+    return_air: Inlet { celsius: 22, humidity: :relative(30), liters_a_second: 2000 },
   }
 
   (screen, frame) = after(cold, "b\r\r20\r13\r\r\r\r\rsroof\r")

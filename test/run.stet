@@ -44,7 +44,7 @@ fn run_session(turns: [(Str, Str)]) {
 
 // There's no limit on the steps, so this has far more than any air handler, at the ranges' ends.
 fn long_chain() -> Plan {
-  inlet = Inlet { celsius: 60, relative_humidity: 100, liters_a_second: 200_000 }
+  inlet = Inlet { celsius: 60, humidity: :relative(100), liters_a_second: 200_000 }
   cycle: List<Step> = [:mix(0.1), :cool(-50), :heat(60)]
   steps = List.filled_by(3000, index => cycle[index % cycle.size])
   Plan { altitude_meters: 5000, outdoor: inlet, return_air: inlet, steps }
@@ -53,7 +53,7 @@ fn long_chain() -> Plan {
 // The most work that a box can have: every share makes fog and is tried for the target, and then
 // for return air, of which there's none.
 fn hardest_box() -> Plan {
-  outdoor = Inlet { celsius: 60, relative_humidity: 100, liters_a_second: 0.1 }
+  outdoor = Inlet { celsius: 60, humidity: :relative(100), liters_a_second: 0.1 }
   box = MixingBox { liters_a_second: 100_000, outdoor_percent: 1, target_celsius: 60 }
   cycle: List<Step> = [:heat(60), :cool(-50)]
   steps = List.filled_by(3000, index => cycle[index % cycle.size]) + [:box(box)]
