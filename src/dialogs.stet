@@ -67,6 +67,14 @@ fn value_form(edit form: Form, edit app: App) -> Dialog? {
       })
     }
 
+    if form.entries.any(entry => entry.field.can_be_dew_point()) {
+      ui.text(
+        "Type a relative humidity as a plain number, or a dew point in °C with a d after it, "
+          + "from -50d to 60d.",
+        style: hint,
+      )
+    }
+
     if not form.problem.is_empty() { ui.text(form.problem, style: alert) }
     ui.text("Enter goes on, and keeps a blank value. Esc cancels.", style: hint)
     submit(edit form, try entered_at, edit app)

@@ -1,25 +1,27 @@
 // Typing exact values for a row, or for the site. A value that's left blank stays as it was.
 import ./app { Row }
 import ./figures { entered }
-import ./plan { Amount, Humidity, Inlet, MixingBox, Plan }
+import ./plan { Amount, Celsius, Humidity, Inlet, MixingBox, Plan }
 
-pub table Field   | title: Str          | unit: Str | low: Amount | high: Amount {
-  temperature     | "Temperature"       | "°C"      | -50         | 60
-  humidity        | "Relative humidity" | "%"       | 0           | 100
-  outdoor_airflow | "Airflow"           | "L/s"     | 0.1         | 200_000
-  return_airflow  | "Airflow"           | "L/s"     | 0           | 200_000
-  heat_target     | "Heat to"           | "°C"      | -50         | 60
-  cool_target     | "Cool to"           | "°C"      | -50         | 60
-  share           | "Share of return"   | "%"       | 0           | 100
-  box_airflow     | "Airflow"           | "L/s"     | 10          | 100_000
-  outdoor_share   | "Outdoor share"     | "%"       | 1           | 100
-  box_target      | "Target"            | "°C"      | -50         | 60
-  altitude        | "Altitude"          | "m"       | -500        | 5000
+pub table Field   | title: Str        | unit: Str | low: Amount | high: Amount {
+  temperature     | "Temperature"     | "°C"      | -50         | 60
+  humidity        | "Humidity"        | "%"       | 0           | 100
+  outdoor_airflow | "Airflow"         | "L/s"     | 0.1         | 200_000
+  return_airflow  | "Airflow"         | "L/s"     | 0           | 200_000
+  heat_target     | "Heat to"         | "°C"      | -50         | 60
+  cool_target     | "Cool to"         | "°C"      | -50         | 60
+  share           | "Share of return" | "%"       | 0           | 100
+  box_airflow     | "Airflow"         | "L/s"     | 10          | 100_000
+  outdoor_share   | "Outdoor share"   | "%"       | 1           | 100
+  box_target      | "Target"          | "°C"      | -50         | 60
+  altitude        | "Altitude"        | "m"       | -500        | 5000
 }
 
 pub fn Field.range(self) -> Text { "{entered(@low)} to {entered(@high)} {@unit}" }
 
 pub fn Field.can_be_off(self) -> Bool { self is :box_target }
+
+pub fn Field.can_be_dew_point(self) -> Bool { self is :humidity }
 
 // `current` is none for a value that's off.
 pub data Entry { field: Field, current: Amount?, was_dew_point: Bool = false, typed: Text = "" }
@@ -37,12 +39,17 @@ fn Entry.is_off(self) -> Bool {
   @field.can_be_off() and @typed.trim().equals_no_case_ascii("off")
 }
 
-fn Entry.is_dew_point(self) -> Bool { @typed.is_blank() and @was_dew_point }
+fn Entry.is_dew_point(self) -> Bool {
+  if @typed.is_blank() { return @was_dew_point }
+  @field.can_be_dew_point() and @typed.trim().bytes.last() is some('d' | 'D')
+}
 
 // The value, or none if it's off or what's typed isn't a number in the field's range.
 fn Entry.value(self) -> Amount? {
   if @typed.is_blank() { return @current }
-  amount = try Amount.read(@typed.trim())
+  text = @typed.trim()
+  if @is_dew_point() { return Celsius.of(try Amount.read(text[..text.size - 1])) }
+  amount = try Amount.read(text)
   if @field.low <= amount <= @field.high { amount } else { none }
 }
 
@@ -98,7 +105,8 @@ pub fn Form.problem_at(self, index: Size) -> Text? {
   entry = @entries[index]
   if not entry.is_valid() {
     off = if entry.field.can_be_off() { ", or off" } else { "" }
-    return "Type a number from {entry.field.range()}, to one decimal place at most{off}."
+    dew = if entry.field.can_be_dew_point() { ", or a dew point from -50d to 60d" } else { "" }
+    return "Type a number from {entry.field.range()}{dew}, to one decimal place at most{off}."
   }
 
   // It's the dew point that's refused, since it comes after the temperature, and may yet be
@@ -107,8 +115,7 @@ pub fn Form.problem_at(self, index: Size) -> Text? {
       and entry.value() is some(dew_point)
       and @entries[0].value() is some(celsius)
       and dew_point > celsius {
-    return "A dew point of {entered(dew_point)} °C can't be above the temperature, "
-      + "which is {entered(celsius)} °C."
+    return "The dew point can't be above the temperature."
   }
 
   none

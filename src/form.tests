@@ -28,3 +28,13 @@ test "only a box's target can be off" {
   expect Entry { field, current: 20, typed: each("off", " OFF ") }.is_valid()
     == (field is :box_target)
 }
+
+test "only a humidity can be a dew point, which has a temperature's range" {
+  field = each(Field.all)
+  (text, dew_point) = each(("-50d", Amount.units(-500)), (" 18D ", 18), ("60.0d", 60))
+  expect typed(field, text) == if field is :humidity { dew_point } else { none }
+}
+
+test "a form that's left blank keeps any inlet as it was" (plan: Plan) {
+  expect Form.new(plan, :row(each(Row.outdoor, :return_air))).applied_to(plan) == plan
+}

@@ -19,6 +19,7 @@ table Edit         | keys: Str {
   outdoor_airflow  | "\x1b[H\r\r\r500.1\r"
   return_celsius   | "\x1b[H\x1b[B,"
   return_humidity  | "\x1b[H\x1b[B\r\r49.9\r\r"
+  return_dew_point | "\x1b[H\x1b[B\r\r12d\r\r"
   return_airflow   | "\x1b[H\x1b[B\r\r\r0\r"
   add_step         | "\x1b[Fh"
   nudge_step       | "\x1b[F,"

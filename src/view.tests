@@ -139,6 +139,87 @@ const muggy = Plan {
   return_air: Inlet { ..Plan.new().return_air, humidity: :dew_point(18) },
 }
 
+const type_18d = "\r\r18d\r\r"
+
+fn row_after(keys: Str) -> Text { selected_words(frame_after(Plan.new(), keys)) }
+
+// What the selected inlet's form shows as its humidity.
+fn humidity_after(keys: Str) -> Text {
+  shown = frame_after(Plan.new(), "{keys}\r").text()
+  (shown.cut_text("Humidity").1 else "").words().first() else ""
+}
+
+test "a dew point is typed with a d, and is held when the temperature is typed" {
+  expect row_after(type_18d) == "OA Outdoor air 32.0 43 12.93 18.0 65.3 500"
+  expect humidity_after(type_18d) == "18d"
+  expect row_after("{type_18d}\r27\r\r\r") == "OA Outdoor air 27.0 58 12.93 18.0 60.2 500"
+}
+
+test "with a dew point, warmer outdoor air hardly changes what a coil condenses" {
+  cooled = "{type_18d}bc\r12\r"
+  expect row_after(cooled).ends_with(" -41.82 12.35 wet")
+  warmed = "{cooled}{up.repeat(3)}{right.repeat(6)}"
+  expect row_after(warmed).starts_with("OA Outdoor air 35.0 37 12.93 18.0 ")
+  expect row_after("{warmed}{down.repeat(3)}").ends_with(" -43.51 12.32 wet")
+}
+
+test "both inlets take a dew point, which is over ice below 0 °C" {
+  typed = "\r-2\r-7.5d\r500\r{down}\r22\r6D\r1500\r"
+  expect row_after("{typed}{up}").contains(" 1.99 -7.5 ")
+  expect row_after(typed).starts_with("RA Return air 22.0 35 5.79 6.0 ")
+  expect humidity_after("{typed}{up}") == "-7.5d" and humidity_after(typed) == "6d"
+  mixed = row_after("{typed}m")
+  expect mixed.starts_with("1 Mix 100% RA 15.6 ") and mixed.contains(" 4.78 ")
+}
+
+test "a dew point is held when the altitude changes" {
+  expect row_after("{type_18d}a1500\r").starts_with("OA Outdoor air 32.0 43 15.56 18.0 ")
+}
+
+test "an inlet keeps the kind of humidity that was typed last, and undo brings the other back" {
+  relative = "{type_18d}\r35\r40\r\r"
+  expect row_after(relative).starts_with("OA Outdoor air 35.0 40 14.13 ")
+  expect row_after("{relative}{right}").starts_with("OA Outdoor air 35.5 40 14.54 ")
+  expect row_after("{relative}{right}uu").starts_with("OA Outdoor air 32.0 ")
+  expect humidity_after("{relative}{right}uu") == "18d"
+  expect humidity_after("{type_18d}\r\r18\r\r") == "18"
+}
+
+test "a dew point is saved and reopened" {
+  _ = app_after("{type_18d}sroof\r")
+  expect humidity_after("o\r{up}") == "18d" and humidity_after("o\r") == "50"
+  expect row_after("o\r{up}{right.repeat(6)}").starts_with("OA Outdoor air 35.0 37 12.93 ")
+}
+
+test "a bad dew point is refused, and so is a d in another field" {
+  (before, keys, problem) = each(
+    (
+      "",
+      "\r{each("d", "18dd", "d18", "18.25d", "-50.1d", "60.1d", "18 d")}",
+      "0 to 100 %, or a dew",
+    ),
+    ("", "18d", "-50 to 60 °C"),
+    ("c", "18d", "-50 to 60 °C"),
+  )
+
+  (screen, frame) = after(Plan.new(), "{before}\r{keys}\r\r\r")
+  expect screen.app == app_after(before) and frame.text().contains("Type a number from {problem}")
+}
+
+test "a dew point above the temperature is refused, but both can be changed at once" {
+  (screen, frame) = after(Plan.new(), "\r\r32.1d\r\r")
+  expect screen.app.plan == Plan.new() and frame.text().contains("can't be above the temperature")
+  expect row_after("\r40\r40d\r\r").starts_with("OA Outdoor air 40.0 100 ")
+  expect row_after("{type_18d}\r10\r5d\r\r").starts_with("OA Outdoor air 10.0 71 5.40 5.0 ")
+}
+
+test "an inlet's form says how to type both kinds of humidity, and no other form does" {
+  shown = frame_after(Plan.new(), "{each("", down)}\r").text()
+  expect shown.contains("Type a relative humidity as a plain number, or a dew")
+  expect shown.contains("point in °C with a d after it, from -50d to 60d.")
+  expect not frame_after(Plan.new(), each("a", "c\r", "b\r")).text().contains("-50d")
+}
+
 test "a nudge stops at an inlet's dew point" {
   (row, label, liters) = each(("", "OA Outdoor air", 500), (down, "RA Return air", 1500))
   frame = frame_after(muggy, "{row},{each(left, ",").repeat(150)}")
@@ -148,7 +229,7 @@ test "a nudge stops at an inlet's dew point" {
 test "the form refuses a temperature below the dew point that it keeps" {
   row = each("", down)
   (screen, frame) = after(muggy, "{row}\r17.9{each("\r\r", "\r\r\r", "\t\t\r")}")
-  expect screen.app.plan == muggy and frame.text().contains("18 °C can't be above the temperature")
+  expect screen.app.plan == muggy and frame.text().contains("can't be above the temperature")
   expect selected_words(frame_after(muggy, "{row}\r18\r\r\r")).contains(" 18.0 100 12.93 18.0 ")
   expect selected_words(frame_after(muggy, "{row}\r10\r50\r\r")).contains(" 10.0 50 ")
 }
