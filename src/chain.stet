@@ -3,7 +3,8 @@ part mixing_box
 
 import ./air { Air, Outcome, balances, is_clear, is_saturated, max_dry_flow }
 import ./plan {
-  Amount, BoxAirflow, Celsius, Inlet, MixingBox, Percent, Plan, Step, nearest_percent, to_float,
+  Amount, BoxAirflow, Celsius, Humidity, Inlet, MixingBox, Percent, Plan, Step, nearest_percent,
+  to_float,
 }
 import ./saturation { Curve, Ratio, Temperature, degree }
 
@@ -179,6 +180,9 @@ pub type Chain {
   pub readonly curve: Curve,
   pub readonly outdoor: Air,
   pub readonly return_air: Source,
+  // Each inlet's humidity, as it was entered.
+  pub readonly outdoor_humidity: Humidity,
+  pub readonly return_humidity: Humidity,
   pub readonly legs: List<Leg>,
   // The air that leaves the last step.
   pub readonly supply: Air,
@@ -276,7 +280,17 @@ pub fn Chain.new(plan: Plan) -> Chain {
   box_leg = dampers_of(curve, plan.steps, source, return_air)?.leg()
   outdoor = source.draw(box_leg?.entering.dry else source.dry)
   spec site = curve
-  var chain = Chain { curve, outdoor, return_air, legs: [], supply: outdoor, spare: return_air.dry }
+  var chain = Chain {
+    curve,
+    outdoor,
+    return_air,
+    outdoor_humidity: plan.outdoor.humidity,
+    return_humidity: plan.return_air.humidity,
+    legs: [],
+    supply: outdoor,
+    spare: return_air.dry,
+  }
+
   for index, step in plan.steps {
     invariant chain.legs.map(leg => leg.step) == plan.steps[..index]
     invariant every leg in chain.legs {

@@ -116,6 +116,8 @@ pub fn cell(chain: Chain, row: Row, column: Column) -> Text {
     :temperature => celsius(air.temperature)
     :humidity => fixed(chain.curve.humidity(air.temperature, air.ratio()) * 100.0, 0)
     :moisture => compact(F64(air.ratio()) / 1e6)
+    // A typed dew point of -50 °C is the curve's very end, and not somewhere beyond it.
+    :dew_point if typed_dew_point(chain, row) is not none => celsius(air.dew_point(chain.curve))
     :dew_point => dew_point(air.dew_point(chain.curve))
     :enthalpy => compact(air.specific_enthalpy(), 1)
     :airflow => fixed(air.liters_a_second(chain.curve), 0)
@@ -135,6 +137,14 @@ fn description(chain: Chain, row: Row) -> Text {
       :mix(share) => "Mix {entered(share)}% RA"
       :box(_) => "Box {entered(chain.legs[index].outdoor_percent())}% OA"
     }
+  }
+}
+
+fn typed_dew_point(chain: Chain, row: Row) -> Celsius? {
+  match row {
+    :outdoor if chain.outdoor_humidity is :dew_point(typed) => typed
+    :return_air if chain.return_humidity is :dew_point(typed) => typed
+    else => none
   }
 }
 

@@ -34,6 +34,37 @@ test "return air that's dry and doesn't flow still has a row" {
   expect cells(chain, :return_air) == "RA Return air|20.0|0|0.00|≤-50|20.1|0|||"
 }
 
+test "every dew point is shown as it was typed, and its moisture is the same at any temperature" {
+  altitude_meters: Amount = each(-500, 5000)
+  for tenths in -500..=600 {
+    typed = Amount.units(tenths)
+    saturated = Inlet { celsius: typed, humidity: :dew_point(typed), liters_a_second: 0.1 }
+    hot = Inlet { ..saturated, celsius: 60, liters_a_second: 0 }
+    chain = Chain.new(Plan { altitude_meters, outdoor: saturated, return_air: hot, steps: [] })
+    expect cell(chain, :outdoor, :dew_point) == "{typed}"
+    expect cell(chain, :return_air, :dew_point) == "{typed}"
+    expect chain.outdoor.ratio() == chain.return_air.ratio
+  }
+}
+
+test "only a typed dew point is shown as -50.0" {
+  relative = Inlet { celsius: -50, humidity: :relative(100), liters_a_second: 500 }
+  typed = Inlet { ..relative, humidity: :dew_point(-50) }
+  (outdoor, return_air, shown) =
+    each((typed, relative, "-50.0 ≤-50"), (relative, typed, "≤-50 -50.0"))
+  chain = Chain.new(Plan { ..Plan.new(), outdoor, return_air })
+  expect "{cell(chain, :outdoor, :dew_point)} {cell(chain, :return_air, :dew_point)}" == shown
+}
+
+test "a coil at the inlets' dew point is dry, and one a tenth below it is wet" {
+  typed: Celsius = each(-49.9, -7.5, 0, 18)
+  inlet = Inlet { celsius: 30, humidity: :dew_point(typed), liters_a_second: 2000 }
+  plan = Plan { ..Plan.new(), outdoor: inlet, return_air: Inlet { ..inlet, celsius: 22 } }
+  first = each(Step.mix(50), :box(MixingBox { liters_a_second: 2000, outdoor_percent: 25 }))
+  expect remarks(plan, [first, :cool(typed), :cool(typed - 0.1)])
+    == ["", "dry", if typed > 0 { "wet" } else { "frost" }]
+}
+
 test "a remark says what became of each step" {
   expect remarks(Plan.new(), [:heat(32), :cool(32), :cool(25), :cool(15), :cool(-1)])
     == ["idle", "idle", "dry", "wet", "frost"]
