@@ -141,6 +141,20 @@ proof fn below_dew_point(curve: Curve, air: Air, temperature: Temperature) {
   }
 }
 
+// Air with the moisture of saturation at a whole tenth of a degree has just that dew point.
+pub proof fn dew_point_reads_back(curve: Curve, air: Air, dew_point: Temperature) {
+  require is_clear(curve, air)
+  require dew_point % (degree / 10) == 0 and air.vapor == air.dry * curve.limit(dew_point)
+
+  claim air.dew_point(curve) == dew_point
+
+  below_dew_point(curve, air, dew_point)
+  if dew_point > coldest {
+    saturation.rises_to_each_tenth(curve, dew_point)
+    below_dew_point(curve, air, dew_point - 1)
+  }
+}
+
 // What a heater, a coil or a mixing box does to the air.
 pub data Outcome {
   air: Air,

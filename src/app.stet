@@ -174,6 +174,10 @@ pub fn App.move_step(edit self, direction: Direction) {
 
 // Changes a step's target or share, or an inlet's temperature. It stops at the end of the range.
 pub fn App.nudge(edit self, nudge: Nudge) {
+  claim @plan.outdoor.humidity == old @plan.outdoor.humidity
+  claim @plan.return_air.humidity == old @plan.return_air.humidity
+  claim @plan.altitude_meters == old @plan.altitude_meters
+
   var plan = copy @plan
   match @selected_row() {
     :outdoor => plan.outdoor = nudged_inlet(plan.outdoor, nudge)
@@ -193,6 +197,8 @@ fn nudged(celsius: Celsius, nudge: Nudge) -> Celsius { nearest_celsius(celsius +
 
 // It stops at a dew point, since colder air couldn't keep its moisture.
 fn nudged_inlet(inlet: Inlet, nudge: Nudge) -> Inlet {
+  claim never panics
+
   Inlet { ..inlet, celsius: max(nudged(inlet.celsius, nudge), inlet.humidity.lowest_celsius()) }
 }
 

@@ -3,8 +3,8 @@ part mixing_box
 
 import ./air { Air, Outcome, balances, is_clear, is_saturated, max_dry_flow }
 import ./plan {
-  Amount, BoxAirflow, Celsius, Humidity, Inlet, MixingBox, Percent, Plan, Step, nearest_percent,
-  to_float,
+  Amount, BoxAirflow, Celsius, Humidity, Inlet, LitersASecond, MixingBox, Percent, Plan, Step,
+  nearest_percent, to_float,
 }
 import ./saturation { Curve, Ratio, Temperature, degree }
 
@@ -54,13 +54,36 @@ fn Source.new(curve: Curve, inlet: Inlet) -> Source {
     :dew_point(celsius) => curve.limit(temperature_of(celsius))
   }
 
-  grams = to_float(inlet.liters_a_second) / curve.specific_volume(temperature, ratio)
+  proof saturation.warmer_air_holds_more(
+    curve,
+    temperature_of(inlet.humidity.lowest_celsius()),
+    temperature,
+  )
+
+  Source { dry: dry_flow(curve, temperature, ratio, inlet.liters_a_second), ratio, temperature }
+}
+
+// The dry air in an airflow, which is measured at this temperature and moisture.
+fn dry_flow(
+  curve: Curve,
+  temperature: Temperature,
+  ratio: Ratio,
+  airflow: LitersASecond,
+) -> InletFlow {
+  claim never panics
+  claim (result > 0) == (airflow > 0)
+  claim (
+    F64(result) / 1e6 * curve.specific_volume(temperature, ratio) - F64(airflow.units) / 10.0
+  ).abs() <= 0.00001
+
+  volume = curve.specific_volume(temperature, ratio)
+  prove 0.5 <= volume <= 5.0
+  grams = to_float(airflow) / volume
 
   // An airflow of 0 stays 0 through the floats' rounding.
-  prove if inlet.liters_a_second == 0 { grams * 1e6 == 0.0 }
-  prove if inlet.liters_a_second == 0 { (grams * 1e6).round() == 0.0 }
-  dry = (grams * 1e6).round().to_int() else panic("the volume is above 0")
-  Source { dry, ratio, temperature }
+  prove if airflow == 0 { grams * 1e6 == 0.0 }
+  prove if airflow == 0 { (grams * 1e6).round() == 0.0 }
+  (grams * 1e6).round().to_int() else panic("the volume is above 0")
 }
 
 proof fn no_flow_is_faint(curve: Curve, source: Source, inlet: Inlet) {
@@ -194,6 +217,12 @@ pub type Chain {
   claim is_clear(@curve, @outdoor) and is_clear(@curve, @supply)
   claim @return_air.ratio <= @curve.limit(@return_air.temperature)
   claim @return_air.dry == 0 or @return_air.dry >= min_inlet_flow
+  claim if @outdoor_humidity is :dew_point(typed) {
+    @outdoor.vapor == @outdoor.dry * @curve.limit(typed.units * 10_000)
+  }
+  claim if @return_humidity is :dew_point(typed) {
+    @return_air.ratio == @curve.limit(typed.units * 10_000)
+  }
   claim every leg in @legs { is_sound(@curve, leg) }
   claim every leg in @legs {
     if leg.step is :box(box) { delivers(@curve, box, leg) }
@@ -247,6 +276,8 @@ pub fn Chain.new(plan: Plan) -> Chain {
   // It's at the plan's site, and starts from the plan's two inlets.
   claim result.curve == Curve.new(saturation.pressure_at(F64(plan.altitude_meters.units) / 10.0))
   claim is_as_entered(result.curve, result.return_air, plan.return_air)
+  claim result.outdoor_humidity == plan.outdoor.humidity
+  claim result.return_humidity == plan.return_air.humidity
   spec outdoor_source = Source {
     dry: result.outdoor.dry,
     ratio: result.outdoor.ratio(),
@@ -314,6 +345,21 @@ pub fn Chain.new(plan: Plan) -> Chain {
   }
 
   chain
+}
+
+// At one site, an inlet's dew point fixes its moisture, whatever else differs between two chains.
+pub proof fn dew_point_fixes_the_moisture(before: Chain, after: Chain) {
+  require before.curve == after.curve
+
+  claim if before.outdoor_humidity is :dew_point(_)
+      and after.outdoor_humidity == before.outdoor_humidity {
+    after.outdoor.ratio() == before.outdoor.ratio()
+  }
+
+  claim if before.return_humidity is :dew_point(_)
+      and after.return_humidity == before.return_humidity {
+    after.return_air.ratio == before.return_air.ratio
+  }
 }
 
 pub fn Chain.has_box(self) -> Bool { @legs.any(leg => leg.step is :box(_)) }

@@ -109,6 +109,27 @@ pub fn cell(chain: Chain, row: Row, column: Column) -> Text {
     if must_condense(chain.curve, chain.legs[index]) { result != "0.00" }
   }
 
+  // An inlet shows the dew point that it has, though the figure is worked out from its moisture.
+  claim if row is :outdoor
+      and column is :dew_point
+      and chain.outdoor_humidity is :dew_point(typed) {
+    result == celsius(typed.units * 10_000)
+  } by {
+    if chain.outdoor_humidity is :dew_point(typed) {
+      air.dew_point_reads_back(chain.curve, chain.outdoor, temperature_of(typed))
+    }
+  }
+
+  claim if row is :return_air
+      and column is :dew_point
+      and chain.return_humidity is :dew_point(typed) {
+    result == celsius(typed.units * 10_000)
+  } by {
+    if chain.return_humidity is :dew_point(typed) {
+      air.dew_point_reads_back(chain.curve, air_of(chain, :return_air), temperature_of(typed))
+    }
+  }
+
   air = air_of(chain, row)
   leg: Leg? = if row is :step(index) { chain.legs[index] } else { none }
   match column {

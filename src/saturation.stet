@@ -28,7 +28,11 @@ const point_count = (hottest - coldest) / spacing + 2
 
 // The saturation curve at one pressure.
 pub type Curve { pub readonly pressure: Pressure, points: List<Limit> }
-  where points.size == point_count and points.is_sorted()
+  where points.size == point_count and points.is_sorted() and never_levels_off(points)
+
+fn never_levels_off(points: [Limit]) -> Bool {
+  every index in 1..points.size { points[index - 1] < points[index] }
+}
 
 pub fn Curve.new(pressure: Pressure) -> Curve {
   claim result.pressure == pressure
@@ -52,6 +56,13 @@ pub proof fn warmer_air_holds_more(curve: Curve, cooler: Temperature, warmer: Te
   require cooler <= warmer
 
   claim curve.limit(cooler) <= curve.limit(warmer)
+}
+
+// So no two dew points that can be typed have the same moisture.
+pub proof fn rises_to_each_tenth(curve: Curve, temperature: Temperature) {
+  require temperature > coldest and temperature % (degree / 10) == 0
+
+  claim curve.limit(temperature - 1) < curve.limit(temperature)
 }
 
 // The humidity ratio of air at a relative humidity from 0 to 1.
