@@ -88,6 +88,7 @@ fn condense_fog(curve: Curve, foggy: Air, warmest: Temperature) -> Outcome {
   proved require not is_clear(curve, foggy)
   proved require foggy.temperature < warmest and foggy.vapor <= foggy.dry * curve.limit(warmest)
 
+  claim never panics
   claim balances(result, foggy.dry, foggy.vapor, foggy.enthalpy)
   claim result.duty == 0 and result.condensed > 0
   claim is_clear(curve, result.air) and is_saturated(curve, result.air)
@@ -110,6 +111,10 @@ fn condense_fog(curve: Curve, foggy: Air, warmest: Temperature) -> Outcome {
 
   proof warming_takes_vapor(foggy, warm_enough)
   proof one_unit_takes_little(foggy, too_cold, warm_enough)
+
+  // Even the coldest air holds more than the last unit takes, so some vapor is left.
+  prove vapor_left(foggy, too_cold) > foggy.dry * 20_000
+  prove 0 <= vapor_left(foggy, warm_enough) < foggy.vapor
   vapor = WaterFlow(vapor_left(foggy, warm_enough))
   condensed = WaterFlow(foggy.vapor - vapor)
   enthalpy = foggy.enthalpy - liquid_enthalpy(condensed, warm_enough)
@@ -125,6 +130,8 @@ fn vapor_left(foggy: Air, temperature: Temperature) -> i128 {
 // The energy that the stream has beyond what it would at this temperature with all its water
 // liquid.
 fn heat_in_vapor(foggy: Air, temperature: Temperature) -> i128 {
+  claim never panics
+
   foggy.enthalpy
     - enthalpy_of(foggy.dry, 0, temperature)
     - liquid_enthalpy(foggy.vapor, temperature)
