@@ -149,6 +149,8 @@ pub proof fn dew_point_reads_back(curve: Curve, air: Air, dew_point: Temperature
   claim air.dew_point(curve) == dew_point
 
   below_dew_point(curve, air, dew_point)
+
+  // It can't be any lower, since the curve rises there.
   if dew_point > coldest {
     saturation.rises_to_each_tenth(curve, dew_point)
     below_dew_point(curve, air, dew_point - 1)
