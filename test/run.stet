@@ -73,6 +73,10 @@ fn main() {
   Shelf.new(".").save("long", long_chain(), :nothing)
   run_session([("o\r", "3000 Heat"), ("x", "Wet coil"), ("u", "3000 Heat")])
 
+  // The highest dew point, on the longest chain, is saved and is there in the next run.
+  run_session([("o\r", "3000 Heat"), ("\x1b[H\r\r60d\r\rs\r", "OA Outdoor air")])
+  run_session([("o\r", "3000 Heat"), ("\x1b[H,\r", " 60d  "), ("\r\r\r\x1b[F", "3000 Heat")])
+
   Shelf.new(".").save("hardest", hardest_box(), :nothing)
   run_session([("o\r", "3001 Box 100%"), (",", "target of 59.9"), ("u", "target of 60.0")])
 }
