@@ -62,6 +62,14 @@ coil, `fog`, `frost` for water that condenses below 0 °C, `idle` if the step ha
 the column says `fog` or `frost`, and the sentence under the table says both when the step is
 selected.
 
+### An inlet's humidity
+A plain number is a relative humidity, and one with a `d` after it is a dew point, such as `18d` or
+`-7.5d`. An inlet holds the kind that was typed last. So with a dew point, its moisture stays the
+same as its temperature changes, and its relative humidity follows.
+
+Air can't be colder than its dew point. A nudge stops there, and the form refuses a temperature
+below it unless the humidity is changed too.
+
 ### The mixing box
 A mix adds to the airflow, but a box keeps it fixed, as dampers and a fan do. Enter types its
 airflow, its share of outdoor air by dry air mass, and a target temperature or `off`. With a target,
@@ -79,9 +87,12 @@ all the air reaches its target, and it leaves saturated if that's below the dew 
 
 ## What's proved
 **The air.** These hold for every chain, against the saturation curve that the program works out.
-- A chain starts from the inlets that were entered, with their exact temperatures, their humidity to
-  0.01 % and their airflow to 0.00001 L/s, except that a box decides the outdoor airflow. Its curve
-  is the one for the altitude that was entered.
+- A chain starts from the inlets that were entered, with their exact temperatures, their exact dew
+  point or their relative humidity to 0.01 %, and their airflow to 0.00001 L/s, except that a box
+  decides the outdoor airflow. Its curve is the one for the altitude that was entered.
+- An inlet that has a dew point gets that temperature in the table's dew point column. At one
+  altitude, its moisture is the same at any temperature, and a nudge never changes its dew point.
+  That the form keeps a dew point that's left blank is only tested.
 - A coil condenses water just when its target is below the dew point of the air that reaches it.
   Otherwise the moisture is unchanged, and a heater never changes it. A heater never takes heat
   out, and a coil never puts it in.
@@ -133,7 +144,8 @@ all the air reaches its target, and it leaves saturated if that's below the dew 
 - The formulas for the curve, the pressure at an altitude, relative humidity and the air's volume
   are tested against published values, and so is reading the curve between its points. The proofs
   take them as they are, so a mix within about 0.001 °C of the true curve may be judged either way.
-  That the curve is in range and never falls is checked each time it's made.
+  That the curve is in range and rises at every point is checked each time it's made.
+- That an inlet isn't colder than its dew point is checked each time one is made or opened.
 - Each step of a chain is compared with a separate plain model, which has another formula for
   saturation. That covers the air, the energy, the water and whether it condenses, except that the
   last isn't judged within 0.3 % of the curve, where the two formulas may differ. The model is
