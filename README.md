@@ -87,12 +87,12 @@ all the air reaches its target, and it leaves saturated if that's below the dew 
 
 ## What's proved
 **The air.** These hold for every chain, against the saturation curve that the program works out.
-- A chain starts from the inlets that were entered, with their exact temperatures, their exact dew
-  point or their relative humidity to 0.01 %, and their airflow to 0.00001 L/s, except that a box
-  decides the outdoor airflow. Its curve is the one for the altitude that was entered.
-- An inlet that has a dew point gets that temperature in the table's dew point column. At one
-  altitude, its moisture is the same at any temperature, and a nudge never changes its dew point.
-  That the form keeps a dew point that's left blank is only tested.
+- A chain starts from the altitude and the inlets that were entered. Temperatures and dew points are
+  exact, a relative humidity is right to 0.01 %, and an airflow to 0.00001 L/s. With a box, the box
+  decides the outdoor airflow.
+- An inlet that has a dew point shows it in the table, and a nudge never changes it. At one
+  altitude, that inlet's moisture is the same at any temperature. That the form keeps a dew point
+  that's left blank is only tested.
 - A coil condenses water just when its target is below the dew point of the air that reaches it.
   Otherwise the moisture is unchanged, and a heater never changes it. A heater never takes heat
   out, and a coil never puts it in.
@@ -102,10 +102,10 @@ all the air reaches its target, and it leaves saturated if that's below the dew 
 - Dry air, water and energy balance exactly at each step, and from end to end. So a mix is weighted
   by dry air mass. Each temperature is the one that the air's enthalpy gives, rounded down to
   0.00001 °C, and saturation is judged there.
-- The steps run in order, each on the air from the one before. Each mix gets its share of the return
-  air, or what earlier ones left if that's less, to a microgram a second. Once they've asked for
-  100 %, it gets none. The mixes share what a box doesn't draw, less up to a milligram a second for
-  its rounding. So a chain never takes more than there is.
+- The steps run in order, each on the air from the one before.
+- A chain never takes more return air than there is. Each mix gets its share, or what the box and
+  the earlier mixes left if that's less, to about a milligram a second. Once earlier mixes have
+  asked for 100 %, it gets none.
 - Working out the inlets and the steps always ends, and never overflows or fails a range check.
 
 **The mixing box.**
@@ -116,36 +116,37 @@ all the air reaches its target, and it leaves saturated if that's below the dew 
   judged with any fog, and on the air that the heaters and coils before it really deliver.
 - It's short just when there's too little return air for that share, and then takes the lowest
   higher one for which there's enough.
-- Adding or moving a step changes nothing if it's refused. That a plan has one box at most, and no
-  mix before it, is checked each time one is made or opened.
+- Adding or moving a step changes nothing if it's refused.
 
 **The verdict on each step.**
-- Its last column says `wet`, `fog` or `frost` just when it condenses water, and `frost` just when
-  that's below 0 °C. It says `dry` just when a coil cools without condensing, and `idle` only if the
-  air is unchanged.
+- Its last column says `wet`, `fog` or `frost` just when it condenses water. The word is `frost` if
+  the air leaves the step below 0 °C. It says `dry` just when a coil cools without condensing, and
+  `idle` only if the air is unchanged.
 - If a mix asks for more return air than the earlier steps leave, its explanation says so. Its last
   column says `short` just when that's so and it doesn't condense.
 - A box's last column says `short` just when it's short and doesn't condense. It says `limit` just
   when it misses its target by more than 0.1 °C, and neither condenses nor is short. Its explanation
   always mentions a shortage or a miss.
 - A step's explanation begins "Wet coil", "Dry coil" or "Fog" just when that's so, and never "No
-  fog" if there's some. Condensed water is never written as 0.00.
+  fog" if there's some. A step that condenses water never shows it as 0.00.
 
-**Your work.**
-- Any difference from the plan that was last saved or opened is an unsaved change. A plan counts as
-  saved only after its file has been written, and never by an edit or an undo.
-- With unsaved changes, the screen quits or opens another chain only at a `y` to its question.
-  Ctrl-C isn't covered, and is only tested.
-- Without a `y`, a save overwrites only the chain's own file, and only if that holds the plan that
-  was last saved or opened.
-- The JSON that's written for a chain stands for exactly that chain.
+**Your work.** That a save reaches the file of that name, and says so if it fails, is only tested.
+- Any difference from the chain as it was last saved or opened is an unsaved change. Only a save
+  that reports no failure marks the chain as saved, and an edit or an undo never does.
+- With unsaved changes, the screen quits or opens another chain only at a `y` to its question. That
+  Ctrl-C asks too is only tested. A signal or a closed terminal loses them with no question.
+- Without a `y`, a save overwrites a file only under the chain's own name, and only if the file
+  still holds what was last saved or opened.
+- What's saved has exactly the chain's altitude and steps. That it has the inlets' exact values is
+  only tested.
 
 ## What's only tested or checked
 - The formulas for the curve, the pressure at an altitude, relative humidity and the air's volume
   are tested against published values, and so is reading the curve between its points. The proofs
   take them as they are, so a mix within about 0.001 °C of the true curve may be judged either way.
   That the curve is in range and rises at every point is checked each time it's made.
-- That an inlet isn't colder than its dew point is checked each time one is made or opened.
+- Each time a chain is changed or opened, it's checked that no inlet is colder than its dew point,
+  and that there's one box at most, with no mix before it.
 - Each step of a chain is compared with a separate plain model, which has another formula for
   saturation. That covers the air, the energy, the water and whether it condenses, except that the
   last isn't judged within 0.3 % of the curve, where the two formulas may differ. The model is
