@@ -40,3 +40,39 @@ of them, and README.md now calls these jobs only tested.
 - A save that goes to the name in lower case, which may be another chain's file.
 - A file that gets 0 °C for any dew point above that. Tests catch it. So does the compiler's check
   of saved types, which was turned off to reach the claims.
+
+## 2027-01-06, at 5ab670b: no bug found
+
+### What was tried
+This looked where the review above didn't, and again in the built program, on a terminal.
+- The chart, for 1,600 random chains, half of them at the ends of the ranges, on screens from 80 by
+  24 to 200 by 60. Its axes, markers and labels were checked against the table, and its saturation
+  curve against another formula. So was the dew point, temperature or airflow in each explanation.
+  No figure was cut off. In another 300 chains, each long leg ran between the right two states.
+- Those 300 chains, which had no dew points, against the program from before that ticket (23a20e5).
+  The screens and the saved files were the same, byte for byte.
+- Clicks, the wheel, Tab in a form, 26 stray keys and escape codes, Ctrl-Z in a form, and resizing
+  down to 1 by 1 with each dialog open but the overwrite question. Over 15,000 random keys, clicks
+  and pastes, with resizes among them, caused no panic.
+- A folder that's deleted or replaced while in use, one with 20,000 chains, names up to and past the
+  longest, a hard link, and a file edited by hand, with CRLF, a byte-order mark and odd numbers.
+- Speed: a nudge to a foggy box takes about 2 ms, and 2,000 added steps are all undone in 4 s.
+
+Saving over a read-only file as an ordinary user is still untried, since this ran as root.
+
+### For the owner to decide
+These are in addition to the five above, which are still open.
+1. **An undo can't be taken back.** Type `mch` and then `uuu`. No key brings the steps back, and `q`
+   quits with no question. An undo can also skip what was saved: add a coil at 12, then →, save, →
+   and `u`. That gives 12.0, and not the saved 12.5, since a save doesn't end a run of nudges.
+2. **A frosting coil's load reads low.** Outdoor 5, `100`, 1000, with Cool to -10, shows -31.25 kW.
+   With the heat of freezing it's about -32.7. The `?` screen says that this is left out, but
+   README.md and the coil's explanation don't.
+3. **A winter relative humidity is over ice too,** as the dew point is in 3 above. At -20 °C, `80`
+   gives 0.51 g/kg, where a sensor that reads over water means about 0.62. Only `?` says so.
+4. **Long names can't be told apart in the open list.** It shows 50 characters at any screen width.
+   So `Riverside School, east wing, air handler 3, design day, summer` and the same with `winter`
+   are two identical lines, and the heading at 80 columns is shorter still.
+5. **A crowded chart can hide a label or a marker.** In 7 of the 1,600 chains, a humidity curve's
+   label was partly covered, as `●5%` for `75%`. In 7 more, all at the ends of the ranges, a row's
+   label or marker was covered. The table isn't affected.
