@@ -1,10 +1,7 @@
 # Notes
 
 ## Open questions about the spec
-- The dew point's ticket doesn't say what happens when an inlet's temperature would be below its dew
-  point. That air is beyond saturation (rule 2), and lowering the dew point would change its
-  moisture (rule 8). So the form refuses it, a nudge stops at the dew point, and a file that has it
-  isn't opened. Is that what's wanted?
+None.
 
 ## Rules that must always hold
 1. Cooling that stays at or above the dew point leaves the moisture alone, and cooling below it
@@ -37,7 +34,8 @@
 - An inlet keeps the kind of humidity that was last typed for it, which its form shows, as `55` or
   `18d`. It holds that when its temperature or the altitude changes, and the other kind follows.
 - An inlet's dew point may equal its temperature, but can't be above it. The form judges the two as
-  they'd be once it's applied, so both can be lowered at once.
+  they'd be once it's applied, so both can be lowered at once. A nudge stops at the dew point, and a
+  file with a colder inlet isn't opened.
 - A new heater or coil starts 5 °C from the air that reaches it, to a whole degree. A new mix takes
   the share of return air that the box and the other mixes leave, rounded down to a tenth.
 - Mixes get their shares in order, each of the whole return air, from what the box leaves. Once
