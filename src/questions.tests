@@ -186,3 +186,31 @@ test "a save asks about any change that someone else made to the file, however s
   expect day.shown.contains("a was changed by something else.")
   expect Shelf.new(".").open("a") == other.screen.app.plan
 }
+
+test "quitting asks if the chain's file is gone, and the chain can be saved from there" {
+  var day = Day { screen: Screen { app: App.new(Plan.new()) } }
+  day.press("msa\r")
+  io.remove("a.air.json")
+  day.press("q")
+  expect not day.session.has_quit() and day.shown.contains("file is gone or changed")
+  day.press(Answer.escape.keys)
+  expect day.screen.dialog is :closed
+  day.press("\x03")
+  expect not day.session.has_quit() and day.shown.contains("file is gone or changed")
+  day.press("s\rq")
+  expect Shelf.new(".").open("a").steps == [:mix(100)] and day.session.has_quit()
+}
+
+test "opening asks if the chain's file was overwritten, but a blank line in it is no change" {
+  var day = Day { screen: Screen { app: App.new(Plan.new()) } }
+  var other = Day { screen: Screen { app: App.new(Plan.new()) } }
+  day.press("sb\rmsa\r")
+  other.press("hsa\ry")
+  day.press("o\x1b[F\r")
+  expect day.screen.app.name == "a" and day.shown.contains("file is gone or changed")
+  day.press("y")
+  expect day.screen.app.name == "b" and Shelf.new(".").open("a").steps == [:heat(37)]
+  Fs.files["b.air.json"].push('\n')
+  day.press("q")
+  expect day.session.has_quit()
+}
