@@ -81,8 +81,12 @@ fn Day.gets_past(edit self, question: Str, is_due: Bool, answer: Answer) -> Bool
   answer is :yes
 }
 
+// A chain is left with no question only if it's untouched and new, or its file would bring it back.
 fn Day.may_leave(edit self, answer: Answer) -> Bool {
-  @gets_past("Discard changes?", @plan != @last_saved, answer)
+  is_changed = @plan != @last_saved
+  is_only_copy = @own_file is some(file) and @files.get(file) != @plan
+  expect @shown.contains("file is gone or changed") == (is_only_copy and not is_changed)
+  @gets_past("Discard changes?", is_changed or is_only_copy, answer)
 }
 
 fn Day.may_overwrite(edit self, file: File, answer: Answer) -> Bool {
@@ -124,8 +128,6 @@ fn Day.act(edit self, action: Action) {
       @has_quit = @may_leave(answer)
     }
     :interrupt(answer) => {
-      // With nothing to lose, Ctrl-C is left to the terminal library. main.tests has that.
-      if @plan == @last_saved { return }
       @press("\x03")
       @has_quit = @may_leave(answer)
     }
@@ -213,4 +215,44 @@ test "opening asks if the chain's file was overwritten, but a blank line in it i
   Fs.files["b.air.json"].push('\n')
   day.press("q")
   expect day.session.has_quit()
+}
+
+// What can become of a chain's file, and whether it then still holds the chain.
+table Fate     | holds_chain: Bool {
+  untouched    | true
+  reformatted  | true
+  removed      | false
+  emptied      | false
+  cut_short    | false
+  edited       | false
+  now_a_folder | false
+}
+
+fn Fate.apply(self, path: Path) {
+  text = io.read_text(path)
+  match self {
+    :untouched => {}
+    :reformatted => io.save(path, text.words().list().join("").replace(".0", ""))
+    :removed => io.remove(path)
+    :emptied => io.save(path, "")
+    :cut_short => io.save(path, text[..text.size / 2])
+    :edited => io.save(path, text.replace("12.0", "12.1"))
+    :now_a_folder => {
+      io.remove(path)
+      io.make_folders(path)
+    }
+  }
+}
+
+test "every way to leave a saved or opened chain asks just when its file no longer holds it" {
+  Shelf.new(".").save("b", first_plan, :nothing)
+  var day = Day {}
+  day.press(each("sa\r", "sa\ro\r"))
+  fate = each(Fate.all)
+  fate.apply("a.air.json")
+
+  // Ctrl-C works from any dialog.
+  day.press(each("q", "o\x1b[F\r", "\x03", "\r\x03", "?\x03", "s\x03", "sb\r\x03", "o\x03"))
+  expect (day.session.has_quit() or day.screen.app.name == "b") == fate.holds_chain
+  expect day.shown.contains("file is gone or changed") == not fate.holds_chain
 }
