@@ -12,7 +12,7 @@ None.
    cooling coil or down a drain.
 5. Streams mix by their mass of dry air, and a chain never uses more return air than there is.
 6. A saved chain reopens just as it was, and no key overwrites another chain or discards unsaved
-   changes without a question.
+   changes without a question. Nor does one discard a chain whose file no longer holds it.
 7. A mixing box delivers the airflow that was set, to 0.1 L/s, with at least the outdoor share that
    was set. A chain has one box at most, and no mix before it.
 8. An inlet that has a dew point shows that dew point in the table, and changing its temperature
@@ -66,5 +66,8 @@ None.
 - A link that leads out of the working folder or the chains' folder is refused, even as `--folder`.
   A link within the folder opens, but can't be saved over.
 - The program doesn't start if `--folder` isn't a folder that's there already.
-- Ctrl-C asks about unsaved changes as `q` does. At the question that either asks, it exits with 130
-  and doesn't save. A signal or a closed terminal loses unsaved changes too, with no recovery file.
+- Quitting or opening asks if the chain's file is gone, can't be read or has other values. Another
+  layout is no change. With unsaved changes too, the question mentions only those. The heading's `*`
+  is only for unsaved changes.
+- Ctrl-C asks as `q` does. At the question that either asks, it exits with 130 and doesn't save. A
+  signal or a closed terminal loses unsaved changes too, with no recovery file.

@@ -54,7 +54,7 @@ To make the chain above from a new one, type `m`, `c`, Enter, `12`, Enter, `h`.
 | `s` `o` | Saves or opens a chain, as NAME.air.json in the working folder or in `--folder` |
 | `z` | Gives the chart more of the screen |
 | `?` | Shows the model's assumptions and their limits |
-| `q` | Quits, and asks first if there are unsaved changes |
+| `q` | Quits, and asks first if there are unsaved changes, or the chain's file is gone or changed |
 
 Heating is red, cooling is cyan and mixing is green. A step's last column says `wet` or `dry` for a
 coil, `fog`, `frost` for water that condenses below 0 °C, `idle` if the step has nothing to do, and
@@ -130,11 +130,14 @@ all the air reaches its target, and it leaves saturated if that's below the dew 
 - A step's explanation begins "Wet coil", "Dry coil" or "Fog" just when that's so, and never "No
   fog" if there's some. A step that condenses water never shows it as 0.00.
 
-**Your work.** That a save reaches the file of that name, and says so if it fails, is only tested.
+**Your work.** That saving and reading reach the file of that name, and that a save says so if it
+fails, is only tested.
 - Any difference from the chain as it was last saved or opened is an unsaved change. Only a save
   that reports no failure marks the chain as saved, and an edit or an undo never does.
-- With unsaved changes, the screen quits or opens another chain only at a `y` to its question. That
-  Ctrl-C asks too is only tested. A signal or a closed terminal loses them with no question.
+- With unsaved changes, the screen quits or opens another chain only at a `y` to its question. The
+  same goes for a chain that was saved or opened, unless reading its file has just given that chain
+  back. That Ctrl-C asks too is only tested. A second Ctrl-C, a signal or a closed terminal ends the
+  program with no further question.
 - Without a `y`, a save overwrites a file only under the chain's own name, and only if the file
   still holds what was last saved or opened.
 - What's saved has exactly the chain's altitude and steps. That it has the inlets' exact values is

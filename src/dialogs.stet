@@ -15,13 +15,18 @@ pub type Dialog =
   | save(SavePrompt)
   | overwrite(Name)
   | open(OpenPrompt)
-  | discard(Departure)
+  | discard(Departure, Loss)
 
 pub data SavePrompt { typed: Text = "", problem: Text = "" }
 pub data OpenPrompt { names: List<Name>, selected: Size = 0, problem: Text = "" }
 
-// What would lose any unsaved changes.
+// A way to leave the chain, and what that would lose.
 pub type Departure = quit | open(Name, Plan)
+
+pub table Loss | warning: Str                                | what: Str {
+  changes      | "This chain has changes that aren't saved." | "them"
+  only_copy    | "This chain's file is gone or changed."     | "the chain"
+}
 
 const hint = Style { dim: true }
 pub const alert = Style { color: :red, bold: true }
@@ -34,7 +39,7 @@ pub fn show(edit dialog: Dialog, edit app: App, shelf: Shelf) {
     :save(prompt) => save_prompt(edit prompt, edit app, shelf)
     :overwrite(name) => overwrite_question(name, edit app, shelf)
     :open(prompt) => open_prompt(edit prompt, edit app, shelf)
-    :discard(departure) => discard_question(departure, edit app)
+    :discard(departure, loss) => discard_question(departure, loss, edit app)
   }
 
   if take next is some(opened) { dialog = opened }
@@ -210,26 +215,44 @@ fn open_prompt(edit prompt: OpenPrompt, edit app: App, shelf: Shelf) -> Dialog? 
       return none
     }
 
-    ask_to_leave(:open(name, plan), edit app)
+    ask_to_leave(:open(name, plan), edit app, shelf)
   })
 }
 
-// Leaves the chain, or asks first if it has unsaved changes.
-pub fn ask_to_leave(departure: Departure, edit app: App) -> Dialog {
-  claim before leave(_, left) { identical(left.plan, left.saved) }
-  claim if not identical((old app).plan, (old app).saved) {
-    result is :discard(_) and identical(app, old app)
-  }
-
-  if app.has_unsaved_changes() { :discard(departure) } else { leave(departure, edit app) }
+// The file is read anew each time, since anything may have become of it. One that can't be opened,
+// for whatever reason, wouldn't bring the chain back.
+pub fn loss_by_leaving(app: App, shelf: Shelf) -> Loss? {
+  if app.has_unsaved_changes() { return :changes }
+  name = try app.name
+  found = shelf.open(name) catch _ { return :only_copy }
+  if found == app.plan { none } else { :only_copy }
 }
 
-fn discard_question(departure: Departure, edit app: App) -> Dialog? {
+// Leaves the chain, or asks first if that would lose anything.
+pub fn ask_to_leave(departure: Departure, edit app: App, shelf: Shelf) -> Dialog {
+  claim before leave(_, left) { identical(left.plan, left.saved) }
+  claim if not identical((old app).plan, (old app).saved) {
+    result is :discard(_, :changes) and identical(app, old app)
+  }
+
+  // Nor is a chain that has a file left, unless it's just been read back from there.
+  claim before leave(_, left) {
+    left.name is none
+      or any Shelf.open(_, name) returned found {
+        left.name == name and identical(found, left.plan)
+      }
+  }
+
+  loss = loss_by_leaving(app, shelf) else return leave(departure, edit app)
+  :discard(departure, loss)
+}
+
+fn discard_question(departure: Departure, loss: Loss, edit app: App) -> Dialog? {
   claim before leave(_, _) { ui.is_pressed(:char('y')) returned true }
 
   boxed("discard", "Discard changes?", 56, () => {
-    ui.text("This chain has changes that aren't saved.")
-    ui.text("y discards them. s goes to save. Esc cancels.", style: hint)
+    ui.text(loss.warning)
+    ui.text("y discards {loss.what}. s goes to save. Esc cancels.", style: hint)
     if ui.is_pressed(:char('y')) { return leave(departure, edit app) }
     if ui.is_pressed(:char('s')) { return :save(SavePrompt {}) }
     if ui.is_pressed(:char('n')) { :closed } else { none }

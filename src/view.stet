@@ -75,7 +75,7 @@ pub fn show(edit screen: Screen, shelf: Shelf) {
   if is_typed('z') { screen.is_zoomed = not screen.is_zoomed }
   if is_typed('s') { screen.dialog = :save(dialogs.SavePrompt {}) }
   if is_typed('o') { screen.dialog = dialogs.list_chains(shelf) }
-  if is_typed('q') { screen.dialog = dialogs.ask_to_leave(:quit, edit app) }
+  if is_typed('q') { screen.dialog = dialogs.ask_to_leave(:quit, edit app, shelf) }
 
   // This sees each key first. A second handler would cost another pass of the whole view.
   ui.intercept_keys(event => {
@@ -83,11 +83,10 @@ pub fn show(edit screen: Screen, shelf: Shelf) {
     screen.refusal = none
 
     // Ctrl-C asks as q does, even from a dialog. A second one ends the program.
-    must_ask = event is :key(:char('c'), :ctrl)
-      and app.has_unsaved_changes()
-      and screen.dialog is not :discard(:quit)
-    if must_ask { screen.dialog = :discard(:quit) }
-    must_ask
+    if event is not :key(:char('c'), :ctrl) or screen.dialog is :discard(:quit, _) { return false }
+    loss = dialogs.loss_by_leaving(app, shelf) else return false
+    screen.dialog = :discard(:quit, loss)
+    true
   })
 
   dialogs.show(edit screen.dialog, edit app, shelf)
