@@ -1,9 +1,9 @@
 // The labels of the chart's curves, as they're read off the whole screen.
 import system { FakeDisk }
 import extra/term_ui as ui
-import extra/tui { Frame }
+import extra/tui { Frame, Run }
 import ./app { App }
-import ./plan { Plan }
+import ./plan { Amount, Inlet, Plan }
 import ./shelf { Shelf }
 import ./view { Screen }
 
@@ -36,4 +36,53 @@ test "a marker on a curve's label stays where it is, and the label moves" {
 test "a dialog's edge doesn't turn 25% into 5%" {
   shown = frame_after(Plan.new(), "\r", (78, 24)).text()
   expect shown.count("5%") == shown.count("25%") + shown.count("75%")
+}
+
+// What a line of the plot has of the curves' labels, which are its only words with no color. A
+// digit of a row's label becomes a #, since it would be read as part of a figure that it touches.
+fn curve_words(line: [Run], plot_columns: Int) -> Text {
+  var words = "", is_in_dialog = false
+  for run in line {
+    for letter in run.text.chars {
+      if words.size >= plot_columns { return words }
+      if letter is '╭' | '╮' | '│' | '╰' | '╯' { is_in_dialog = not is_in_dialog }
+      words.push_char(match letter {
+        _ if is_in_dialog => ' '
+        '!'..='~' if run.style.color is :usual => letter
+        '0'..='9' => '#'
+        else => ' '
+      })
+    }
+  }
+
+  words
+}
+
+fn expect_whole_labels(frame: Frame) {
+  // The moisture axis is 9 columns wide, and its 0 is on the plot's last line.
+  last = frame.text().lines().find_where(line => line.ends_with("├0")) else return
+  for line in frame.runs()[1..last + 1] {
+    for word in curve_words(line, frame.columns - 9).words() {
+      if word.chars.all(letter => letter == '#') { continue }
+      expect word is "20%" | "25%" | "40%" | "50%" | "60%" | "75%" | "80%" | "saturation"
+    }
+  }
+}
+
+test "a curve's label is whole or absent, in any weather" {
+  outdoor = Inlet {
+    celsius: Amount.units(each(10..21) * 20 - 10),
+    humidity: :relative(Amount.units(each(0..10) * 100 + 50)),
+    liters_a_second: 500,
+  }
+
+  expect_whole_labels(frame_after(Plan { ..summer, outdoor }, ""))
+}
+
+test "a curve's label is whole or absent, for any chain" (plan: Plan, columns: u8, rows: u8) {
+  expect_whole_labels(frame_after(plan, "z", (19 + Int(columns) / 2, 8 + Int(rows) / 8)))
+}
+
+test "a curve's label is whole or absent, beside a dialog on a screen of any width" {
+  expect_whole_labels(frame_after(summer, each("\r", "?", "s", "o", "hq"), (each(72..104), 30)))
 }
