@@ -17,6 +17,7 @@ None.
    was set. A chain has one box at most, and no mix before it.
 8. An inlet that has a dew point shows that dew point in the table, and changing its temperature
    never changes its moisture.
+9. A curve's label is never shown in part.
 
 ## Other rules that a user would notice
 - The coil is ideal, so "above the dew point" is about the air, and not the coil's surface.
@@ -59,6 +60,8 @@ None.
   `≤-50`, except that an inlet typed as `-50d` shows `-50.0`.
 - A coil's explanation rounds the dew point up to 0.01 °C, so the coil is wet just when it's set
   below that figure. The table rounds it to the nearest tenth, so a coil set to that may be wet.
+- A curve's label moves along the upper half of its curve to keep clear of markers, other labels and
+  the columns of a dialog's sides, and is left out if it can't. Crowded rows may cover each other.
 - Below 80 columns, the table leaves out the dew point, the enthalpy and the airflow.
 - Saving again under the chain's own name asks only if something else has changed the file.
 - A chain's name has no slash or backslash, and doesn't start with a dot. A file that has an unknown

@@ -51,7 +51,8 @@ const axis_width = 9
 
 const faint = Style { dim: true }
 
-pub fn draw(edit frame: Frame, chain: Chain, selected: Row) {
+// `dialog_sides` has each column at which a dialog starts or stops covering the chart.
+pub fn draw(edit frame: Frame, chain: Chain, selected: Row, dialog_sides: [Int] = []) {
   if frame.columns < axis_width + 10 or frame.rows < 3 {
     return frame.put(0, 0, "No room for the chart", faint)
   }
@@ -61,9 +62,13 @@ pub fn draw(edit frame: Frame, chain: Chain, selected: Row) {
     plot: Plot.new(frame.columns - axis_width, frame.rows - 1),
   }
 
-  chart.draw_humidity_curves(chain.curve)
+  labels = chart.draw_humidity_curves(chain.curve)
   chart.draw_legs(chain, selected)
   chart.mark_states(chain, selected)
+
+  // These come last, so that nothing can cover a part of one. Saturation has the first choice.
+  for label in reverse labels { chart.label_curve(label, dialog_sides) }
+
   chart.plot.paint(edit frame)
   chart.draw_temperature_axis(edit frame)
   chart.draw_moisture_axis(edit frame)
@@ -102,7 +107,12 @@ fn Chart.humidity_curve(
   dots
 }
 
-fn Chart.draw_humidity_curves(edit self, curve: Curve) {
+// The places are the cells where the text may start, with the best first.
+data CurveLabel { text: Text, style: Style, places: List<(Int, Int)> }
+
+// Returns the curves' labels, which have their best places reserved but aren't written yet.
+fn Chart.draw_humidity_curves(edit self, curve: Curve) -> List<CurveLabel> {
+  var labels = List<CurveLabel>()
   percents: List<Int> = if @plot.rows >= 18 { [20, 40, 60, 80, 100] } else { [25, 50, 75, 100] }
   for percent in percents {
     dots = @humidity_curve(curve, percent, @window.left * degree, @window.right * degree)
@@ -114,11 +124,32 @@ fn Chart.draw_humidity_curves(edit self, curve: Curve) {
 
     @plot.draw(dots, pen)
 
-    // The label is just before the place where the curve leaves the chart.
-    end = dots.last_where(dot => dot.y >= 0) else continue
-    (column, row) = end.cell()
-    text = if percent == 100 { "saturation " } else { "{percent}%" }
-    @plot.write(column - text.size + if percent == 100 { -2 } else { 1 }, row, text, pen.style)
+    (text, gap) = if percent == 100 { ("saturation ", 3) } else { ("{percent}%", 0) }
+    places = @upper_half(dots).map(((column, row)) => (column + 1 - gap - text.size, row))
+    (column, row) = places.first() else continue
+    @plot.reserve(column, row, text)
+    labels.push(CurveLabel { text, style: pen.style, places })
+  }
+
+  labels
+}
+
+// A curve's cells, from where it leaves the chart to halfway down. Below that the curves run
+// together, so a label could be taken for another's.
+fn Chart.upper_half(self, dots: [Dot]) -> List<(Int, Int)> {
+  end = dots.last_where(dot => dot.y >= 0) else return []
+  halfway = (end.y + @plot.rows * dots_down) / 2
+  dots.filter(dot => 0 <= dot.y <= halfway).map(dot => dot.cell()).reversed()
+}
+
+// A part of a label would read as another figure, so it's left out if it has no place to be whole.
+fn Chart.label_curve(edit self, label: CurveLabel, dialog_sides: [Int]) {
+  width = label.text.size
+  for (column, row) in label.places {
+    if dialog_sides.any(side => column < side < column + width) { continue }
+    if @plot.has_room(column, row, width) {
+      return @plot.write(column, row, label.text, label.style)
+    }
   }
 }
 

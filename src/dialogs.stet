@@ -31,6 +31,17 @@ pub table Loss | warning: Str                                | what: Str {
 const hint = Style { dim: true }
 pub const alert = Style { color: :red, bold: true }
 
+const usual_width = 56
+const assumptions_width = 80
+
+// The first column that the dialog covers, and the first one after it.
+pub fn Dialog.sides(self, screen_width: Size) -> List<Int> {
+  if self is :closed { return [] }
+  width = if self is :assumptions { assumptions_width } else { usual_width }
+  left = (screen_width - width) / 2
+  [left, left + width]
+}
+
 pub fn show(edit dialog: Dialog, edit app: App, shelf: Shelf) {
   next = match edit dialog {
     :closed => none
@@ -57,7 +68,7 @@ fn boxed(name: Str, title: Str, width: Size, content: fn() -> Dialog?) -> Dialog
 }
 
 fn value_form(edit form: Form, edit app: App) -> Dialog? {
-  boxed("form", form.title(), 56, () => {
+  boxed("form", form.title(), usual_width, () => {
     var entered_at: Int? = none
     for index, edit entry in form.entries {
       ui.row(gap: 1, () => {
@@ -107,7 +118,7 @@ fn refuse(edit form: Form, index: Int) -> Dialog? {
 }
 
 fn assumption_list() -> Dialog? {
-  boxed("assumptions", "Assumptions and their limits", 80, () => {
+  boxed("assumptions", "Assumptions and their limits", assumptions_width, () => {
     for topic in assumptions.topics {
       ui.row(() => {
         ui.label(topic.title, style: Style { bold: true }, width: :fixed(8))
@@ -128,7 +139,7 @@ fn save_prompt(edit prompt: SavePrompt, edit app: App, shelf: Shelf) -> Dialog? 
       or (overwrite is :only(seen) and saving.name == written and identical(seen, saving.saved))
   }
 
-  boxed("save", "Save the chain as", 56, () => {
+  boxed("save", "Save the chain as", usual_width, () => {
     is_entered = ui.text_input("name", edit prompt.typed, placeholder: app.name else "")
     if not prompt.problem.is_empty() { ui.text(prompt.problem, style: alert) }
     ui.text("Enter saves. Esc cancels.", style: hint)
@@ -148,7 +159,7 @@ fn overwrite_question(name: Name, edit app: App, shelf: Shelf) -> Dialog? {
     written == name and ui.is_pressed(:char('y')) returned true
   }
 
-  boxed("overwrite", "Overwrite?", 56, () => {
+  boxed("overwrite", "Overwrite?", usual_width, () => {
     ui.text(
       if name == app.name {
         "{name} was changed by something else."
@@ -196,7 +207,7 @@ pub fn list_chains(shelf: Shelf) -> Dialog {
 }
 
 fn open_prompt(edit prompt: OpenPrompt, edit app: App, shelf: Shelf) -> Dialog? {
-  boxed("open", "Open a chain", 56, () => {
+  boxed("open", "Open a chain", usual_width, () => {
     count = prompt.names.size
     prompt.selected = ui.list(
       "chains",
@@ -250,7 +261,7 @@ pub fn ask_to_leave(departure: Departure, edit app: App, shelf: Shelf) -> Dialog
 fn discard_question(departure: Departure, loss: Loss, edit app: App) -> Dialog? {
   claim before leave(_, _) { ui.is_pressed(:char('y')) returned true }
 
-  boxed("discard", "Discard changes?", 56, () => {
+  boxed("discard", "Discard changes?", usual_width, () => {
     ui.text(loss.warning)
     ui.text("y discards {loss.what}. s goes to save. Esc cancels.", style: hint)
     if ui.is_pressed(:char('y')) { return leave(departure, edit app) }

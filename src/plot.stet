@@ -21,7 +21,18 @@ pub table Layer | clutter: Int {
 // A pen draws every `spacing`th dot of a line.
 pub data Pen { layer: Layer, style: Style, spacing: Int = 1 }
 
-type Cell { layer: Layer = :blank, style: Style = Style {}, dots: u8 = 0, letter: Char = ' ' }
+type Cell {
+  layer: Layer = :blank,
+  style: Style = Style {},
+  dots: u8 = 0,
+  letter: Char = ' ',
+  // The letter isn't shown, but may be written later.
+  is_reserved: Bool = false,
+}
+
+fn Cell.clutter(self) -> Int {
+  if @is_reserved { Layer.text.clutter } else { @layer.clutter }
+}
 
 pub type Plot { pub readonly columns: Size, pub readonly rows: Size, cells: List<Cell> }
 
@@ -75,6 +86,29 @@ pub fn Plot.write(edit self, column: Int, row: Int, text: Str, style: Style) {
   }
 }
 
+// Has labels keep off a place as if this text were written there.
+pub fn Plot.reserve(edit self, column: Int, row: Int, text: Str) {
+  for offset, letter in text.char_list() {
+    index = @index_of(column + offset, row) else continue
+    @cells[index] = Cell { ..@cells[index], letter, is_reserved: true }
+  }
+}
+
+// Whether text here would be inside the plot, cover no other, and not join a word or a number.
+pub fn Plot.has_room(self, column: Int, row: Int, width: Size) -> Bool {
+  for offset in 0..width {
+    index = @index_of(column + offset, row) else return false
+    if @cells[index].layer is :text { return false }
+  }
+
+  for side in [column - 1, column + width] {
+    index = @index_of(side, row) else continue
+    if @cells[index].layer is :text and @cells[index].letter is '!'..='~' { return false }
+  }
+
+  true
+}
+
 // Writes a label beside a cell, wherever it covers the least.
 pub fn Plot.label(edit self, column: Int, row: Int, text: Str, style: Style) {
   width = text.char_count()
@@ -99,7 +133,7 @@ fn Plot.clutter(self, column: Int, row: Int, width: Size) -> Int {
   var total = 0
   for offset in 0..width {
     index = @index_of(column + offset, row)
-    total += if index is some(found) { @cells[found].layer.clutter } else { Layer.text.clutter }
+    total += if index is some(found) { @cells[found].clutter() } else { Layer.text.clutter }
   }
 
   for side in [column - 1, column + width] {

@@ -49,7 +49,8 @@ pub fn show(edit screen: Screen, shelf: Shelf) {
   chain = Chain.new(app.plan)
   ui.with_size((width, rows) => {
     heading(app, chain)
-    ui.canvas((edit frame) => chart.draw(edit frame, chain, app.selected_row()))
+    dialog_sides = screen.dialog.sides(width)
+    ui.canvas((edit frame) => chart.draw(edit frame, chain, app.selected_row(), dialog_sides))
     step_table(
       edit app,
       chain,
