@@ -206,3 +206,47 @@ test "the shares of return air that are shown add up as they were typed" (
   left = figure_after(explanation(chain, :step(1)), "leave only")
   expect left == if has_air and first + second > 100 { plan.to_float(100 - first) } else { none }
 }
+
+fn airflows(plan: Plan) -> List<Text> {
+  chain = Chain.new(plan)
+  List.filled_by(plan.steps.size + 2, position => cell(chain, app.row_at(position), :airflow))
+}
+
+fn mix_of(outdoor: Amount, return_air: Amount) -> Plan {
+  Plan {
+    altitude_meters: 0,
+    outdoor: Inlet { ..Plan.new().outdoor, liters_a_second: outdoor },
+    return_air: Inlet { ..Plan.new().return_air, liters_a_second: return_air },
+    steps: [:mix(100)],
+  }
+}
+
+fn smallest_box(outdoor_percent: Amount) -> Plan {
+  Plan { ..Plan.new(), steps: [:box(MixingBox { liters_a_second: 10, outdoor_percent })] }
+}
+
+test "an airflow below 10 L/s is shown to a tenth" {
+  expect airflows(mix_of(0.1, 9.4)) == ["0.1", "9.4", "9.5"]
+  expect airflows(mix_of(0.1, 0)) == ["0.1", "0", "0.1"]
+  expect airflows(mix_of(3, 9.9)) == ["3", "9.9", "13"]
+  expect airflows(smallest_box(1)) == ["0.1", "1500", "10"]
+}
+
+test "an airflow that shrinks to less than half a tenth is still some" {
+  outdoor = Inlet { celsius: 60, humidity: :relative(100), liters_a_second: 0.1 }
+  expect airflows(Plan { ..Plan.new(), altitude_meters: 5000, outdoor, steps: [:cool(-50)] })
+    == ["0.1", "1500", "<0.1"]
+}
+
+test "an explanation doesn't give a little air as none" {
+  box = Step.box(MixingBox { liters_a_second: 2018.5, outdoor_percent: 25 })
+  (plan, row, words) = each(
+    (smallest_box(99.9), Row.step(0), "and <0.1 L/s of return air"),
+    (smallest_box(99.9), Row.return_air, "take <0.1 % of"),
+    (mix_of(0.1, 0), Row.outdoor, "with <0.001 kg/s"),
+    (mix_of(500, 0.1), Row.step(0), "is <1 % of the mix"),
+    (Plan { ..Plan.new(), steps: [box, :mix(10)] }, Row.step(1), "leave only <0.1 %"),
+  )
+
+  expect explanation(Chain.new(plan), row).contains(words)
+}
