@@ -109,6 +109,11 @@ pub fn cell(chain: Chain, row: Row, column: Column) -> Text {
     if must_condense(chain.curve, chain.legs[index]) { result != "0.00" }
   }
 
+  // Nor is an airflow, and only the return air can have none.
+  claim if column is :airflow {
+    (result == "0") == (row is :return_air and chain.return_air.dry == 0)
+  }
+
   // An inlet shows the dew point that it has, though the figure is worked out from its moisture.
   claim if row is :outdoor
       and column is :dew_point

@@ -250,3 +250,30 @@ test "an explanation doesn't give a little air as none" {
 
   expect explanation(Chain.new(plan), row).contains(words)
 }
+
+test "an amount of air reads as 0 just when there's none, however unequal the streams are" {
+  box = MixingBox { liters_a_second: each(10, 2018.5), outdoor_percent: each(1, 25, 99.9, 100) }
+  first = each(Step.box(box), :mix(0.1), :mix(100))
+  base = mix_of(each(0.1, 200_000), each(0, 0.1, 1500, 200_000))
+  chain = Chain.new(Plan { ..base, steps: [first, :mix(each(0, 0.1, 100))] })
+
+  // Each figure's row, the words before it, and the dry air that it stands for.
+  var amounts: List<(Row, Text, Int)> = [
+    (:outdoor, "with", chain.outdoor.dry),
+    (:outdoor, "draws", chain.outdoor.dry),
+    (:return_air, "take", chain.legs.sum(leg => leg.added_dry())),
+    (:return_air, "return's", chain.return_air.dry),
+    (:step(0), "draws", chain.outdoor.dry),
+  ]
+
+  for index, leg in chain.legs {
+    for words in ["outdoor air and", "added here is", "leave only"] {
+      amounts.push((:step(index), words, leg.added_dry()))
+    }
+  }
+
+  for (row, words, dry) in amounts {
+    sentence = explanation(chain, row)
+    if sentence.contains(words) { expect (figure_after(sentence, words) == 0.0) == (dry == 0) }
+  }
+}
