@@ -17,7 +17,7 @@ None.
    was set. A chain has one box at most, and no mix before it.
 8. An inlet that has a dew point shows that dew point in the table, and changing its temperature
    never changes its moisture.
-9. A curve's label is never shown in part.
+9. A curve's label is never shown in part, and some airflow is never shown as none.
 
 ## Other rules that a user would notice
 - The coil is ideal, so "above the dew point" is about the air, and not the coil's surface.
@@ -49,7 +49,8 @@ None.
   it's short, and takes the lowest higher one for which there's enough. Its label has that share.
 - A box's last column says `fog` or `frost`, else `short`, else `limit` if it misses its target by
   more than 0.1 °C, and never `idle`. Its explanation says all that apply.
-- A box's explanation gives an airflow below 10 L/s to a tenth.
+- An airflow below 10 L/s is shown to a tenth, with no `.0`, and as `<0.1` if that would be 0. An
+  explanation likewise gives a little air as `<0.001 kg/s`, `<0.1 %` of the return or `<1 %` of a mix.
 - A short mix's explanation gives what's left to the nearest tenth, but never as its own share.
 - A box decides the outdoor airflow, which the heaters and coils before it work on too. The typed
   one is kept, and applies again without the box.

@@ -1,7 +1,7 @@
 // How numbers are written on the screen.
-import ./air
+import ./air { Air }
 import ./plan { Amount }
-import ./saturation { Temperature, degree }
+import ./saturation { Curve, Temperature, degree }
 
 // Never writes "-0.0".
 pub fn fixed(number: F64, places: Int) -> Text {
@@ -29,6 +29,15 @@ pub fn kilograms_an_hour(water: i128) -> Text {
 
   text = compact(air.kilograms_an_hour(water))
   if water > 0 and text == "0.00" { "<0.01" } else { text }
+}
+
+// Nor is some air. A small flow is written to a tenth.
+pub fn liters_a_second(stream: Air?, curve: Curve) -> Text {
+  claim (result == "0") == (stream is none)
+
+  liters = stream?.liters_a_second(curve) else return "0"
+  text = fixed(liters, if liters < 10.0 { 1 } else { 0 }).without_trailing_zeros()
+  if text == "0" { "<0.1" } else { text }
 }
 
 expect fixed(-0.04, 1) == "0.0" and fixed(-0.06, 1) == "-0.1"

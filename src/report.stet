@@ -146,7 +146,8 @@ pub fn cell(chain: Chain, row: Row, column: Column) -> Text {
     :dew_point if typed_dew_point(chain, row) is not none => celsius(air.dew_point(chain.curve))
     :dew_point => dew_point(air.dew_point(chain.curve))
     :enthalpy => compact(air.specific_enthalpy(), 1)
-    :airflow => fixed(air.liters_a_second(chain.curve), 0)
+    :airflow if row is :return_air and chain.return_air.dry == 0 => "0"
+    :airflow => figures.liters_a_second(air, chain.curve)
     :duty => leg.map(found => signed_kilowatts(found.outcome.duty)) else ""
     :condensed => leg.map(found => kilograms_an_hour(found.outcome.condensed)) else ""
     :remark => leg.map(found => remark(chain, found)) else ""
@@ -227,8 +228,9 @@ pub fn explanation(chain: Chain, row: Row) -> Text {
     :outdoor => "The chain starts with {dry_air(chain.outdoor.dry)}. Enter types its values."
     :return_air => {
       takers = if chain.has_box() { "The box and any mixes" } else { "Mix steps" }
-      used = share_of_return(chain, chain.supply.dry - chain.outdoor.dry)
-      "{takers} take {entered(used)} % of the return's {dry_air(chain.return_air.dry)}."
+      dry = chain.supply.dry - chain.outdoor.dry
+      used = share_text(share_of_return(chain, dry), dry)
+      "{takers} take {used} of the return's {dry_air(chain.return_air.dry)}."
     }
     :step(index) => step_explanation(chain, chain.legs[index])
   }
@@ -262,8 +264,9 @@ fn mix_explanation(chain: Chain, leg: Leg, share: Percent) -> Text {
   is_foggy = leg.outcome.condensed > 0
   if is_short(chain, leg, share) {
     // A box may leave so nearly enough that it would round to the mix's own share.
-    left = min(share_of_return(chain, leg.added_dry()), share - 0.1)
-    shortage = "Earlier steps leave only {entered(left)} % of the return air for this one."
+    dry = leg.added_dry()
+    left = share_text(min(share_of_return(chain, dry), share - 0.1), dry)
+    shortage = "Earlier steps leave only {left} of the return air for this one."
     return if is_foggy { "Fog condenses. {shortage}" } else { shortage }
   }
 
@@ -281,8 +284,8 @@ fn box_explanation(chain: Chain, leg: Leg, box: MixingBox) -> Text {
   claim not result.starts_with("Dry coil") and not result.starts_with("Wet coil")
 
   fog = if leg.outcome.condensed > 0 { "Fog condenses." } else { "No fog." }
-  outdoor = liters(chain.outdoor.liters_a_second(chain.curve))
-  returned = liters(leg.added?.liters_a_second(chain.curve) else 0.0)
+  outdoor = figures.liters_a_second(chain.outdoor, chain.curve)
+  returned = figures.liters_a_second(leg.added, chain.curve)
   shortage = if leg.short_of is some(share) {
     " It's short of the return air for {entered(share)} %."
   } else {
@@ -295,23 +298,29 @@ fn box_explanation(chain: Chain, leg: Leg, box: MixingBox) -> Text {
     none => ""
   }
 
-  "{fog} It draws {outdoor} of outdoor air and {returned} of return air.{shortage}{aim}"
+  "{fog} It draws {outdoor} L/s of outdoor air and {returned} L/s of return air.{shortage}{aim}"
 }
 
 fn misses(leg: Leg, target: Celsius) -> Bool {
   (leg.outcome.air.temperature - temperature_of(target)).abs() > degree / 10
 }
 
-// As in the table, but to a tenth if it's small, since a box may draw as little as 0.1 L/s.
-fn liters(airflow: F64) -> Text {
-  "{fixed(airflow, if airflow < 10.0 { 1 } else { 0 }).without_trailing_zeros()} L/s"
-}
-
 fn is_short(chain: Chain, leg: Leg, share: Percent) -> Bool {
   leg.added_dry() < chain.return_air.share(share)
 }
 
-fn dry_air(micrograms: Int) -> Text { "{fixed(F64(micrograms) / 1e9, 3)} kg/s of dry air" }
+// Some air is never written as none, but as less than the least figure that could be written.
+fn figure_for(dry: Int, rounded: Str, least: Str) -> Text {
+  if dry > 0 and rounded.to_float() == 0.0 { "<{least}" } else { rounded }
+}
+
+fn dry_air(micrograms: Int) -> Text {
+  "{figure_for(micrograms, fixed(F64(micrograms) / 1e9, 3), least: "0.001")} kg/s of dry air"
+}
+
+fn share_text(share: Amount, dry: Int) -> Text {
+  "{figure_for(dry, entered(share), least: "0.1")} %"
+}
 
 // To a tenth, as shares are typed.
 fn share_of_return(chain: Chain, dry: Int) -> Amount {
@@ -319,7 +328,9 @@ fn share_of_return(chain: Chain, dry: Int) -> Amount {
   Amount.units((dry * 1000 + whole / 2) / whole)
 }
 
-fn percent_of(part: Int, whole: Int) -> Text { "{fixed(F64(part) / F64(whole) * 100.0, 0)} %" }
+fn percent_of(part: Int, whole: Int) -> Text {
+  "{figure_for(part, fixed(F64(part) / F64(whole) * 100.0, 0), least: "1")} %"
+}
 
 pub fn energy_balance(totals: chain.Balance) -> Text {
   inputs = "{kilowatts(totals.energy_in)} in + {kilowatts(totals.heating)} heating"
