@@ -53,6 +53,13 @@ test "a long table scrolls to the selected step" {
   expect selected_words(frame_after(long, down.repeat(99))).starts_with("30 Heat to 40.0")
 }
 
+test "step 121 shows its number and its setting whole" {
+  steps = List.filled(120, Step.heat(20)) + [:cool(-10.5)]
+  Shelf.new(".").save("long", Plan { ..Plan.new(), steps }, :nothing)
+  row = selected_words(frame_after(Plan.new(), "o\r"))
+  expect row.starts_with("121 Cool -10.5 -10.5 ") and row.ends_with(" 420 -46.11 30.35 frost")
+}
+
 fn app_after(keys: Str) -> App { after(Plan.new(), keys).0.app }
 fn steps_after(keys: Str) -> List<Step> { app_after(keys).plan.steps }
 
