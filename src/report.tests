@@ -81,7 +81,7 @@ test "water below 0 °C takes negative enthalpy down the drain" {
 
 test "every number fits its column" (plan: Plan) {
   chain = Chain.new(plan)
-  for position in 0..min(plan.steps.size, 99) + 2 {
+  for position in 0..plan.steps.size + 2 {
     for column in Column.all {
       expect cell(chain, app.row_at(position), column).char_count() <= column.width
     }

@@ -60,6 +60,20 @@ test "step 121 shows its number and its setting whole" {
   expect row.starts_with("121 Cool -10.5 -10.5 ") and row.ends_with(" 420 -46.11 30.35 frost")
 }
 
+test "every kind of step shows its number and its widest setting whole, up to step 9,999" {
+  (step, setting) = each(
+    (Step.heat(-49.9), "-49.9"),
+    (Step.cool(-49.9), "-49.9"),
+    (Step.mix(99.9), "99.9%"),
+    (Step.box(MixingBox { liters_a_second: 2000, outdoor_percent: 99.9 }), "99.9%"),
+  )
+
+  number = each(99, 100, 999, 1000, 9999)
+  steps = List.filled(number - 1, Step.heat(20)) + [step]
+  row = selected_words(frame_after(Plan { ..Plan.new(), steps }, "\x1b[F"))
+  expect row.starts_with("{number} ") and row.contains(" {setting} ") and not row.contains("…")
+}
+
 fn app_after(keys: Str) -> App { after(Plan.new(), keys).0.app }
 fn steps_after(keys: Str) -> List<Step> { app_after(keys).plan.steps }
 
