@@ -63,6 +63,7 @@ None.
   below that figure. The table rounds it to the nearest tenth, so a coil set to that may be wet.
 - A curve's label moves along the upper half of its curve to keep clear of markers, other labels and
   the columns of a dialog's sides, and is left out if it can't. Crowded rows may cover each other.
+- A step's label drops its `to`, `RA` or `OA` if its number and setting wouldn't otherwise fit.
 - Below 80 columns, the table leaves out the dew point, the enthalpy and the airflow.
 - Saving again under the chain's own name asks only if something else has changed the file.
 - A chain's name has no slash or backslash, and doesn't start with a dot. A file that has an unknown

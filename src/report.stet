@@ -138,7 +138,7 @@ pub fn cell(chain: Chain, row: Row, column: Column) -> Text {
   air = air_of(chain, row)
   leg: Leg? = if row is :step(index) { chain.legs[index] } else { none }
   match column {
-    :label => "{tag(row).pad_start(2)} {description(chain, row)}"
+    :label => label(chain, row)
     :temperature => celsius(air.temperature)
     :humidity => fixed(chain.curve.humidity(air.temperature, air.ratio()) * 100.0, 0)
     :moisture => compact(F64(air.ratio()) / 1e6)
@@ -154,15 +154,24 @@ pub fn cell(chain: Chain, row: Row, column: Column) -> Text {
   }
 }
 
-fn description(chain: Chain, row: Row) -> Text {
+// A step gives up a word if that's needed to keep its number and its setting whole.
+fn label(chain: Chain, row: Row) -> Text {
+  number = tag(row).pad_start(2)
+  full = "{number} {description(chain, row, is_brief: false)}"
+  if full.size <= Column.label.width { return full }
+  "{number} {description(chain, row, is_brief: true)}"
+}
+
+fn description(chain: Chain, row: Row, is_brief: Bool) -> Text {
+  (to, of_return, of_outdoor) = if is_brief { ("", "", "") } else { (" to", " RA", " OA") }
   match row {
     :outdoor => "Outdoor air"
     :return_air => "Return air"
     :step(index) => match chain.legs[index].step {
-      :heat(target) => "Heat to {target}"
-      :cool(target) => "Cool to {target}"
-      :mix(share) => "Mix {entered(share)}% RA"
-      :box(_) => "Box {entered(chain.legs[index].outdoor_percent())}% OA"
+      :heat(target) => "Heat{to} {target}"
+      :cool(target) => "Cool{to} {target}"
+      :mix(share) => "Mix {entered(share)}%{of_return}"
+      :box(_) => "Box {entered(chain.legs[index].outdoor_percent())}%{of_outdoor}"
     }
   }
 }
