@@ -241,6 +241,27 @@ test "an inlet's form says how to type both kinds of humidity, and no other form
   expect not frame_after(Plan.new(), each("a", "c\r", "b\r")).text().contains("-50d")
 }
 
+test "an inlet's form says that humidity below 0 °C is over ice, even beside a refusal" {
+  shown = frame_after(Plan.new(), "{each("", down)}\r{each("", "\r101\r")}").text()
+  expect shown.contains("Below 0 °C, both kinds of humidity are over ice,")
+  expect shown.contains("while sensors and weather reports usually give them")
+  expect shown.contains("over water.") and shown.contains("Esc cancels.")
+  expect row_after("\r-20\r80\r\r").starts_with("OA Outdoor air -20.0 80 0.51 ")
+}
+
+test "a frosting coil says that the heat of freezing is left out" {
+  coil = "\r5\r100\r1000\rc\r"
+  frame = frame_after(Plan.new(), "{coil}-10\r")
+  expect selected_words(frame).ends_with(" -31.25 17.22 frost")
+  expect frame.text()
+    .replace("\n", " ")
+    .contains(
+      "Wet coil: the air goes below its dew point of 5.00 °C, so water condenses. "
+        + "The heat of freezing is left out."
+    )
+  expect not frame_after(Plan.new(), "{coil}2\r").text().contains("freezing")
+}
+
 test "a nudge stops at an inlet's dew point" {
   (row, label, liters) = each(("", "OA Outdoor air", 500), (down, "RA Return air", 1500))
   frame = frame_after(muggy, "{row},{each(left, ",").repeat(150)}")
