@@ -231,6 +231,13 @@ pub fn explanation(chain: Chain, row: Row) -> Text {
     result.contains("misses its target")
   }
 
+  // A coil warns that its load reads low just when it makes frost.
+  claim if row is :step(index) and chain.legs[index].step is :cool(_) {
+    result.ends_with("The heat of freezing is left out.")
+      == (must_condense(chain.curve, chain.legs[index])
+        and chain.legs[index].outcome.air.temperature < 0)
+  }
+
   match row {
     :outdoor if chain.has_box() =>
       "The box draws {dry_air(chain.outdoor.dry)}, in place of the typed airflow."
