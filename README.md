@@ -85,6 +85,13 @@ most. Heaters and coils before it work on just the outdoor air, and mixes can on
 The model is in SI units, with ASHRAE's ideal-gas formulas from -50 to 60 °C. The coil is ideal, so
 all the air reaches its target, and it leaves saturated if that's below the dew point.
 
+Two limits matter in winter:
+- Below 0 °C, a relative humidity and a dew point are both over ice, while sensors and weather
+  reports usually give them over water. So at -20 °C, `80` gives 0.51 g/kg, where such a sensor means
+  0.62. Each inlet's form warns of this.
+- Frost is counted as liquid water, so the heat of freezing is left out. A frosting coil that shows
+  -31.25 kW may really take about -32.7. The explanation of a coil marked `frost` warns of this.
+
 ## What's proved
 **The air.** These hold for every chain, against the saturation curve that the program works out.
 - A chain starts from the altitude and the inlets that were entered. Temperatures and dew points are
@@ -129,6 +136,10 @@ all the air reaches its target, and it leaves saturated if that's below the dew 
   always mentions a shortage or a miss.
 - A step's explanation begins "Wet coil", "Dry coil" or "Fog" just when that's so, and never "No
   fog" if there's some. A step that condenses water never shows it as 0.00.
+- A coil's explanation ends by saying that the heat of freezing is left out just when it's marked
+  `frost`.
+- The L/s column says `0` for return air that doesn't flow, and for no other row. That an
+  explanation never gives some air as none is only tested.
 
 **Your work.** That saving and reading reach the file of that name, and that a save says so if it
 fails, is only tested.

@@ -86,7 +86,9 @@ fn value_form(edit form: Form, edit app: App) -> Dialog? {
     if form.entries.any(entry => entry.field.can_be_dew_point()) {
       ui.text(
         "Type a relative humidity as a plain number, or a dew point in °C with a d after it, "
-          + "from -50d to 60d.",
+          + "from -50d to 60d.\n"
+          + "Below 0 °C, both kinds of humidity are over ice, while sensors and weather reports "
+          + "usually give them over water.",
         style: hint,
       )
     }

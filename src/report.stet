@@ -192,10 +192,14 @@ fn signed_kilowatts(power: i128) -> Text {
   if power > 0 { "+{kilowatts(power)}" } else { kilowatts(power) }
 }
 
+fn makes_frost(leg: Leg) -> Bool {
+  leg.outcome.condensed > 0 and leg.outcome.air.temperature < 0
+}
+
 // One word for what matters most about a step.
 fn remark(chain: Chain, leg: Leg) -> Text {
+  if makes_frost(leg) { return "frost" }
   is_wet = leg.outcome.condensed > 0
-  if is_wet and leg.outcome.air.temperature < 0 { return "frost" }
   match leg.step {
     :mix(_) | :box(_) if is_wet => "fog"
     :box(_) if leg.short_of is not none => "short"
@@ -267,7 +271,10 @@ fn step_explanation(chain: Chain, leg: Leg) -> Text {
     _ if leg.outcome.duty == 0 =>
       "Idle, since the air arrives at {celsius(leg.entering.temperature)} °C."
     :heat(_) => "Heating leaves the moisture unchanged."
-    :cool(_) if is_wet => "Wet coil: the air goes below its dew point of {dew}, so water condenses."
+    :cool(_) if is_wet => {
+      warning = if makes_frost(leg) { " The heat of freezing is left out." } else { "" }
+      "Wet coil: the air goes below its dew point of {dew}, so water condenses.{warning}"
+    }
     :cool(_) => "Dry coil: the air doesn't go below its dew point of {dew}."
   }
 }
