@@ -56,7 +56,8 @@ None.
   one is kept, and applies again without the box.
 - A key that would add a second box, or put a mix before the box, changes nothing. It says why until
   the next key. A file that has either isn't opened.
-- A run of nudges to one row is undone at once. Opening a chain clears the undo history.
+- A run of nudges to one row is undone at once. A save that succeeds ends the run, and one that
+  fails or is canceled doesn't. Opening a chain clears the undo history, and there's no redo.
 - Any condensed water shows as at least `<0.01`, and a dew point at or off the curve's end as
   `≤-50`, except that an inlet typed as `-50d` shows `-50.0`.
 - A coil's explanation rounds the dew point up to 0.01 °C, so the coil is wet just when it's set

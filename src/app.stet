@@ -49,7 +49,7 @@ pub type App {
   pub readonly name: Name? = none,
   pub readonly saved: Plan,
   past: List<Version> = [],
-  // A run of nudges to one row is undone at once.
+  // A run of nudges to one row is undone at once. A save ends it, so undo stops at what was saved.
   is_nudging: Bool = false,
 }
   claim @selected < @plan.steps.size + inlet_count
@@ -75,7 +75,7 @@ pub fn App.has_unsaved_changes(self) -> Bool {
 pub fn App.mark_saved(edit self, name: Name) {
   claim identical(@plan, old @plan) and identical(@saved, @plan) and @name == name
 
-  (@name, @saved) = (name, @plan)
+  (@name, @saved, @is_nudging) = (name, @plan, false)
 }
 
 pub fn App.row_count(self) -> Size { @plan.steps.size + inlet_count }
