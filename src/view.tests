@@ -443,6 +443,23 @@ test "a file that can't be opened leaves the chain alone" {
   expect screen.app.plan.steps == [:mix(100)] and frame.text().contains("Can't open a")
 }
 
+// What the open list highlights, with its lines joined and its spaces left out.
+fn selected_letters(frame: tui.Frame) -> Text { ui.highlighted_text(frame).words().list().join("") }
+
+test "long names that are nearly the same can be told apart in the open list" {
+  site = "Riverside School, east wing, air handler 3, design day,"
+  names: List<Text> = each(
+    ["{site} summer", "{site} winter"],
+    ["{"x".repeat(99)}a{"x".repeat(100)}", "{"x".repeat(99)}b{"x".repeat(100)}"],
+  )
+
+  _ = app_after("s{names[0]}\rs{names[1]}\r")
+  index = each(0, 1)
+  keys = "o{down.repeat(index)}"
+  expect selected_letters(frame_after(Plan.new(), keys)).contains(names[index].replace(" ", ""))
+  expect app_after("{keys}\r").name == names[index]
+}
+
 test "no keys or clicks break the screen, at any size" (choices: List<u8>, columns: u8, rows: u8) {
   var screen = Screen { app: App.new(Plan.new()) }
   var session = ui.Session.new((Int(columns) / 2, Int(rows) / 5))
