@@ -460,6 +460,28 @@ test "long names that are nearly the same can be told apart in the open list" {
   expect app_after("{keys}\r").name == names[index]
 }
 
+test "the open list shows the selected name whole, however it wraps and wherever it's listed" {
+  // These wrap well, as badly as can be, or in the middle of a word, and some letters are wide.
+  word = each("ab ", "{"m".repeat(25)} ", "i {"w".repeat(51)} ", "x", "ü", "空調")
+  count = each(1, 5, 14)
+
+  // A file's name has 255 bytes at most.
+  start = word.repeat(255).first_bytes(255 - shelf.suffix.size - 2)
+  names = List.filled_by(count, index => "{start}{index.zero_pad(2)}")
+  for name in names { Fs.files["{name}{shelf.suffix}"] = [] }
+
+  // None of them opens, so after Enter a long message needs room too.
+  var screen = Screen { app: App.new(Plan.new()) }, session = ui.Session.new((80, 24))
+  session.send_keys(each("o", "o\r"))
+  moves = List.filled_by(count, index => (if index == 0 { "" } else { down }, index))
+    + [(up, max(count - 2, 0)), ("\x1b[H", 0), ("\x1b[F", count - 1)]
+  for (keys, index) in moves {
+    session.send_keys(keys)
+    shown = selected_letters(render(edit session, edit screen))
+    expect shown.contains(names[index].replace(" ", ""))
+  }
+}
+
 test "no keys or clicks break the screen, at any size" (choices: List<u8>, columns: u8, rows: u8) {
   var screen = Screen { app: App.new(Plan.new()) }
   var session = ui.Session.new((Int(columns) / 2, Int(rows) / 5))
