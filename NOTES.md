@@ -69,6 +69,7 @@ None.
 - Saving again under the chain's own name asks only if something else has changed the file.
 - A chain's name has no slash or backslash, and doesn't start with a dot. A file that has an unknown
   field or a value out of range isn't opened.
+- The open list wraps the selected name to show it whole, and cuts the others to one line.
 - A link that leads out of the working folder or the chains' folder is refused, even as `--folder`.
   A link within the folder opens, but can't be saved over.
 - The program doesn't start if `--folder` isn't a folder that's there already.

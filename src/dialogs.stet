@@ -215,8 +215,12 @@ fn open_prompt(edit prompt: OpenPrompt, edit app: App, shelf: Shelf) -> Dialog? 
       "chains",
       count,
       prompt.selected,
-      height: :fixed(min(count, 12)),
-      index => ui.label(prompt.names[index]),
+      // That's enough for the longest name, however it wraps.
+      height: :at_most(12),
+      index => {
+        listed = prompt.names[index]
+        if index == prompt.selected { ui.text(listed) } else { ui.label(listed) }
+      },
     )
     if not prompt.problem.is_empty() { ui.text(prompt.problem, style: alert) }
     ui.text("Enter opens. Esc cancels.", style: hint)
