@@ -170,6 +170,9 @@ fails, is only tested.
 - The chart, the figures as they're shown, the keys and the forms are tested. So is putting each
   verdict on the screen, at the right step, and that the dew point and the shares in an explanation
   agree with it.
+- It's tested that a curve's label is whole or left out, that a step's number and setting are whole
+  up to step 9,999, and that the open list shows the selected name whole at 80 by 24.
+- Undo is tested, with a model of how each kind of save affects a run of nudges.
 - That a question appears just when it's due, and that saving, opening and quitting then work, is
   tested against a model in which someone else also changes the files. Reopening a chain is tested,
   and so are a power cut, a full disk and a second save during a save.
