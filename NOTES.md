@@ -50,7 +50,7 @@ None.
 - A box's last column says `fog` or `frost`, else `short`, else `limit` if it misses its target by
   more than 0.1 °C, and never `idle`. Its explanation says all that apply.
 - An airflow below 10 L/s is shown to a tenth, with no `.0`, and as `<0.1` if that would be 0. An
-  explanation likewise gives a little air as `<0.001 kg/s`, `<0.1 %` of the return or `<1 %` of a mix.
+  explanation gives a little air as `<0.001 kg/s`, `<0.1 %` of the return or `<1 %` of a mix.
 - A short mix's explanation gives what's left to the nearest tenth, but never as its own share.
 - A box decides the outdoor airflow, which the heaters and coils before it work on too. The typed
   one is kept, and applies again without the box.

@@ -87,8 +87,8 @@ all the air reaches its target, and it leaves saturated if that's below the dew 
 
 Two limits matter in winter:
 - Below 0 °C, a relative humidity and a dew point are both over ice, while sensors and weather
-  reports usually give them over water. So at -20 °C, `80` gives 0.51 g/kg, where such a sensor means
-  0.62. Each inlet's form warns of this.
+  reports usually give them over water. So at -20 °C, `80` gives 0.51 g/kg, where such a sensor
+  means 0.62. Each inlet's form warns of this.
 - Frost is counted as liquid water, so the heat of freezing is left out. A frosting coil that shows
   -31.25 kW may really take about -32.7. The explanation of a coil marked `frost` warns of this.
 
