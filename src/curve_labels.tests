@@ -1,21 +1,10 @@
 // The labels of the chart's curves, as they're read off the whole screen.
 import system { FakeDisk }
-import extra/term_ui as ui
 import extra/tui { Frame, Run }
-import ./app { App }
+import ./driver { after }
 import ./plan { Amount, Inlet, Plan }
-import ./shelf { Shelf }
-import ./view { Screen }
 
 with Fs, Disk, FileInfo, FileControl = FakeDisk.new()
-
-fn frame_after(plan: Plan, keys: Str, size: (Int, Int) = (80, 24)) -> Frame {
-  var screen = Screen { app: App.new(plan) }, session = ui.Session.new(size)
-  session.send_keys(keys)
-  session.render((edit provider) => with ui.View = edit provider {
-    view.show(edit screen, Shelf.new("."))
-  })
-}
 
 const summer = Plan { ..Plan.new(), steps: [:mix(100), :cool(12), :heat(17)] }
 
@@ -26,7 +15,7 @@ test "a marker on a curve's label stays where it is, and the label moves" {
     ("29\r75", [(58, 1), (51, 5), (48, 6), (24, 7), (34, 7)]),
   )
 
-  shown = frame_after(summer, "\r{outdoor}\r\r").text()
+  shown = after("\r{outdoor}\r\r", summer).text()
   expect ["25%", "50%", "75%"].all(label => shown.contains(label))
   lines = shown.lines()
   expect lines[1..13].sum(line => line.count("%")) == 3
@@ -34,7 +23,7 @@ test "a marker on a curve's label stays where it is, and the label moves" {
 }
 
 test "a dialog's edge doesn't turn 25% into 5%" {
-  shown = frame_after(Plan.new(), "\r", (78, 24)).text()
+  shown = after("\r", size: (78, 24)).text()
   expect shown.count("5%") == shown.count("25%") + shown.count("75%")
 }
 
@@ -76,13 +65,13 @@ test "a curve's label is whole or absent, in any weather" {
     liters_a_second: 500,
   }
 
-  expect_whole_labels(frame_after(Plan { ..summer, outdoor }, ""))
+  expect_whole_labels(after("", Plan { ..summer, outdoor }).frame)
 }
 
 test "a curve's label is whole or absent, for any chain" (plan: Plan, columns: u8, rows: u8) {
-  expect_whole_labels(frame_after(plan, "z", (19 + Int(columns) / 2, 8 + Int(rows) / 8)))
+  expect_whole_labels(after("z", plan, (19 + Int(columns) / 2, 8 + Int(rows) / 8)).frame)
 }
 
 test "a curve's label is whole or absent, beside a dialog on a screen of any width" {
-  expect_whole_labels(frame_after(summer, each("\r", "?", "s", "o", "hq"), (each(72..104), 30)))
+  expect_whole_labels(after(each("\r", "?", "s", "o", "hq"), summer, (each(72..104), 30)).frame)
 }

@@ -3,6 +3,7 @@ import file_details
 import sockets { FakeSignals }
 import system { FakeDisk, FakeEnv, FakeLog, FakeStdin, FakeStdout }
 import unix { FakeTerminal }
+import /test/keys { ctrl_c }
 import ./plan { Inlet }
 
 with Env = FakeEnv.new(),
@@ -23,7 +24,7 @@ test "q quits, and the terminal is put back" {
 
 test "Ctrl-C isn't a success" {
   run_as_written()
-  Stdin.after(1s, "\x03")
+  Stdin.after(1s, ctrl_c)
   expect main() == 130
 }
 
@@ -41,7 +42,7 @@ test "it says so if there's no terminal" {
 
 test "q and Ctrl-C ask before they lose changes" {
   run_as_written()
-  Stdin.after(1s, "mc{each("q", "\x03")}")
+  Stdin.after(1s, "mc{each("q", ctrl_c)}")
   Stdin.after(2s, "sroof\r")
   Stdin.after(3s, "q")
   expect main() == 0 and Fs.files.has("roof.air.json")
@@ -49,7 +50,7 @@ test "q and Ctrl-C ask before they lose changes" {
 
 test "y or a second Ctrl-C discards the changes" {
   run_as_written()
-  (keys, exit_code) = each(("mqy", u8(0)), ("m\r\x03\x03", u8(130)))
+  (keys, exit_code) = each(("mqy", u8(0)), ("m\r{ctrl_c}{ctrl_c}", u8(130)))
   Stdin.after(1s, keys)
   expect main() == exit_code and Fs.files.is_empty()
 }
@@ -116,7 +117,7 @@ test "whatever --folder names, the screen opens just when a chain can be saved t
 
   place = each(Place.all)
   Env.arguments = ["--folder", place.path]
-  Stdin.after(1s, "msroof\r\x03\x03")
+  Stdin.after(1s, "msroof\r{ctrl_c}{ctrl_c}")
   _ = main()
   expect Stdout.out.contains("Outdoor air") == Fs.files.has("jobs/roof.air.json")
   expect Stdout.out.contains("Outdoor air") == place.is_folder

@@ -3,34 +3,33 @@
 import io
 import json
 import system { FakeDisk }
-import extra/term_ui as ui
-import ./app { App }
+import /test/keys { ctrl_c, down, end, escape, home }
+import ./driver { Driver, after }
 import ./plan { Plan }
 import ./shelf { Shelf }
-import ./view { Screen }
 
 with Fs, Disk, FileInfo, FileControl = FakeDisk.new()
 
 // Between them, these change every part of a plan. Home and End select the first and last rows.
 table Edit         | keys: Str {
   altitude         | "a1600\r"
-  outdoor_celsius  | "\x1b[H."
-  outdoor_humidity | "\x1b[H\r\r55.1\r\r"
-  outdoor_airflow  | "\x1b[H\r\r\r500.1\r"
-  return_celsius   | "\x1b[H\x1b[B,"
-  return_humidity  | "\x1b[H\x1b[B\r\r49.9\r\r"
-  return_dew_point | "\x1b[H\x1b[B\r\r12d\r\r"
-  return_airflow   | "\x1b[H\x1b[B\r\r\r0\r"
-  add_step         | "\x1b[Fh"
-  nudge_step       | "\x1b[F,"
-  move_step        | "\x1b[F["
-  remove_step      | "\x1b[Fx"
+  outdoor_celsius  | "{home}."
+  outdoor_humidity | "{home}\r\r55.1\r\r"
+  outdoor_airflow  | "{home}\r\r\r500.1\r"
+  return_celsius   | "{home}{down},"
+  return_humidity  | "{home}{down}\r\r49.9\r\r"
+  return_dew_point | "{home}{down}\r\r12d\r\r"
+  return_airflow   | "{home}{down}\r\r\r0\r"
+  add_step         | "{end}h"
+  nudge_step       | "{end},"
+  move_step        | "{end}["
+  remove_step      | "{end}x"
 }
 
 table Answer | keys: Str {
   yes        | "y"
   no         | "n"
-  escape     | "\x1b"
+  escape     | escape
 }
 
 // With only two, actions often name the same one.
@@ -53,9 +52,7 @@ const first_plan = Plan { ..Plan.new(), steps: [:mix(100), :cool(12)] }
 
 // The program, and then what the model expects of it.
 type Day {
-  screen: Screen = Screen { app: App.new(first_plan) },
-  session: ui.Session = ui.Session.new((80, 24)),
-  shown: Text = "",
+  run: Driver = Driver.new(first_plan),
   plan: Plan = first_plan,
   last_saved: Plan = first_plan,
   own_file: File? = none,
@@ -63,21 +60,11 @@ type Day {
   has_quit: Bool = false,
 }
 
-fn Day.press(edit self, keys: Str) {
-  @session.send_keys(keys, uses_alt: false)
-  edit screen = @screen
-  frame = @session.render((edit provider) => with ui.View = edit provider {
-    view.show(edit screen, Shelf.new("."))
-  })
-
-  @shown = frame.text()
-}
-
 // Expects a question just when one is due, and returns whether the action goes ahead.
 fn Day.gets_past(edit self, question: Str, is_due: Bool, answer: Answer) -> Bool {
-  expect @shown.contains(question) == is_due
+  expect @run.shows(question) == is_due
   if not is_due { return true }
-  @press(answer.keys)
+  @run.press(answer.keys)
   answer is :yes
 }
 
@@ -85,7 +72,7 @@ fn Day.gets_past(edit self, question: Str, is_due: Bool, answer: Answer) -> Bool
 fn Day.may_leave(edit self, answer: Answer) -> Bool {
   is_changed = @plan != @last_saved
   is_only_copy = @own_file is some(file) and @files.get(file) != @plan
-  expect @shown.contains("file is gone or changed") == (is_only_copy and not is_changed)
+  expect @run.shows("file is gone or changed") == (is_only_copy and not is_changed)
   @gets_past("Discard changes?", is_changed or is_only_copy, answer)
 }
 
@@ -96,8 +83,8 @@ fn Day.may_overwrite(edit self, file: File, answer: Answer) -> Bool {
 
 // The model doesn't work out what an edit does, only what becomes of it.
 fn Day.change(edit self, keys: Str) {
-  @press(keys)
-  @plan = @screen.app.plan
+  @run.press(keys)
+  @plan = @run.screen.app.plan
 }
 
 fn Day.act(edit self, action: Action) {
@@ -105,7 +92,7 @@ fn Day.act(edit self, action: Action) {
     :change(change) => @change(change.keys)
     :undo => @change("u")
     :save(file, answer) => {
-      @press("s{file.name}\r")
+      @run.press("s{file.name}\r")
       if @may_overwrite(file, answer) {
         (@files[file], @last_saved, @own_file) = (@plan, @plan, file)
       }
@@ -114,21 +101,21 @@ fn Day.act(edit self, action: Action) {
       // Writing what a file already holds takes no room.
       if @files.get(file) == @plan { return }
       room = replace(edit Fs.free_bytes, 0)
-      @press("s{file.name}\r")
-      if @may_overwrite(file, :yes) { expect @shown.contains("Not saved") }
+      @run.press("s{file.name}\r")
+      if @may_overwrite(file, :yes) { expect @run.shows("Not saved") }
       Fs.free_bytes = room
     }
     :open(file, answer) => {
       found = @files.get(file) else return
-      @press(if file is :a { "o\r" } else { "o\x1b[F\r" })
+      @run.press(if file is :a { "o\r" } else { "o{end}\r" })
       if @may_leave(answer) { (@plan, @last_saved, @own_file) = (found, found, file) }
     }
     :quit(answer) => {
-      @press("q")
+      @run.press("q")
       @has_quit = @may_leave(answer)
     }
     :interrupt(answer) => {
-      @press("\x03")
+      @run.press(ctrl_c)
       @has_quit = @may_leave(answer)
     }
     :someone_saves(file, altitude) => {
@@ -146,12 +133,12 @@ fn expect_agreement(actions: [Action]) {
   var day = Day {}
   for action in actions {
     day.act(action)
-    expect day.session.has_quit() == day.has_quit
+    expect day.run.session.has_quit() == day.has_quit
     if day.has_quit { break }
 
-    day.press(Answer.escape.keys)
-    expect day.screen.app.plan == day.plan
-    expect day.shown.starts_with("*") == (day.plan != day.last_saved)
+    day.run.press(Answer.escape.keys)
+    expect day.run.screen.app.plan == day.plan
+    expect day.run.text().starts_with("*") == (day.plan != day.last_saved)
     expect io.list_names(".").size == day.files.size
     for file, plan in day.files { expect Shelf.new(".").open(file.name) == plan }
   }
@@ -167,12 +154,12 @@ test "a change to any part of a plan is asked about, until it's undone" {
   var day = Day {}
   day.act(:save(:a, :yes))
   day.act(:change(each(Edit.all)))
-  expect day.plan != first_plan and day.shown.starts_with("*a ")
+  expect day.plan != first_plan and day.run.text().starts_with("*a ")
 
-  day.press(each("q", "\x03", "o\r"))
-  expect day.shown.contains("Discard changes?") and not day.session.has_quit()
-  day.press("nuq")
-  expect day.session.has_quit()
+  day.run.press(each("q", ctrl_c, "o\r"))
+  expect day.run.shows("Discard changes?") and not day.run.session.has_quit()
+  day.run.press("nuq")
+  expect day.run.session.has_quit()
 }
 
 test "undoing an edit that was saved is a change too" {
@@ -182,39 +169,35 @@ test "undoing an edit that was saved is a change too" {
 test "a save asks about any change that someone else made to the file, however small" {
   var day = Day {}
   day.act(:save(:a, :yes))
-  var other = Day {}
-  other.press("o\r{each(Edit.all).keys}s\r")
-  day.press("cs\r")
-  expect day.shown.contains("a was changed by something else.")
+  other = after("o\r{each(Edit.all).keys}s\r", first_plan)
+  day.run.press("cs\r")
+  expect day.run.shows("a was changed by something else.")
   expect Shelf.new(".").open("a") == other.screen.app.plan
 }
 
 test "quitting asks if the chain's file is gone, and the chain can be saved from there" {
-  var day = Day { screen: Screen { app: App.new(Plan.new()) } }
-  day.press("msa\r")
+  var run = after("msa\r")
   io.remove("a.air.json")
-  day.press("q")
-  expect not day.session.has_quit() and day.shown.contains("file is gone or changed")
-  day.press(Answer.escape.keys)
-  expect day.screen.dialog is :closed
-  day.press("\x03")
-  expect not day.session.has_quit() and day.shown.contains("file is gone or changed")
-  day.press("s\rq")
-  expect Shelf.new(".").open("a").steps == [:mix(100)] and day.session.has_quit()
+  run.press("q")
+  expect not run.session.has_quit() and run.shows("file is gone or changed")
+  run.press(Answer.escape.keys)
+  expect run.screen.dialog is :closed
+  run.press(ctrl_c)
+  expect not run.session.has_quit() and run.shows("file is gone or changed")
+  run.press("s\rq")
+  expect Shelf.new(".").open("a").steps == [:mix(100)] and run.session.has_quit()
 }
 
 test "opening asks if the chain's file was overwritten, but a blank line in it is no change" {
-  var day = Day { screen: Screen { app: App.new(Plan.new()) } }
-  var other = Day { screen: Screen { app: App.new(Plan.new()) } }
-  day.press("sb\rmsa\r")
-  other.press("hsa\ry")
-  day.press("o\x1b[F\r")
-  expect day.screen.app.name == "a" and day.shown.contains("file is gone or changed")
-  day.press("y")
-  expect day.screen.app.name == "b" and Shelf.new(".").open("a").steps == [:heat(37)]
+  var run = after("sb\rmsa\r")
+  _ = after("hsa\ry")
+  run.press("o{end}\r")
+  expect run.screen.app.name == "a" and run.shows("file is gone or changed")
+  run.press("y")
+  expect run.screen.app.name == "b" and Shelf.new(".").open("a").steps == [:heat(37)]
   Fs.files["b.air.json"].push('\n')
-  day.press("q")
-  expect day.session.has_quit()
+  run.press("q")
+  expect run.session.has_quit()
 }
 
 // What can become of a chain's file, and whether it then still holds the chain.
@@ -246,13 +229,24 @@ fn Fate.apply(self, path: Path) {
 
 test "every way to leave a saved or opened chain asks just when its file no longer holds it" {
   Shelf.new(".").save("b", first_plan, :nothing)
-  var day = Day {}
-  day.press(each("sa\r", "sa\ro\r"))
+  var run = Driver.new(first_plan)
+  run.press(each("sa\r", "sa\ro\r"))
   fate = each(Fate.all)
   fate.apply("a.air.json")
 
   // Ctrl-C works from any dialog.
-  day.press(each("q", "o\x1b[F\r", "\x03", "\r\x03", "?\x03", "s\x03", "sb\r\x03", "o\x03"))
-  expect (day.session.has_quit() or day.screen.app.name == "b") == fate.holds_chain
-  expect day.shown.contains("file is gone or changed") == not fate.holds_chain
+  run.press(
+    each(
+      "q",
+      "o{end}\r",
+      ctrl_c,
+      "\r{ctrl_c}",
+      "?{ctrl_c}",
+      "s{ctrl_c}",
+      "sb\r{ctrl_c}",
+      "o{ctrl_c}",
+    )
+  )
+  expect (run.session.has_quit() or run.screen.app.name == "b") == fate.holds_chain
+  expect run.shows("file is gone or changed") == not fate.holds_chain
 }

@@ -1,52 +1,34 @@
 // Undo, with saves among the nudges.
 import system { FakeDisk }
-import extra/term_ui as ui
-import ./app { App }
-import ./plan { Amount, Plan }
-import ./shelf { Shelf }
-import ./view { Screen }
+import /test/keys { escape, right }
+import ./driver { Driver, after }
+import ./plan { Amount }
 
 with Fs, Disk, FileInfo, FileControl = FakeDisk.new()
 
-const escape = "\x1b"
-const right = "\x1b[C"
-
-// Returns what's shown after the keys.
-fn press(edit screen: Screen, keys: Str) -> Text {
-  var session = ui.Session.new((80, 24))
-  session.send_keys(keys, uses_alt: false)
-  frame = session.render((edit provider) => with ui.View = edit provider {
-    view.show(edit screen, Shelf.new("."))
-  })
-
-  frame.text()
-}
-
-fn coil_at_12() -> Screen {
-  var screen = Screen { app: App.new(Plan.new()) }
-  _ = press(edit screen, "c\r12\r")
-  screen
-}
+fn coil_at_12() -> Driver { after("c\r12\r") }
 
 test "a save ends a run of nudges" {
-  var screen = coil_at_12()
-  expect press(edit screen, "{right}sa\r{right}{right}u").starts_with("a ")
-  expect screen.app.plan.steps == [:cool(12.5)]
-  expect press(edit screen, "u").starts_with("*a ")
-  expect screen.app.plan.steps == [:cool(12)]
+  var run = coil_at_12()
+  run.press("{right}sa\r{right}{right}u")
+  expect run.text().starts_with("a ")
+  expect run.screen.app.plan.steps == [:cool(12.5)]
+  run.press("u")
+  expect run.text().starts_with("*a ")
+  expect run.screen.app.plan.steps == [:cool(12)]
 }
 
 test "a save that's canceled doesn't" {
-  var screen = coil_at_12()
-  _ = press(edit screen, "{right}sa{escape}{right}{right}u")
-  expect screen.app.plan.steps == [:cool(12)]
+  var run = coil_at_12()
+  run.press("{right}sa{escape}{right}{right}u")
+  expect run.screen.app.plan.steps == [:cool(12)]
 }
 
 // A save may end in each of the last five ways.
 type Action = nudge | undo | saved | overwritten | canceled | declined | failed
 
 test "undo goes back to before a run of nudges, which only a save that succeeds cuts in two" {
-  var screen = coil_at_12()
+  var run = coil_at_12()
 
   // The model's coil, and the settings that undo will bring back.
   var celsius: Amount = 12
@@ -63,16 +45,16 @@ test "undo goes back to before a run of nudges, which only a save that succeeds 
       :canceled | :declined | :failed => {}
     }
 
-    act(edit screen, action, "{index}")
-    expect screen.app.plan.steps == [:cool(celsius)]
+    act(edit run, action, "{index}")
+    expect run.screen.app.plan.steps == [:cool(celsius)]
   }
 }
 
-fn act(edit screen: Screen, action: Action, new_name: Str) {
+fn act(edit run: Driver, action: Action, new_name: Str) {
   room = Fs.free_bytes
   if action is :failed { Fs.free_bytes = 0 }
   if action is :overwritten | :declined { Fs.files["{new_name}.air.json"] = [] }
-  _ = press(edit screen, match action {
+  run.press(match action {
     :nudge => right
     :undo => "u"
     :saved => "s{new_name}\r"

@@ -1,62 +1,34 @@
-// A Session runs the view with no terminal.
 import system { FakeDisk }
+import /test/keys { backspace, down, end, escape, home, left, right, up }
+import ./driver { Driver, after, app_after, steps_after }
 import ./plan { Inlet, MixingBox, Plan, Step }
 
 with Fs, Disk, FileInfo, FileControl = FakeDisk.new()
 
-const escape = "\x1b"
-const up = "\x1b[A"
-const down = "\x1b[B"
-const right = "\x1b[C"
-const left = "\x1b[D"
-
-fn render(edit session: ui.Session, edit screen: Screen) -> tui.Frame {
-  session.render((edit provider) => with ui.View = edit provider {
-    show(edit screen, Shelf.new("."))
-  })
-}
-
-// The state and the picture after these keys are typed, on the smallest usual terminal.
-fn after(plan: Plan, keys: Str) -> (Screen, tui.Frame) {
-  var screen = Screen { app: App.new(plan) }, session = ui.Session.new((80, 24))
-  session.send_keys(keys, uses_alt: false)
-  frame = render(edit session, edit screen)
-  (screen, frame)
-}
-
-fn frame_after(plan: Plan, keys: Str) -> tui.Frame { after(plan, keys).1 }
-
-// The table's selected row. The chart's selected label is highlighted too, above it.
-fn selected_words(frame: tui.Frame) -> Text {
-  highlighted = ui.highlighted_text(frame)
-  row = highlighted.lines().last() else ""
-  row.words().list().join(" ")
-}
-
 test "the whole table and both balances fit in 80 columns" {
-  frame = frame_after(Plan { ..Plan.new(), steps: [:mix(100), :cool(12)] }, down.repeat(3))
-  expect selected_words(frame) == "2 Cool to 12.0 12.0 100 8.73 12.0 34.1 1900 -46.52 19.33 wet"
-  expect frame.text().contains("46.52 cooling + 0.27 drain")
-  expect frame.text().contains("19.33 condensed")
+  run = after(down.repeat(3), Plan { ..Plan.new(), steps: [:mix(100), :cool(12)] })
+  expect run.row() == "2 Cool to 12.0 12.0 100 8.73 12.0 34.1 1900 -46.52 19.33 wet"
+  expect run.shows("46.52 cooling + 0.27 drain")
+  expect run.shows("19.33 condensed")
 }
 
 test "the sentence under the table is about the selected step" {
   plan = Plan { ..Plan.new(), steps: [:mix(100), :cool(18), :cool(12)] }
   openings = ["No fog", "Dry coil", "Wet coil"]
   index = each(0..3)
-  shown = frame_after(plan, down.repeat(index + 2)).text()
+  shown = after(down.repeat(index + 2), plan).text()
   expect openings.filter(opening => shown.contains(opening)) == [openings[index]]
 }
 
 test "a long table scrolls to the selected step" {
   long = Plan { ..Plan.new(), steps: List.filled(30, Step.heat(40)) }
-  expect selected_words(frame_after(long, down.repeat(99))).starts_with("30 Heat to 40.0")
+  expect after(down.repeat(99), long).row().starts_with("30 Heat to 40.0")
 }
 
 test "step 121 shows its number and its setting whole" {
   steps = List.filled(120, Step.heat(20)) + [:cool(-10.5)]
   Shelf.new(".").save("long", Plan { ..Plan.new(), steps }, :nothing)
-  row = selected_words(frame_after(Plan.new(), "o\r"))
+  row = after("o\r").row()
   expect row.starts_with("121 Cool -10.5 -10.5 ") and row.ends_with(" 420 -46.11 30.35 frost")
 }
 
@@ -70,12 +42,9 @@ test "every kind of step shows its number and its widest setting whole, up to st
 
   number = each(99, 100, 999, 1000, 9999)
   steps = List.filled(number - 1, Step.heat(20)) + [step]
-  row = selected_words(frame_after(Plan { ..Plan.new(), steps }, "\x1b[F"))
+  row = after(end, Plan { ..Plan.new(), steps }).row()
   expect row.starts_with("{number} ") and row.contains(" {setting} ") and not row.contains("…")
 }
-
-fn app_after(keys: Str) -> App { after(Plan.new(), keys).0.app }
-fn steps_after(keys: Str) -> List<Step> { app_after(keys).plan.steps }
 
 test "a step is added after the selected row, near the air that reaches it" {
   expect steps_after("mcch") == [:mix(100), :cool(21), :cool(16), :heat(21)]
@@ -122,9 +91,9 @@ test "any edits can all be undone" (choices: List<u8>) {
 }
 
 test "z gives the chart more room, and keeps the selected row" {
-  frame = frame_after(Plan.new(), "mcz")
-  expect frame.text().count("├") + frame.text().count("│") >= 17
-  expect frame.text().contains("Cool to 21.0") and not frame.text().contains("Outdoor air")
+  run = after("mcz")
+  expect run.text().count("├") + run.text().count("│") >= 17
+  expect run.shows("Cool to 21.0") and not run.shows("Outdoor air")
 }
 
 test "Enter types an inlet's conditions and airflow" {
@@ -140,17 +109,17 @@ test "Enter types a step's setting, and a types the altitude" {
 }
 
 test "a value that's refused stays in the form, to be corrected" {
-  (screen, frame) = after(Plan.new(), "\r5\r101\r")
-  expect screen.app.plan == Plan.new() and frame.text().contains("Type a number from 0 to 100 %")
-  expect app_after("\r5\r101\r\x7f\r\r").plan.outdoor.humidity == :relative(10)
+  run = after("\r5\r101\r")
+  expect run.screen.app.plan == Plan.new() and run.shows("Type a number from 0 to 100 %")
+  expect app_after("\r5\r101\r{backspace}\r\r").plan.outdoor.humidity == :relative(10)
 
   // Tab goes past a value without checking it, so the last Enter comes back to it.
-  expect app_after("\r99\t\t\r\x7f\r\r\r").plan.outdoor.celsius == 9
+  expect app_after("\r99\t\t\r{backspace}\r\r\r").plan.outdoor.celsius == 9
 }
 
 test "Esc drops what was typed, and letters in a form aren't commands" {
-  (screen, _) = after(Plan.new(), "\r5\rhcm{escape}")
-  expect screen.app.plan == Plan.new() and screen.dialog is :closed
+  run = after("\r5\rhcm{escape}")
+  expect run.screen.app.plan == Plan.new() and run.screen.dialog is :closed
 }
 
 // A new chain, but for a dew point of 18 °C at both inlets.
@@ -162,46 +131,44 @@ const muggy = Plan {
 
 const type_18d = "\r\r18d\r\r"
 
-fn row_after(keys: Str) -> Text { selected_words(frame_after(Plan.new(), keys)) }
-
 // What the selected inlet's form shows as its humidity.
 fn humidity_after(keys: Str) -> Text {
-  shown = frame_after(Plan.new(), "{keys}\r").text()
+  shown = after("{keys}\r").text()
   (shown.cut_text("Humidity").1 else "").words().first() else ""
 }
 
 test "a dew point is typed with a d, and is held when the temperature is typed" {
-  expect row_after(type_18d) == "OA Outdoor air 32.0 43 12.93 18.0 65.3 500"
+  expect after(type_18d).row() == "OA Outdoor air 32.0 43 12.93 18.0 65.3 500"
   expect humidity_after(type_18d) == "18d"
-  expect row_after("{type_18d}\r27\r\r\r") == "OA Outdoor air 27.0 58 12.93 18.0 60.2 500"
+  expect after("{type_18d}\r27\r\r\r").row() == "OA Outdoor air 27.0 58 12.93 18.0 60.2 500"
 }
 
 test "with a dew point, warmer outdoor air hardly changes what a coil condenses" {
   cooled = "{type_18d}bc\r12\r"
-  expect row_after(cooled).ends_with(" -41.82 12.35 wet")
+  expect after(cooled).row().ends_with(" -41.82 12.35 wet")
   warmed = "{cooled}{up.repeat(3)}{right.repeat(6)}"
-  expect row_after(warmed).starts_with("OA Outdoor air 35.0 37 12.93 18.0 ")
-  expect row_after("{warmed}{down.repeat(3)}").ends_with(" -43.51 12.32 wet")
+  expect after(warmed).row().starts_with("OA Outdoor air 35.0 37 12.93 18.0 ")
+  expect after("{warmed}{down.repeat(3)}").row().ends_with(" -43.51 12.32 wet")
 }
 
 test "both inlets take a dew point, which is over ice below 0 °C" {
   typed = "\r-2\r-7.5d\r500\r{down}\r22\r6D\r1500\r"
-  expect row_after("{typed}{up}").contains(" 1.99 -7.5 ")
-  expect row_after(typed).starts_with("RA Return air 22.0 35 5.79 6.0 ")
+  expect after("{typed}{up}").row().contains(" 1.99 -7.5 ")
+  expect after(typed).row().starts_with("RA Return air 22.0 35 5.79 6.0 ")
   expect humidity_after("{typed}{up}") == "-7.5d" and humidity_after(typed) == "6d"
-  mixed = row_after("{typed}m")
+  mixed = after("{typed}m").row()
   expect mixed.starts_with("1 Mix 100% RA 15.6 ") and mixed.contains(" 4.78 ")
 }
 
 test "a dew point is held when the altitude changes" {
-  expect row_after("{type_18d}a1500\r").starts_with("OA Outdoor air 32.0 43 15.56 18.0 ")
+  expect after("{type_18d}a1500\r").row().starts_with("OA Outdoor air 32.0 43 15.56 18.0 ")
 }
 
 test "an inlet keeps the kind of humidity that was typed last, and undo brings the other back" {
   relative = "{type_18d}\r35\r40\r\r"
-  expect row_after(relative).starts_with("OA Outdoor air 35.0 40 14.13 ")
-  expect row_after("{relative}{right}").starts_with("OA Outdoor air 35.5 40 14.54 ")
-  expect row_after("{relative}{right}uu").starts_with("OA Outdoor air 32.0 ")
+  expect after(relative).row().starts_with("OA Outdoor air 35.0 40 14.13 ")
+  expect after("{relative}{right}").row().starts_with("OA Outdoor air 35.5 40 14.54 ")
+  expect after("{relative}{right}uu").row().starts_with("OA Outdoor air 32.0 ")
   expect humidity_after("{relative}{right}uu") == "18d"
   expect humidity_after("{type_18d}\r\r18\r\r") == "18"
 }
@@ -209,7 +176,7 @@ test "an inlet keeps the kind of humidity that was typed last, and undo brings t
 test "a dew point is saved and reopened" {
   _ = app_after("{type_18d}sroof\r")
   expect humidity_after("o\r{up}") == "18d" and humidity_after("o\r") == "50"
-  expect row_after("o\r{up}{right.repeat(6)}").starts_with("OA Outdoor air 35.0 37 12.93 ")
+  expect after("o\r{up}{right.repeat(6)}").row().starts_with("OA Outdoor air 35.0 37 12.93 ")
 }
 
 test "a bad dew point is refused, and so is a d in another field" {
@@ -223,57 +190,57 @@ test "a bad dew point is refused, and so is a d in another field" {
     ("c", "18d", "-50 to 60 °C"),
   )
 
-  (screen, frame) = after(Plan.new(), "{before}\r{keys}\r\r\r")
-  expect screen.app == app_after(before) and frame.text().contains("Type a number from {problem}")
+  run = after("{before}\r{keys}\r\r\r")
+  expect run.screen.app == app_after(before) and run.shows("Type a number from {problem}")
 }
 
 test "a dew point above the temperature is refused, but both can be changed at once" {
-  (screen, frame) = after(Plan.new(), "\r\r32.1d\r\r")
-  expect screen.app.plan == Plan.new() and frame.text().contains("can't be above the temperature")
-  expect row_after("\r40\r40d\r\r").starts_with("OA Outdoor air 40.0 100 ")
-  expect row_after("{type_18d}\r10\r5d\r\r").starts_with("OA Outdoor air 10.0 71 5.40 5.0 ")
+  run = after("\r\r32.1d\r\r")
+  expect run.screen.app.plan == Plan.new() and run.shows("can't be above the temperature")
+  expect after("\r40\r40d\r\r").row().starts_with("OA Outdoor air 40.0 100 ")
+  expect after("{type_18d}\r10\r5d\r\r").row().starts_with("OA Outdoor air 10.0 71 5.40 5.0 ")
 }
 
 test "an inlet's form says how to type both kinds of humidity, and no other form does" {
-  shown = frame_after(Plan.new(), "{each("", down)}\r").text()
+  shown = after("{each("", down)}\r").text()
   expect shown.contains("Type a relative humidity as a plain number, or a dew")
   expect shown.contains("point in °C with a d after it, from -50d to 60d.")
-  expect not frame_after(Plan.new(), each("a", "c\r", "b\r")).text().contains("-50d")
+  expect not after(each("a", "c\r", "b\r")).shows("-50d")
 }
 
 test "an inlet's form says that humidity below 0 °C is over ice, even beside a refusal" {
-  shown = frame_after(Plan.new(), "{each("", down)}\r{each("", "\r101\r")}").text()
+  shown = after("{each("", down)}\r{each("", "\r101\r")}").text()
   expect shown.contains("Below 0 °C, both kinds of humidity are over ice,")
   expect shown.contains("while sensors and weather reports usually give them")
   expect shown.contains("over water.") and shown.contains("Esc cancels.")
-  expect row_after("\r-20\r80\r\r").starts_with("OA Outdoor air -20.0 80 0.51 ")
+  expect after("\r-20\r80\r\r").row().starts_with("OA Outdoor air -20.0 80 0.51 ")
 }
 
 test "a frosting coil says that the heat of freezing is left out" {
   coil = "\r5\r100\r1000\rc\r"
-  frame = frame_after(Plan.new(), "{coil}-10\r")
-  expect selected_words(frame).ends_with(" -31.25 17.22 frost")
-  expect frame.text()
+  run = after("{coil}-10\r")
+  expect run.row().ends_with(" -31.25 17.22 frost")
+  expect run.text()
     .replace("\n", " ")
     .contains(
       "Wet coil: the air goes below its dew point of 5.00 °C, so water condenses. "
         + "The heat of freezing is left out."
     )
-  expect not frame_after(Plan.new(), "{coil}2\r").text().contains("freezing")
+  expect not after("{coil}2\r").shows("freezing")
 }
 
 test "a nudge stops at an inlet's dew point" {
   (row, label, liters) = each(("", "OA Outdoor air", 500), (down, "RA Return air", 1500))
-  frame = frame_after(muggy, "{row},{each(left, ",").repeat(150)}")
-  expect selected_words(frame) == "{label} 18.0 100 12.93 18.0 50.9 {liters}"
+  run = after("{row},{each(left, ",").repeat(150)}", muggy)
+  expect run.row() == "{label} 18.0 100 12.93 18.0 50.9 {liters}"
 }
 
 test "the form refuses a temperature below the dew point that it keeps" {
   row = each("", down)
-  (screen, frame) = after(muggy, "{row}\r17.9{each("\r\r", "\r\r\r", "\t\t\r")}")
-  expect screen.app.plan == muggy and frame.text().contains("can't be above the temperature")
-  expect selected_words(frame_after(muggy, "{row}\r18\r\r\r")).contains(" 18.0 100 12.93 18.0 ")
-  expect selected_words(frame_after(muggy, "{row}\r10\r50\r\r")).contains(" 10.0 50 ")
+  run = after("{row}\r17.9{each("\r\r", "\r\r\r", "\t\t\r")}", muggy)
+  expect run.screen.app.plan == muggy and run.shows("can't be above the temperature")
+  expect after("{row}\r18\r\r\r", muggy).row().contains(" 18.0 100 12.93 18.0 ")
+  expect after("{row}\r10\r50\r\r", muggy).row().contains(" 10.0 50 ")
 }
 
 const new_box = MixingBox { liters_a_second: 2000, outdoor_percent: 25 }
@@ -291,15 +258,15 @@ test "b adds a box, which is moved, deleted and undone like any step" {
 }
 
 test "the typed outdoor airflow applies again once the box is deleted" {
-  expect selected_words(frame_after(Plan.new(), "b{up}{up}")).ends_with(" 514")
-  expect selected_words(frame_after(Plan.new(), "bx{up}")).ends_with(" 500")
+  expect after("b{up}{up}").row().ends_with(" 514")
+  expect after("bx{up}").row().ends_with(" 500")
   expect app_after("b{up}{up}\r\r\r\r").plan.outdoor.liters_a_second == 500
 }
 
 test "a new mix takes the return air that the box leaves, and isn't short" {
   keys = "b\r\r50\r\rm"
   expect steps_after(keys)[1] == :mix(34.5)
-  expect selected_words(frame_after(Plan.new(), keys)).ends_with("0.00 0.00")
+  expect after(keys).row().ends_with("0.00 0.00")
   expect steps_after("{keys}{left}mm")[1..] == [:mix(29.5), :mix(5), :mix(0)]
 }
 
@@ -314,8 +281,8 @@ test "Enter types a box's values, and refuses those out of range" {
   expect box_after("b\r1234.5\r33.3\r\r")
     == MixingBox { liters_a_second: 1234.5, outdoor_percent: 33.3 }
   (keys, range) = each(("9.9\r", "from 10 to 100000 L/s"), ("\r0\r", "from 1 to 100 %"))
-  (screen, frame) = after(Plan.new(), "b\r{keys}")
-  expect screen.app.plan.steps == [:box(new_box)] and frame.text().contains(range)
+  run = after("b\r{keys}")
+  expect run.screen.app.plan.steps == [:box(new_box)] and run.shows(range)
 }
 
 test "a box keeps its target and its least share until off is typed" {
@@ -325,17 +292,17 @@ test "a box keeps its target and its least share until off is typed" {
     return_air: Inlet { celsius: 22, humidity: :relative(30), liters_a_second: 2000 },
   }
 
-  (screen, frame) = after(cold, "b\r\r20\r13\r\r\r\r\rsroof\r")
-  expect selected_words(frame).starts_with("1 Box 53% OA 13.0")
+  run = after("b\r\r20\r13\r\r\r\r\rsroof\r", cold)
+  expect run.row().starts_with("1 Box 53% OA 13.0")
   box = MixingBox { liters_a_second: 2000, outdoor_percent: 20, target_celsius: 13 }
-  expect screen.app.plan.steps == [:box(box)] and steps_after("o\r") == [:box(box)]
-  expect selected_words(frame_after(cold, "o\r\r\r\roff\r")).starts_with("1 Box 20% OA")
+  expect run.screen.app.plan.steps == [:box(box)] and steps_after("o\r") == [:box(box)]
+  expect after("o\r\r\r\roff\r", cold).row().starts_with("1 Box 20% OA")
 }
 
 test "the form shows that a target is off, and says that it can be" {
-  shown = frame_after(Plan.new(), "b\r").text()
+  shown = after("b\r").text()
   expect shown.contains("-50 to 60 °C, off") and shown.count("off") == 2
-  expect frame_after(Plan.new(), "b\r\r\rnone\r").text().contains("or off.")
+  expect after("b\r\r\rnone\r").shows("or off.")
 }
 
 test "nudges move a box's target if it has one" {
@@ -356,53 +323,51 @@ test "a key that would add a second box, or put a mix before it, changes nothing
   )
 
   zoom = each("", "z")
-  (screen, frame) = after(Plan.new(), "{zoom}{before}{key}")
-  expect screen.app == app_after(before) and frame.text().contains(reason)
+  run = after("{zoom}{before}{key}")
+  expect run.screen.app == app_after(before) and run.shows(reason)
 }
 
 test "a refusal is shown until the next key, which isn't lost" {
   key = each(up, "h", "z", "u")
-  expect frame_after(Plan.new(), "bb{key}").text() == frame_after(Plan.new(), "b{key}").text()
-  expect frame_after(Plan.new(), "bbb").text().contains("one box at most")
+  expect after("bb{key}").text() == after("b{key}").text()
+  expect after("bbb").shows("one box at most")
 }
 
 test "the key hints show b, and all fit in 80 columns" {
-  expect frame_after(Plan.new(), "")
-    .text()
-    .contains("h heat  c cool  m mix  b box  ↑↓ select  ←→ nudge  , . fine  [ ] move  x delete")
+  expect after("")
+    .shows("h heat  c cool  m mix  b box  ↑↓ select  ←→ nudge  , . fine  [ ] move  x delete")
 }
 
 test "the main assumptions are always shown, with the site's pressure" {
-  expect frame_after(Plan.new(), "z").text().contains("0 m, 101.3 kPa · ideal coil")
-  expect frame_after(Plan.new(), "a1600\r").text().contains("1600 m, 83.5 kPa")
+  expect after("z").shows("0 m, 101.3 kPa · ideal coil")
+  expect after("a1600\r").shows("1600 m, 83.5 kPa")
 }
 
 test "? shows every word of the assumptions and their limits" {
-  shown = frame_after(Plan.new(), "?").text()
+  shown = after("?").text()
   for topic in assumptions.topics {
     for word in topic.text.words() { expect shown.contains(word) }
   }
 
   expect shown.contains("share is of dry air mass, not a blade position")
   expect shown.contains("Esc closes this.")
-  expect after(Plan.new(), "?{each(escape, "?", "\r")}").0.dialog is :closed
+  expect after("?{each(escape, "?", "\r")}").screen.dialog is :closed
 }
 
 fn saved_steps(name: shelf.Name) -> List<Step> { Shelf.new(".").open(name).steps }
 
 test "s saves the chain, and o opens it again" {
-  (screen, frame) = after(Plan.new(), "mcsroof\r")
-  expect not screen.app.has_unsaved_changes() and frame.text().starts_with("roof ")
-  expect app_after("o\r").plan == screen.app.plan
+  run = after("mcsroof\r")
+  expect not run.screen.app.has_unsaved_changes() and run.text().starts_with("roof ")
+  expect app_after("o\r").plan == run.screen.app.plan
 
   // It keeps its name, and a change is marked until it's saved.
-  expect frame_after(Plan.new(), "o\rh").text().starts_with("*roof ")
-  expect after(Plan.new(), "o\rhs\r").0.dialog is :closed
-    and saved_steps("roof") == steps_after("mch")
+  expect after("o\rh").text().starts_with("*roof ")
+  expect after("o\rhs\r").screen.dialog is :closed and saved_steps("roof") == steps_after("mch")
 }
 
 test "any chain that's saved with s is the one that o opens" (plan: Plan) {
-  _ = after(plan, "sroof\r")
+  _ = after("sroof\r", plan)
   opened = app_after("o\r")
   expect opened.plan == plan and not opened.has_unsaved_changes()
 }
@@ -416,10 +381,10 @@ test "another chain is overwritten only after y" {
 }
 
 test "a file that was changed meanwhile is overwritten only after y" {
-  var screen = after(Plan.new(), "msroof\r").0, session = ui.Session.new((80, 24))
+  var run = after("msroof\r")
   _ = app_after("hsroof\ry")
-  session.send_keys("cs\r")
-  expect render(edit session, edit screen).text().contains("roof was changed by something else.")
+  run.press("cs\r")
+  expect run.shows("roof was changed by something else.")
   expect saved_steps("roof") == [:heat(37)]
 }
 
@@ -430,21 +395,21 @@ test "opening a chain discards changes only after y, and undo doesn't cross it" 
 }
 
 test "a save that fails says so, and the chain stays unsaved" {
-  expect frame_after(Plan.new(), "ms{each("", "../a")}\r").text().contains("Type a name")
+  expect after("ms{each("", "../a")}\r").shows("Type a name")
   Fs.free_bytes = 0
-  (screen, frame) = after(Plan.new(), "msroof\r")
-  expect screen.app.has_unsaved_changes() and frame.text().contains("Not saved")
+  run = after("msroof\r")
+  expect run.screen.app.has_unsaved_changes() and run.shows("Not saved")
 }
 
 test "a file that can't be opened leaves the chain alone" {
-  expect frame_after(Plan.new(), "o\r").text().contains("No chain has been saved")
+  expect after("o\r").shows("No chain has been saved")
   Fs.files["a.air.json"] = copy "shopping list".bytes
-  (screen, frame) = after(Plan.new(), "mo\r")
-  expect screen.app.plan.steps == [:mix(100)] and frame.text().contains("Can't open a")
+  run = after("mo\r")
+  expect run.screen.app.plan.steps == [:mix(100)] and run.shows("Can't open a")
 }
 
 // What the open list highlights, with its lines joined and its spaces left out.
-fn selected_letters(frame: tui.Frame) -> Text { ui.highlighted_text(frame).words().list().join("") }
+fn selected_letters(run: Driver) -> Text { ui.highlighted_text(run.frame).words().list().join("") }
 
 test "long names that are nearly the same can be told apart in the open list" {
   site = "Riverside School, east wing, air handler 3, design day,"
@@ -456,7 +421,7 @@ test "long names that are nearly the same can be told apart in the open list" {
   _ = app_after("s{names[0]}\rs{names[1]}\r")
   index = each(0, 1)
   keys = "o{down.repeat(index)}"
-  expect selected_letters(frame_after(Plan.new(), keys)).contains(names[index].replace(" ", ""))
+  expect selected_letters(after(keys)).contains(names[index].replace(" ", ""))
   expect app_after("{keys}\r").name == names[index]
 }
 
@@ -471,31 +436,25 @@ test "the open list shows the selected name whole, however it wraps and wherever
   for name in names { Fs.files["{name}{shelf.suffix}"] = [] }
 
   // None of them opens, so after Enter a long message needs room too.
-  var screen = Screen { app: App.new(Plan.new()) }, session = ui.Session.new((80, 24))
-  session.send_keys(each("o", "o\r"))
+  var run = after(each("o", "o\r"))
   moves = List.filled_by(count, index => (if index == 0 { "" } else { down }, index))
-    + [(up, max(count - 2, 0)), ("\x1b[H", 0), ("\x1b[F", count - 1)]
+    + [(up, max(count - 2, 0)), (home, 0), (end, count - 1)]
   for (keys, index) in moves {
-    session.send_keys(keys)
-    shown = selected_letters(render(edit session, edit screen))
-    expect shown.contains(names[index].replace(" ", ""))
+    run.press(keys)
+    expect selected_letters(run).contains(names[index].replace(" ", ""))
   }
 }
 
 test "no keys or clicks break the screen, at any size" (choices: List<u8>, columns: u8, rows: u8) {
-  var screen = Screen { app: App.new(Plan.new()) }
-  var session = ui.Session.new((Int(columns) / 2, Int(rows) / 5))
-  _ = render(edit session, edit screen)
+  var run = after("", size: (Int(columns) / 2, Int(rows) / 5))
   for choice in choices.first_items(40) {
-    if session.has_quit() { break }
-    events = session.active_events()
-    session.send_event(events[choice % events.size])
-    _ = render(edit session, edit screen)
+    if run.session.has_quit() { break }
+    events = run.session.active_events()
+    run.session.send_event(events[choice % events.size])
+    run.render()
   }
 }
 
 test "a narrow table still shows the energy and the water" {
-  var screen = after(Plan.new(), "mc\r12\r").0, session = ui.Session.new((60, 24))
-  expect selected_words(render(edit session, edit screen))
-    == "2 Cool to 12.0 12.0 100 8.73 -46.52 19.33 wet"
+  expect after("mc\r12\r", size: (60, 24)).row() == "2 Cool to 12.0 12.0 100 8.73 -46.52 19.33 wet"
 }

@@ -6,6 +6,7 @@ import tasks
 import extra/tui
 import /src/plan { Inlet, MixingBox, Plan, Step }
 import /src/shelf { Shelf }
+import ./keys { end, home }
 
 // Plays the program's output on `screen`, which is a terminal emulator, until that shows `text`.
 fn wait_for(terminal: net.Conn, edit screen: tui.Pane, text: Str) {
@@ -74,8 +75,8 @@ fn main() {
   run_session([("o\r", "3000 Heat"), ("x", "Wet coil"), ("u", "3000 Heat")])
 
   // The highest dew point, on the longest chain, is saved and is there in the next run.
-  run_session([("o\r", "3000 Heat"), ("\x1b[H\r\r60d\r\rs\r", "OA Outdoor air")])
-  run_session([("o\r", "3000 Heat"), ("\x1b[H,\r", " 60d  "), ("\r\r\r\x1b[F", "3000 Heat")])
+  run_session([("o\r", "3000 Heat"), ("{home}\r\r60d\r\rs\r", "OA Outdoor air")])
+  run_session([("o\r", "3000 Heat"), ("{home},\r", " 60d  "), ("\r\r\r{end}", "3000 Heat")])
 
   Shelf.new(".").save("hardest", hardest_box(), :nothing)
   run_session([("o\r", "3001 Box 100%"), (",", "target of 59.9"), ("u", "target of 60.0")])
