@@ -1,27 +1,11 @@
 // The mixing box as a technician reads it: the table's cells and the sentence under it.
-import ./app { Row }
 import ./chain { Chain }
-import ./plan { Amount, Celsius, Inlet, MixingBox, Plan, Step }
-import ./report { Column, cell, explanation }
-
-fn inlet(celsius: Amount, relative_humidity: Amount, liters_a_second: Amount) -> Inlet {
-  Inlet { celsius, humidity: :relative(relative_humidity), liters_a_second }
-}
-
-fn box(liters_a_second: Amount, outdoor_percent: Amount, target: Celsius? = none) -> Step {
-  :box(MixingBox { liters_a_second, outdoor_percent, target_celsius: target })
-}
+import ./plan { Amount, Inlet, Plan, Step }
+import ./report { cell, explanation }
+import ./samples { box, cells, inlet, summer }
 
 fn chain_of(outdoor: Inlet, return_air: Inlet, steps: [Step]) -> Chain {
   Chain.new(Plan { altitude_meters: 0, outdoor, return_air, steps })
-}
-
-fn summer(steps: [Step], return_airflow: Amount = 1500) -> Chain {
-  chain_of(inlet(32, 55, 500), inlet(24, 50, return_airflow), steps)
-}
-
-fn cells(chain: Chain, row: Row, columns: [Column]) -> Text {
-  columns.map(column => cell(chain, row, column)).join("|")
 }
 
 fn summary(chain: Chain, index: Size) -> Text {

@@ -1,14 +1,5 @@
 import ./plan { Meters }
-
-fn inlet(
-  celsius: Celsius,
-  relative_humidity: Percent,
-  liters_a_second: plan.LitersASecond,
-) -> Inlet {
-  Inlet { celsius, humidity: :relative(relative_humidity), liters_a_second }
-}
-
-fn summer(steps: [Step]) -> Chain { Chain.new(Plan { ..Plan.new(), steps }) }
+import ./samples { inlet, summer }
 
 test "with no steps, the supply is the outdoor air" {
   chain = summer([])

@@ -3,6 +3,7 @@
 import ./air { Air, kilograms_an_hour, kilowatts }
 import ./chain { Chain, Leg }
 import ./plan { Amount, Inlet, MixingBox, Plan, Step }
+import ./samples { inlet }
 
 data State { kilograms: F64, celsius: F64, ratio: F64 }
 
@@ -317,10 +318,6 @@ fn expect_agreement_across_the_curve(plans: [Plan]) {
   verdicts = plans.map(plan => model(plan).stages[plan.steps.size - 1].condenses())
   expect verdicts.has(false) and verdicts.has(true)
   expect verdicts.count(verdict => verdict is none) <= 8
-}
-
-fn inlet(celsius: Amount, relative_humidity: Amount) -> Inlet {
-  Inlet { celsius, humidity: :relative(relative_humidity), liters_a_second: 1000 }
 }
 
 test "a coil starts to drip where the model does" {

@@ -1,4 +1,5 @@
-import ./plan { Inlet, MixingBox, Plan, Step }
+import ./plan { Inlet, Plan, Step }
+import ./samples { box, reheat, winter }
 
 fn picture(plan: Plan, size: (Int, Int), selected: Row = :outdoor) -> Frame {
   var frame = Frame.new(size)
@@ -50,19 +51,12 @@ test "a wet coil's leg is the same however little air there is" {
 }
 
 test "a foggy mix crosses the curve, and comes back to it warmer and drier" {
-  (path, _, _) = last_path(Plan {
-    altitude_meters: 0,
-    outdoor: Inlet { celsius: -10, humidity: :relative(90), liters_a_second: 1000 },
-    return_air: Inlet { celsius: 28, humidity: :relative(70), liters_a_second: 1000 },
-    steps: [:mix(100)],
-  })
-
+  (path, _, _) = last_path(Plan { ..winter, steps: [:mix(100)] })
   expect path.size == 3 and path[2].x > path[1].x and path[2].y > path[1].y
 }
 
 test "each kind of step has its color, and the selected one's label stands out" {
-  frame =
-    picture(Plan { ..Plan.new(), steps: [:mix(100), :cool(12), :heat(17)] }, (80, 14), :step(1))
+  frame = picture(reheat, (80, 14), :step(1))
   runs = frame.runs().join([])
   for color in [tui.Color.green, :cyan, :red] {
     expect runs.any(
@@ -75,11 +69,8 @@ test "each kind of step has its color, and the selected one's label stands out" 
 }
 
 test "a box is drawn as a mix of the same two streams is" {
-  outdoor = Inlet { celsius: -10, humidity: :relative(90), liters_a_second: 1000 }
-  return_air = Inlet { celsius: 28, humidity: :relative(70), liters_a_second: 1000 }
-  mixed = Plan { altitude_meters: 0, outdoor, return_air, steps: [:mix(100)] }
-  box = MixingBox { liters_a_second: 1000, outdoor_percent: 53.9 }
-  expect picture(Plan { ..mixed, steps: [:box(box)] }, (80, 14)).runs()
+  mixed = Plan { ..winter, steps: [:mix(100)] }
+  expect picture(Plan { ..mixed, steps: [box(1000, 53.9)] }, (80, 14)).runs()
     == picture(mixed, (80, 14)).runs()
 }
 

@@ -3,10 +3,9 @@ import system { FakeDisk }
 import extra/tui { Frame, Run }
 import ./driver { after }
 import ./plan { Amount, Inlet, Plan }
+import ./samples { reheat }
 
 with Fs, Disk, FileInfo, FileControl = FakeDisk.new()
-
-const summer = Plan { ..Plan.new(), steps: [:mix(100), :cool(12), :heat(17)] }
 
 test "a marker on a curve's label stays where it is, and the label moves" {
   (outdoor, markers) = each(
@@ -15,7 +14,7 @@ test "a marker on a curve's label stays where it is, and the label moves" {
     ("29\r75", [(58, 1), (51, 5), (48, 6), (24, 7), (34, 7)]),
   )
 
-  shown = after("\r{outdoor}\r\r", summer).text()
+  shown = after("\r{outdoor}\r\r", reheat).text()
   expect ["25%", "50%", "75%"].all(label => shown.contains(label))
   lines = shown.lines()
   expect lines[1..13].sum(line => line.count("%")) == 3
@@ -65,7 +64,7 @@ test "a curve's label is whole or absent, in any weather" {
     liters_a_second: 500,
   }
 
-  expect_whole_labels(after("", Plan { ..summer, outdoor }).frame)
+  expect_whole_labels(after("", Plan { ..reheat, outdoor }).frame)
 }
 
 test "a curve's label is whole or absent, for any chain" (plan: Plan, columns: u8, rows: u8) {
@@ -73,5 +72,5 @@ test "a curve's label is whole or absent, for any chain" (plan: Plan, columns: u
 }
 
 test "a curve's label is whole or absent, beside a dialog on a screen of any width" {
-  expect_whole_labels(after(each("\r", "?", "s", "o", "hq"), summer, (each(72..104), 30)).frame)
+  expect_whole_labels(after(each("\r", "?", "s", "o", "hq"), reheat, (each(72..104), 30)).frame)
 }

@@ -1,15 +1,5 @@
 import ./plan { Amount, Inlet, Plan, Step, nearest_celsius }
-
-const winter = Plan {
-  altitude_meters: 0,
-  outdoor: Inlet { celsius: -10, humidity: :relative(90), liters_a_second: 1000 },
-  return_air: Inlet { celsius: 28, humidity: :relative(70), liters_a_second: 1000 },
-  steps: [],
-}
-
-fn cells(chain: Chain, row: Row) -> Text {
-  Column.all.map(column => cell(chain, row, column)).join("|")
-}
+import ./samples { box, cells, reheat, summer, winter }
 
 fn remarks(base: Plan, steps: [Step]) -> List<Text> {
   chain = Chain.new(Plan { ..base, steps })
@@ -17,7 +7,7 @@ fn remarks(base: Plan, steps: [Step]) -> List<Text> {
 }
 
 test "each row gives the air, the energy and the water" {
-  chain = Chain.new(Plan { ..Plan.new(), steps: [:mix(100), :cool(12), :heat(17)] })
+  chain = Chain.new(reheat)
   expect cells(chain, :outdoor) == "OA Outdoor air|32.0|55|16.49|21.8|74.4|500|||"
   expect cells(chain, :return_air) == "RA Return air|24.0|50|9.30|12.9|47.8|1500|||"
   expect cells(chain, :step(0)) == " 1 Mix 100% RA|26.0|53|11.05|15.6|54.3|2000|0.00|0.00|"
@@ -60,7 +50,7 @@ test "a coil at the inlets' dew point is dry, and one a tenth below it is wet" {
   typed: Celsius = each(-49.9, -7.5, 0, 18)
   inlet = Inlet { celsius: 30, humidity: :dew_point(typed), liters_a_second: 2000 }
   plan = Plan { ..Plan.new(), outdoor: inlet, return_air: Inlet { ..inlet, celsius: 22 } }
-  first = each(Step.mix(50), :box(MixingBox { liters_a_second: 2000, outdoor_percent: 25 }))
+  first = each(Step.mix(50), box(2000, 25))
   expect remarks(plan, [first, :cool(typed), :cool(typed - 0.1)])
     == ["", "dry", if typed > 0 { "wet" } else { "frost" }]
 }
@@ -75,7 +65,7 @@ test "a remark says what became of each step" {
 }
 
 test "water below 0 °C takes negative enthalpy down the drain" {
-  chain = Chain.new(Plan { ..Plan.new(), steps: [:cool(-10)] })
+  chain = summer([:cool(-10)])
   expect energy_balance(chain.balance()).ends_with("cooling - 0.35 drain")
 }
 
@@ -90,7 +80,7 @@ test "every number fits its column" (plan: Plan) {
 
 test "an explanation says why water does or doesn't condense" {
   steps: List<Step> = [:mix(70), :cool(16.3), :cool(12), :heat(17), :heat(17), :mix(70)]
-  chain = Chain.new(Plan { ..Plan.new(), steps })
+  chain = summer(steps)
   expect List.filled_by(8, position => explanation(chain, app.row_at(position))) == [
     "The chain starts with 0.563 kg/s of dry air. Enter types its values.",
     "Mix steps take 100 % of the return's 1.756 kg/s of dry air.",
@@ -156,7 +146,7 @@ test "a wet coil's explanation doesn't give its own target as the dew point" {
 }
 
 test "a short mix's explanation doesn't give its own share as what's left" {
-  chain = Chain.new(Plan { ..Plan.new(), steps: [:mix(70.1), :mix(30)] })
+  chain = summer([:mix(70.1), :mix(30)])
   expect explanation(chain, :step(1)).contains("only 29.9 %")
 }
 
@@ -222,7 +212,7 @@ fn mix_of(outdoor: Amount, return_air: Amount) -> Plan {
 }
 
 fn smallest_box(outdoor_percent: Amount) -> Plan {
-  Plan { ..Plan.new(), steps: [:box(MixingBox { liters_a_second: 10, outdoor_percent })] }
+  Plan { ..Plan.new(), steps: [box(10, outdoor_percent)] }
 }
 
 test "an airflow below 10 L/s is shown to a tenth" {
@@ -239,21 +229,19 @@ test "an airflow that shrinks to less than half a tenth is still some" {
 }
 
 test "an explanation doesn't give a little air as none" {
-  box = Step.box(MixingBox { liters_a_second: 2018.5, outdoor_percent: 25 })
   (plan, row, words) = each(
     (smallest_box(99.9), Row.step(0), "and <0.1 L/s of return air"),
     (smallest_box(99.9), Row.return_air, "take <0.1 % of"),
     (mix_of(0.1, 0), Row.outdoor, "with <0.001 kg/s"),
     (mix_of(500, 0.1), Row.step(0), "is <1 % of the mix"),
-    (Plan { ..Plan.new(), steps: [box, :mix(10)] }, Row.step(1), "leave only <0.1 %"),
+    (Plan { ..Plan.new(), steps: [box(2018.5, 25), :mix(10)] }, Row.step(1), "leave only <0.1 %"),
   )
 
   expect explanation(Chain.new(plan), row).contains(words)
 }
 
 test "an amount of air reads as 0 just when there's none, however unequal the streams are" {
-  box = MixingBox { liters_a_second: each(10, 2018.5), outdoor_percent: each(1, 25, 99.9, 100) }
-  first = each(Step.box(box), :mix(0.1), :mix(100))
+  first = each(box(each(10, 2018.5), each(1, 25, 99.9, 100)), :mix(0.1), :mix(100))
   base = mix_of(each(0.1, 200_000), each(0, 0.1, 1500, 200_000))
   chain = Chain.new(Plan { ..base, steps: [first, :mix(each(0, 0.1, 100))] })
 
