@@ -55,3 +55,5 @@ pub fn after(keys: Str, plan: Plan = Plan.new(), size: (Int, Int) = usual_size) 
 pub fn app_after(keys: Str) -> App { after(keys).screen.app }
 
 pub fn steps_after(keys: Str) -> List<Step> { app_after(keys).plan.steps }
+
+pub fn saved_steps(name: shelf.Name) -> List<Step> { Shelf.new(".").open(name).steps }

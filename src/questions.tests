@@ -1,10 +1,10 @@
-// Compares the questions that guard a chain with a plain model of a technician's day. The model
-// keeps its own record of what's saved, and reads the questions off the screen.
+// The questions that guard a chain. Some tests compare them with a plain model of a technician's
+// day, which keeps its own record of what's saved, and reads the questions off the screen.
 import io
 import json
 import system { FakeDisk }
 import /test/keys { ctrl_c, down, end, escape, home }
-import ./driver { Driver, after }
+import ./driver { Driver, after, app_after, saved_steps, steps_after }
 import ./plan { Plan }
 import ./shelf { Shelf }
 
@@ -175,6 +175,28 @@ test "a save asks about any change that someone else made to the file, however s
   expect Shelf.new(".").open("a") == other.screen.app.plan
 }
 
+test "another chain is overwritten only after y" {
+  _ = app_after("msroof\r")
+  expect app_after("hsroof\r{each(escape, "n", "\r")}").has_unsaved_changes()
+  expect saved_steps("roof") == [:mix(100)]
+  expect not app_after("hsroof\ry").has_unsaved_changes()
+  expect saved_steps("roof") == [:heat(37)]
+}
+
+test "a file that was changed meanwhile is overwritten only after y" {
+  var run = after("msroof\r")
+  _ = app_after("hsroof\ry")
+  run.press("cs\r")
+  expect run.shows("roof was changed by something else.")
+  expect saved_steps("roof") == [:heat(37)]
+}
+
+test "opening a chain discards changes only after y, and undo doesn't cross it" {
+  _ = app_after("msa\rcsb\r")
+  expect steps_after("ho\r{each(escape, "n", "s")}") == [:heat(37)]
+  expect steps_after("ho{down}\ryu") == saved_steps("b")
+}
+
 test "quitting asks if the chain's file is gone, and the chain can be saved from there" {
   var run = after("msa\r")
   io.remove("a.air.json")
@@ -185,7 +207,7 @@ test "quitting asks if the chain's file is gone, and the chain can be saved from
   run.press(ctrl_c)
   expect not run.session.has_quit() and run.shows("file is gone or changed")
   run.press("s\rq")
-  expect Shelf.new(".").open("a").steps == [:mix(100)] and run.session.has_quit()
+  expect saved_steps("a") == [:mix(100)] and run.session.has_quit()
 }
 
 test "opening asks if the chain's file was overwritten, but a blank line in it is no change" {
@@ -194,7 +216,7 @@ test "opening asks if the chain's file was overwritten, but a blank line in it i
   run.press("o{end}\r")
   expect run.screen.app.name == "a" and run.shows("file is gone or changed")
   run.press("y")
-  expect run.screen.app.name == "b" and Shelf.new(".").open("a").steps == [:heat(37)]
+  expect run.screen.app.name == "b" and saved_steps("a") == [:heat(37)]
   Fs.files["b.air.json"].push('\n')
   run.press("q")
   expect run.session.has_quit()

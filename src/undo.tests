@@ -1,10 +1,23 @@
-// Undo, with saves among the nudges.
+// Undo, and how a save affects a run of nudges.
 import system { FakeDisk }
-import /test/keys { escape, right }
-import ./driver { Driver, after }
-import ./plan { Amount }
+import /test/keys { down, escape, left, right, up }
+import ./driver { Driver, after, app_after, steps_after }
+import ./plan { Amount, Plan }
 
 with Fs, Disk, FileInfo, FileControl = FakeDisk.new()
+
+test "undo takes back an edit, or a run of nudges to one row" {
+  expect steps_after("mcxu") == steps_after("mc")
+  expect steps_after("mc{left}{left},u") == steps_after("mc")
+  expect steps_after("mc{left}{up}{left}u") == steps_after("mc{left}")
+}
+
+const editing_choices = ["h", "c", "m", "b", "x", "[", "]", ",", ".", "u", up, down, left, right]
+
+test "any edits can all be undone" (choices: List<u8>) {
+  keys = choices.first_items(40).map(choice => editing_choices[choice % editing_choices.size])
+  expect app_after(keys.join("") + "u".repeat(keys.size)).plan == Plan.new()
+}
 
 fn coil_at_12() -> Driver { after("c\r12\r") }
 

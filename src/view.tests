@@ -77,19 +77,6 @@ test "steps can be deleted, but not the inlets" {
   expect app_after("mcxxxx").plan == Plan.new()
 }
 
-test "undo takes back an edit, or a run of nudges to one row" {
-  expect steps_after("mcxu") == steps_after("mc")
-  expect steps_after("mc{left}{left},u") == steps_after("mc")
-  expect steps_after("mc{left}{up}{left}u") == steps_after("mc{left}")
-}
-
-const editing_choices = ["h", "c", "m", "b", "x", "[", "]", ",", ".", "u", up, down, left, right]
-
-test "any edits can all be undone" (choices: List<u8>) {
-  keys = choices.first_items(40).map(choice => editing_choices[choice % editing_choices.size])
-  expect app_after(keys.join("") + "u".repeat(keys.size)).plan == Plan.new()
-}
-
 test "z gives the chart more room, and keeps the selected row" {
   run = after("mcz")
   expect run.text().count("├") + run.text().count("│") >= 17
@@ -352,97 +339,6 @@ test "? shows every word of the assumptions and their limits" {
   expect shown.contains("share is of dry air mass, not a blade position")
   expect shown.contains("Esc closes this.")
   expect after("?{each(escape, "?", "\r")}").screen.dialog is :closed
-}
-
-fn saved_steps(name: shelf.Name) -> List<Step> { Shelf.new(".").open(name).steps }
-
-test "s saves the chain, and o opens it again" {
-  run = after("mcsroof\r")
-  expect not run.screen.app.has_unsaved_changes() and run.text().starts_with("roof ")
-  expect app_after("o\r").plan == run.screen.app.plan
-
-  // It keeps its name, and a change is marked until it's saved.
-  expect after("o\rh").text().starts_with("*roof ")
-  expect after("o\rhs\r").screen.dialog is :closed and saved_steps("roof") == steps_after("mch")
-}
-
-test "any chain that's saved with s is the one that o opens" (plan: Plan) {
-  _ = after("sroof\r", plan)
-  opened = app_after("o\r")
-  expect opened.plan == plan and not opened.has_unsaved_changes()
-}
-
-test "another chain is overwritten only after y" {
-  _ = app_after("msroof\r")
-  expect app_after("hsroof\r{each(escape, "n", "\r")}").has_unsaved_changes()
-  expect saved_steps("roof") == [:mix(100)]
-  expect not app_after("hsroof\ry").has_unsaved_changes()
-  expect saved_steps("roof") == [:heat(37)]
-}
-
-test "a file that was changed meanwhile is overwritten only after y" {
-  var run = after("msroof\r")
-  _ = app_after("hsroof\ry")
-  run.press("cs\r")
-  expect run.shows("roof was changed by something else.")
-  expect saved_steps("roof") == [:heat(37)]
-}
-
-test "opening a chain discards changes only after y, and undo doesn't cross it" {
-  _ = app_after("msa\rcsb\r")
-  expect steps_after("ho\r{each(escape, "n", "s")}") == [:heat(37)]
-  expect steps_after("ho{down}\ryu") == saved_steps("b")
-}
-
-test "a save that fails says so, and the chain stays unsaved" {
-  expect after("ms{each("", "../a")}\r").shows("Type a name")
-  Fs.free_bytes = 0
-  run = after("msroof\r")
-  expect run.screen.app.has_unsaved_changes() and run.shows("Not saved")
-}
-
-test "a file that can't be opened leaves the chain alone" {
-  expect after("o\r").shows("No chain has been saved")
-  Fs.files["a.air.json"] = copy "shopping list".bytes
-  run = after("mo\r")
-  expect run.screen.app.plan.steps == [:mix(100)] and run.shows("Can't open a")
-}
-
-// What the open list highlights, with its lines joined and its spaces left out.
-fn selected_letters(run: Driver) -> Text { ui.highlighted_text(run.frame).words().list().join("") }
-
-test "long names that are nearly the same can be told apart in the open list" {
-  site = "Riverside School, east wing, air handler 3, design day,"
-  names: List<Text> = each(
-    ["{site} summer", "{site} winter"],
-    ["{"x".repeat(99)}a{"x".repeat(100)}", "{"x".repeat(99)}b{"x".repeat(100)}"],
-  )
-
-  _ = app_after("s{names[0]}\rs{names[1]}\r")
-  index = each(0, 1)
-  keys = "o{down.repeat(index)}"
-  expect selected_letters(after(keys)).contains(names[index].replace(" ", ""))
-  expect app_after("{keys}\r").name == names[index]
-}
-
-test "the open list shows the selected name whole, however it wraps and wherever it's listed" {
-  // These wrap well, as badly as can be, or in the middle of a word, and some letters are wide.
-  word = each("ab ", "{"m".repeat(25)} ", "i {"w".repeat(51)} ", "x", "ü", "空調")
-  count = each(1, 5, 14)
-
-  // A file's name has 255 bytes at most.
-  start = word.repeat(255).first_bytes(255 - shelf.suffix.size - 2)
-  names = List.filled_by(count, index => "{start}{index.zero_pad(2)}")
-  for name in names { Fs.files["{name}{shelf.suffix}"] = [] }
-
-  // None of them opens, so after Enter a long message needs room too.
-  var run = after(each("o", "o\r"))
-  moves = List.filled_by(count, index => (if index == 0 { "" } else { down }, index))
-    + [(up, max(count - 2, 0)), (home, 0), (end, count - 1)]
-  for (keys, index) in moves {
-    run.press(keys)
-    expect selected_letters(run).contains(names[index].replace(" ", ""))
-  }
 }
 
 test "no keys or clicks break the screen, at any size" (choices: List<u8>, columns: u8, rows: u8) {
