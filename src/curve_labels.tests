@@ -46,14 +46,27 @@ fn curve_words(line: [Run], plot_columns: Int) -> Text {
   words
 }
 
-fn expect_whole_labels(frame: Frame) {
+fn labels_in(frame: Frame) -> List<Text> {
   // The moisture axis is 9 columns wide, and its 0 is on the plot's last line.
-  last = frame.text().lines().find_where(line => line.ends_with("├0")) else return
+  last = frame.text().lines().find_where(line => line.ends_with("├0")) else return []
+  var labels = List<Text>()
   for line in frame.runs()[1..last + 1] {
     for word in curve_words(line, frame.columns - 9).words() {
-      if word.chars.all(letter => letter == '#') { continue }
-      expect word is "20%" | "25%" | "40%" | "50%" | "60%" | "75%" | "80%" | "saturation"
+      if word.chars.any(letter => letter != '#') { labels.push(word) }
     }
+  }
+
+  labels
+}
+
+test "every curve is labeled, and a zoomed chart has more of them" {
+  expect labels_in(after("").frame).sorted() == ["25%", "50%", "75%", "saturation"]
+  expect labels_in(after("z").frame).sorted() == ["20%", "40%", "60%", "80%", "saturation"]
+}
+
+fn expect_whole_labels(frame: Frame) {
+  for label in labels_in(frame) {
+    expect label is "20%" | "25%" | "40%" | "50%" | "60%" | "75%" | "80%" | "saturation"
   }
 }
 

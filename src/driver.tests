@@ -11,11 +11,12 @@ import ./view { Screen }
 const usual_size = (80, 24)
 
 // One run of the program. Its frame is what it last drew, and is blank until the first `render`.
-pub data Driver { screen: Screen, session: ui.Session, frame: Frame }
+pub data Driver { screen: Screen, shelf: Shelf, session: ui.Session, frame: Frame }
 
 pub fn Driver.new(plan: Plan = Plan.new(), size: (Int, Int) = usual_size) -> Driver {
   Driver {
     screen: Screen { app: App.new(plan) },
+    shelf: Shelf.new("."),
     session: ui.Session.new(size),
     frame: Frame.new(size),
   }
@@ -24,7 +25,7 @@ pub fn Driver.new(plan: Plan = Plan.new(), size: (Int, Int) = usual_size) -> Dri
 pub fn Driver.render(edit self) {
   edit screen = @screen
   @frame = @session.render((edit provider) => with ui.View = edit provider {
-    view.show(edit screen, Shelf.new("."))
+    view.show(edit screen, @shelf)
   })
 }
 

@@ -1,7 +1,7 @@
 // The keys that add, nudge, move and delete steps. Those for a box are in box_keys.tests.
 import system { FakeDisk }
-import /test/keys { down, left, right, up }
-import ./driver { app_after, steps_after }
+import /test/keys { delete, down, home, left, right, up }
+import ./driver { after, app_after, steps_after }
 import ./plan { Plan }
 
 with Fs, Disk, FileInfo, FileControl = FakeDisk.new()
@@ -35,4 +35,13 @@ test "a step moves with its selection, and stops at either end" {
 test "steps can be deleted, but not the inlets" {
   expect steps_after("mch{up}x") == [:mix(100), :heat(26)]
   expect app_after("mcxxxx").plan == Plan.new()
+}
+
+test "Delete removes a step as x does, and undo brings it back selected" {
+  var run = after("mch{up}{delete}")
+  expect run.screen.app.plan.steps == [:mix(100), :heat(26)]
+  run.press("u")
+  expect run.screen.app.plan.steps == [:mix(100), :cool(21), :heat(26)]
+  expect run.row().starts_with("2 Cool to 21.0 ")
+  expect app_after("mch{home}{delete}") == app_after("mch{home}")
 }

@@ -183,6 +183,14 @@ test "another chain is overwritten only after y" {
   expect saved_steps("roof") == [:heat(37)]
 }
 
+test "n asks for another name, and leaves the other chain alone" {
+  var run = after("msa\rhsb\rsa\rn")
+  expect run.shows("Save the chain as")
+  run.press("c\r")
+  expect run.text().starts_with("c ")
+  expect saved_steps("c") == [:mix(100), :heat(31)] and saved_steps("a") == [:mix(100)]
+}
+
 test "a file that was changed meanwhile is overwritten only after y" {
   var run = after("msroof\r")
   _ = app_after("hsroof\ry")

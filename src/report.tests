@@ -126,6 +126,14 @@ test "water is frost only below 0 °C, and a coil that condenses none is never f
   expect verdict(Plan { ..winter, steps: [:cool(-10.5)] }) == ("dry", "Dry coil", "0.00")
 }
 
+test "a mix that makes frost is explained as fog, with no word of the heat of freezing" {
+  chain = Chain.new(Plan { ..winter, steps: [:mix(15)] })
+  expect cells(chain, :step(0), [:temperature, :moisture, :airflow, :condensed, :remark])
+    == "-4.3|2.64|1155|2.89|frost"
+  expect explanation(chain, :step(0))
+    == "Fog: the mix is beyond saturation, so the excess condenses and warms it."
+}
+
 test "a mix that finds no return air left is short, and not foggy" {
   steps: List<Step> = [:mix(50), :mix(50), :cool(12), :mix(10)]
   expect verdict(Plan { ..Plan.new(), steps })

@@ -1,10 +1,11 @@
 // Saving and opening from the screen. The questions that guard a chain are in questions.tests.
+import io
 import system { FakeDisk }
 import extra/term_ui as ui
-import /test/keys { down, end, home, up }
+import /test/keys { down, end, escape, home, up }
 import ./driver { Driver, after, app_after, saved_steps, steps_after }
 import ./plan { Plan }
-import ./shelf
+import ./shelf { Shelf }
 
 with Fs, Disk, FileInfo, FileControl = FakeDisk.new()
 
@@ -22,6 +23,30 @@ test "any chain that's saved with s is the one that o opens" (plan: Plan) {
   _ = after("sroof\r", plan)
   opened = app_after("o\r")
   expect opened.plan == plan and not opened.has_unsaved_changes()
+}
+
+const pool_hall: [u8] = embed "../examples/pool-hall.air.json"
+
+test "the pool hall example opens at its heater, with fog in its mix" {
+  Fs.files["pool-hall.air.json"] = copy pool_hall
+  var run = after("o\r")
+  expect run.row().starts_with("2 Heat to 32.0 ") and run.row().ends_with(" +96.19 0.00")
+  expect run.shows("94.91 in = 83.67 out + 11.24 condensed")
+  run.press(up)
+  expect run.row().starts_with("1 Mix 100% RA 6.9 100 6.17 ")
+  expect run.row().ends_with(" 3018 0.00 11.24 fog")
+}
+
+test "a folder that's removed can't be listed or saved in, and isn't made again" {
+  io.make_folders("jobs")
+  var run = Driver { ..Driver.new(), shelf: Shelf.new("jobs") }
+  run.press("m")
+  io.remove("jobs")
+  run.press("o")
+  expect run.shows("Can't list the chains")
+  run.press("{escape}sa\r")
+  expect run.shows("Not saved") and not io.exists("jobs")
+  expect run.screen.app.plan.steps == [:mix(100)] and run.text().starts_with("*")
 }
 
 test "a save that fails says so, and the chain stays unsaved" {

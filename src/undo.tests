@@ -12,6 +12,13 @@ test "undo takes back an edit, or a run of nudges to one row" {
   expect steps_after("mc{left}{up}{left}u") == steps_after("mc{left}")
 }
 
+test "a nudge or a form that changes nothing leaves nothing to undo" {
+  var run = after("m{right}\r\r")
+  expect run.screen.app.plan.steps == [:mix(100)]
+  run.press("uq")
+  expect run.screen.app.plan == Plan.new() and run.session.has_quit()
+}
+
 const editing_choices = ["h", "c", "m", "b", "x", "[", "]", ",", ".", "u", up, down, left, right]
 
 test "any edits can all be undone" (choices: List<u8>) {

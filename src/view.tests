@@ -17,6 +17,16 @@ test "a narrow table still shows the energy and the water" {
   expect after("mc\r12\r", size: (60, 24)).row() == "2 Cool to 12.0 12.0 100 8.73 -46.52 19.33 wet"
 }
 
+test "a short screen gives up the chart, and keeps the rest" {
+  run = after("", size: (80, 10))
+  expect run.shows("No room for the chart")
+  for words in [
+    "OA Outdoor air", "RA Return air", "Energy kW", "0.00 condensed", "h heat", "q quit",
+  ] {
+    expect run.shows(words)
+  }
+}
+
 test "the sentence under the table is about the selected step" {
   plan = Plan { ..Plan.new(), steps: [:mix(100), :cool(18), :cool(12)] }
   openings = ["No fog", "Dry coil", "Wet coil"]
