@@ -73,24 +73,17 @@ fn value_form(edit form: Form, edit app: App) -> Dialog? {
     for index, edit entry in form.entries {
       ui.row(gap: 1, () => {
         ui.label(entry.field.title, width: :fixed(18))
-        placeholder = entry.current_text()
+        placeholder = entry.current.as_typed()
         if ui.text_input("value {index}", edit entry.typed, placeholder: placeholder) {
           entered_at = index
         }
 
-        off = if entry.field.can_be_off() { ", off" } else { "" }
-        ui.label("{entry.field.range()}{off}", style: hint, width: :fixed(18))
+        ui.label(entry.field.hint(), style: hint, width: :fixed(18))
       })
     }
 
-    if form.entries.any(entry => entry.field.can_be_dew_point()) {
-      ui.text(
-        "Type a relative humidity as a plain number, or a dew point in °C with a d after it, "
-          + "from -50d to 60d.\n"
-          + "Below 0 °C, both kinds of humidity are over ice, while sensors and weather reports "
-          + "usually give them over water.",
-        style: hint,
-      )
+    for entry in form.entries {
+      if entry.field.note() is some(note) { ui.text(note, style: hint) }
     }
 
     if not form.problem.is_empty() { ui.text(form.problem, style: alert) }

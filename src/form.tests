@@ -1,7 +1,11 @@
-fn typed(field: Field, text: Str) -> Amount? { Entry { field, current: 7, typed: text }.value() }
+import ./figures { entered }
+
+fn typed(field: Field, text: Str) -> Value? {
+  Entry { field, current: :number(7), typed: text }.value()
+}
 
 test "a value is a number to a tenth, and a blank keeps what was there" {
-  expect typed(:temperature, " -12.5 ") == -12.5 and typed(:temperature, " ") == 7
+  expect typed(:temperature, " -12.5 ") == :number(-12.5) and typed(:temperature, " ") == :number(7)
   expect typed(:return_airflow, each("12.55", "1,500", "12 5", "abc", "NaN", "-", "9".repeat(30)))
     is none
 }
@@ -20,19 +24,19 @@ test "a plan takes both ends of every field's range, and the form takes nothing 
   }
 
   reopened = Form.new(form.applied_to(plan), subject)
-  expect reopened.entries.filter_map(entry => entry.current) == ends
+  expect reopened.entries.map(entry => entry.current.as_typed()) == ends.map(end => entered(end))
 }
 
 test "only a box's target can be off" {
   field = each(Field.all)
-  expect Entry { field, current: 20, typed: each("off", " OFF ") }.is_valid()
-    == (field is :box_target)
+  expect typed(field, each("off", " OFF ")) == if field is :box_target { :off } else { none }
 }
 
 test "only a humidity can be a dew point, which has a temperature's range" {
   field = each(Field.all)
   (text, dew_point) = each(("-50d", Amount.units(-500)), (" 18D ", 18), ("60.0d", 60))
-  expect typed(field, text) == if field is :humidity { dew_point } else { none }
+  expect typed(field, text)
+    == if field is :humidity { :humidity(:dew_point(dew_point)) } else { none }
 }
 
 test "a form that's left blank keeps any inlet as it was" (plan: Plan) {
