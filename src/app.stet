@@ -4,20 +4,9 @@ import ./plan {
   Amount, Celsius, Inlet, MixingBox, Percent, Plan, Step, is_in_order, nearest_celsius,
   nearest_outdoor_percent, nearest_percent,
 }
+import ./row { Row, inlet_count, row_at }
 import ./saturation { degree }
 import ./shelf { Name }
-
-// The table has the two inlets, and then the steps.
-pub type Row = outdoor | return_air | step(Size)
-pub const inlet_count = 2
-
-pub fn row_at(position: Size) -> Row {
-  match position {
-    0 => :outdoor
-    1 => :return_air
-    else => :step(position - inlet_count)
-  }
-}
 
 pub type StepKind = heat | cool | mix | box
 pub type Direction = earlier | later

@@ -2,10 +2,9 @@
 // relative humidity, with the chain drawn over them.
 import extra/tui { Frame, Style }
 import ./air { Air }
-import ./app { Row, row_at }
 import ./chain { Chain, Leg }
 import ./plot { Dot, Pen, Plot, dots_across, dots_down }
-import ./report
+import ./row { Row, inlet_count, row_at }
 import ./saturation { Curve, Ratio, Temperature, coldest, degree, hottest }
 
 // In degrees Celsius, and grams of water for each kilogram of dry air.
@@ -191,9 +190,9 @@ fn Chart.draw_legs(edit self, chain: Chain, selected: Row) {
 // Puts a marker and a label at each row's air. Rows that land in one cell share them.
 fn Chart.mark_states(edit self, chain: Chain, selected: Row) {
   var rows_by_cell = Map<(Int, Int), List<Row>>()
-  for position in 0..chain.legs.size + app.inlet_count {
+  for position in 0..chain.legs.size + inlet_count {
     row = row_at(position)
-    rows_by_cell.get_or_insert(@dot(point_of(report.air_of(chain, row))).cell(), []).push(row)
+    rows_by_cell.get_or_insert(@dot(point_of(row.air_in(chain))).cell(), []).push(row)
   }
 
   for (column, line), rows in rows_by_cell {
@@ -205,7 +204,7 @@ fn Chart.mark_states(edit self, chain: Chain, selected: Row) {
     for (column, line), rows in rows_by_cell {
       if rows.has(selected) != is_selected { continue }
       shown = if is_selected { selected } else { rows[0] }
-      text = if rows.size > 3 { "{report.tag(shown)}…" } else { rows.map(report.tag).join(",") }
+      text = if rows.size > 3 { "{shown.tag()}…" } else { rows.map(Row.tag).join(",") }
       @plot.label(column, line, text, Style {
         color: color_of(chain, shown),
         bold: true,

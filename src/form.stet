@@ -1,7 +1,7 @@
 // Typing exact values for a row, or for the site. A value that's left blank stays as it was.
-import ./app { Row }
 import ./field { Field, Value }
 import ./plan { Amount, Inlet, MixingBox, Plan }
+import ./row { Row }
 
 pub data Entry { field: Field, current: Value, typed: Text = "" }
 

@@ -1,4 +1,5 @@
 import ./figures { entered }
+import ./row { row_at }
 
 fn typed(field: Field, text: Str) -> Value? {
   Entry { field, current: :number(7), typed: text }.value()
@@ -13,7 +14,7 @@ test "a value is a number to a tenth, and a blank keeps what was there" {
 test "a plan takes both ends of every field's range, and the form takes nothing beyond them" {
   box = MixingBox { liters_a_second: 20, outdoor_percent: 2 }
   plan = Plan { ..Plan.new(), steps: [:heat(1), :cool(1), :box(box), :mix(1)] }
-  subject = if each(false, true) { Subject.site } else { :row(app.row_at(each(0..6))) }
+  subject = if each(false, true) { Subject.site } else { :row(row_at(each(0..6))) }
   is_high = each(false, true)
   var form = Form.new(plan, subject)
   ends = form.entries.map(entry => if is_high { entry.field.high } else { entry.field.low })

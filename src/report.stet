@@ -1,11 +1,11 @@
 // The words and numbers that describe a chain: the table's cells, and the balances below it.
-import ./air { Air }
-import ./app { Row }
+import ./air
 import ./chain {
   Chain, Leg, asks_for_too_much, blends_beyond_saturation, is_sound, shortage_shows, temperature_of,
 }
 import ./figures { celsius, compact, entered, fixed, kilograms_an_hour, kilowatts }
 import ./plan { Amount, Celsius, MixingBox, Percent }
+import ./row { Row }
 import ./saturation { Curve, Temperature, coldest, degree }
 
 pub table Column | title: Str   | width: Size {
@@ -19,24 +19,6 @@ pub table Column | title: Str   | width: Size {
   duty           | "Heat kW"    | 7
   condensed      | "Water kg/h" | 10
   remark         | ""           | 5
-}
-
-// What the table and the chart both call a row.
-pub fn tag(row: Row) -> Text {
-  match row {
-    :outdoor => "OA"
-    :return_air => "RA"
-    :step(index) => "{index + 1}"
-  }
-}
-
-// The air that a row stands for. The return air has a state even if none flows.
-pub fn air_of(chain: Chain, row: Row) -> Air {
-  match row {
-    :outdoor => chain.outdoor
-    :return_air => chain.return_air.draw(max(chain.return_air.dry, 1))
-    :step(index) => chain.legs[index].outcome.air
-  }
 }
 
 // Whether a step has to condense water, judged from the air that reaches it and not from its
@@ -131,11 +113,11 @@ pub fn cell(chain: Chain, row: Row, column: Column) -> Text {
     result == celsius(typed.units * 10_000)
   } by {
     if chain.return_humidity is :dew_point(typed) {
-      air.dew_point_reads_back(chain.curve, air_of(chain, :return_air), temperature_of(typed))
+      air.dew_point_reads_back(chain.curve, Row.return_air.air_in(chain), temperature_of(typed))
     }
   }
 
-  air = air_of(chain, row)
+  air = row.air_in(chain)
   leg: Leg? = if row is :step(index) { chain.legs[index] } else { none }
   match column {
     :label => label(chain, row)
@@ -156,7 +138,7 @@ pub fn cell(chain: Chain, row: Row, column: Column) -> Text {
 
 // A step gives up a word if that's needed to keep its number and its setting whole.
 fn label(chain: Chain, row: Row) -> Text {
-  number = tag(row).pad_start(2)
+  number = row.tag().pad_start(2)
   full = "{number} {description(chain, row, is_brief: false)}"
   if full.size <= Column.label.width { return full }
   "{number} {description(chain, row, is_brief: true)}"
@@ -353,18 +335,4 @@ fn share_of_return(chain: Chain, dry: Int) -> Amount {
 
 fn percent_of(part: Int, whole: Int) -> Text {
   "{figure_for(part, fixed(F64(part) / F64(whole) * 100.0, 0), least: "1")} %"
-}
-
-pub fn energy_balance(totals: chain.Balance) -> Text {
-  inputs = "{kilowatts(totals.energy_in)} in + {kilowatts(totals.heating)} heating"
-  outputs = "{kilowatts(totals.energy_out)} out + {kilowatts(totals.cooling)} cooling"
-  drained = kilowatts(totals.drained)
-  drain = if drained.strip_prefix("-") is some(size) { "- {size}" } else { "+ {drained}" }
-  "Energy kW  {inputs} = {outputs} {drain} drain"
-}
-
-pub fn water_balance(totals: chain.Balance) -> Text {
-  outputs =
-    "{kilograms_an_hour(totals.water_out)} out + {kilograms_an_hour(totals.condensed)} condensed"
-  "Water kg/h {kilograms_an_hour(totals.water_in)} in = {outputs}"
 }

@@ -1,4 +1,5 @@
 import ./plan { Amount, Inlet, Plan, Step, nearest_celsius }
+import ./row { row_at }
 import ./samples { box, cells, reheat, summer, winter }
 
 fn remarks(base: Plan, steps: [Step]) -> List<Text> {
@@ -13,9 +14,6 @@ test "each row gives the air, the energy and the water" {
   expect cells(chain, :step(0)) == " 1 Mix 100% RA|26.0|53|11.05|15.6|54.3|2000|0.00|0.00|"
   expect cells(chain, :step(1)) == " 2 Cool to 12.0|12.0|100|8.73|12.0|34.1|1900|-46.52|19.33|wet"
   expect cells(chain, :step(2)) == " 3 Heat to 17.0|17.0|72|8.73|12.0|39.2|1933|+11.85|0.00|"
-  expect energy_balance(chain.balance())
-    == "Energy kW  125.9 in + 11.85 heating = 90.94 out + 46.52 cooling + 0.27 drain"
-  expect water_balance(chain.balance()) == "Water kg/h 92.22 in = 72.89 out + 19.33 condensed"
 }
 
 test "return air that's dry and doesn't flow still has a row" {
@@ -64,16 +62,11 @@ test "a remark says what became of each step" {
   expect remarks(winter, [:heat(15), :mix(100)]) == ["", ""]
 }
 
-test "water below 0 °C takes negative enthalpy down the drain" {
-  chain = summer([:cool(-10)])
-  expect energy_balance(chain.balance()).ends_with("cooling - 0.35 drain")
-}
-
 test "every number fits its column" (plan: Plan) {
   chain = Chain.new(plan)
   for position in 0..plan.steps.size + 2 {
     for column in Column.all {
-      expect cell(chain, app.row_at(position), column).char_count() <= column.width
+      expect cell(chain, row_at(position), column).char_count() <= column.width
     }
   }
 }
@@ -81,7 +74,7 @@ test "every number fits its column" (plan: Plan) {
 test "an explanation says why water does or doesn't condense" {
   steps: List<Step> = [:mix(70), :cool(16.3), :cool(12), :heat(17), :heat(17), :mix(70)]
   chain = summer(steps)
-  expect List.filled_by(8, position => explanation(chain, app.row_at(position))) == [
+  expect List.filled_by(8, position => explanation(chain, row_at(position))) == [
     "The chain starts with 0.563 kg/s of dry air. Enter types its values.",
     "Mix steps take 100 % of the return's 1.756 kg/s of dry air.",
     "No fog. By dry air mass, the return air added here is 69 % of the mix.",
@@ -207,7 +200,7 @@ test "the shares of return air that are shown add up as they were typed" (
 
 fn airflows(plan: Plan) -> List<Text> {
   chain = Chain.new(plan)
-  List.filled_by(plan.steps.size + 2, position => cell(chain, app.row_at(position), :airflow))
+  List.filled_by(plan.steps.size + 2, position => cell(chain, row_at(position), :airflow))
 }
 
 fn mix_of(outdoor: Amount, return_air: Amount) -> Plan {

@@ -1,8 +1,8 @@
 // The inlets, steps and chains that several files of tests start from, and a way to read a chain.
-import ./app { Row }
 import ./chain { Chain }
 import ./plan { Amount, Celsius, Inlet, MixingBox, Plan, Step }
 import ./report { Column, cell }
+import ./row { Row }
 
 pub fn inlet(celsius: Amount, relative_humidity: Amount, liters_a_second: Amount = 1000) -> Inlet {
   Inlet { celsius, humidity: :relative(relative_humidity), liters_a_second }

@@ -1,13 +1,15 @@
 // What the screen shows, and what each key does.
 import extra/term_ui as ui
 import extra/tui { Run, Style }
-import ./app { App, Refusal, row_at }
+import ./app { App, Refusal }
 import ./assumptions
+import ./balances
 import ./chain { Chain }
 import ./chart
 import ./dialogs { Dialog }
 import ./form { Form }
 import ./report { Column }
+import ./row { row_at }
 import ./shelf { Shelf }
 
 // The whole table needs this many columns. With fewer, it keeps the energy and the water in sight.
@@ -59,7 +61,7 @@ pub fn show(edit screen: Screen, shelf: Shelf) {
     )
     if not screen.is_zoomed {
       ui.text(report.explanation(chain, app.selected_row()), style: Style { italic: true })
-      balances(chain)
+      balance_lines(chain)
     }
 
     if screen.refusal is some(refusal) { ui.text(refusal.reason, style: dialogs.alert) }
@@ -180,8 +182,8 @@ fn step_table(edit app: App, chain: Chain, columns: [Column], max_rows: Size) {
   app.select(selected)
 }
 
-fn balances(chain: Chain) {
+fn balance_lines(chain: Chain) {
   totals = chain.balance()
-  ui.text(report.energy_balance(totals), style: Style { bold: true })
-  ui.text(report.water_balance(totals), style: Style { bold: true })
+  ui.text(balances.energy(totals), style: Style { bold: true })
+  ui.text(balances.water(totals), style: Style { bold: true })
 }
