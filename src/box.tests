@@ -1,15 +1,16 @@
 // The mixing box as a technician reads it: the table's cells and the sentence under it.
+import ./cells { cell }
 import ./chain { Chain }
+import ./explanations { explanation }
 import ./plan { Amount, Inlet, Plan, Step }
-import ./report { cell, explanation }
-import ./samples { box, cells, inlet, summer }
+import ./samples { box, inlet, row_text, summer }
 
 fn chain_of(outdoor: Inlet, return_air: Inlet, steps: [Step]) -> Chain {
   Chain.new(Plan { altitude_meters: 0, outdoor, return_air, steps })
 }
 
 fn summary(chain: Chain, index: Size) -> Text {
-  cells(chain, :step(index), [:label, :temperature, :airflow, :remark])
+  row_text(chain, :step(index), [:label, :temperature, :airflow, :remark])
 }
 
 test "a box delivers its airflow, and decides how much outdoor air comes in" {
@@ -18,7 +19,7 @@ test "a box delivers its airflow, and decides how much outdoor air comes in" {
   expect cell(chain, :step(0), :moisture) == "11.10" and cell(chain, :outdoor, :airflow) == "514"
   expect explanation(chain, :step(0))
     == "No fog. It draws 514 L/s of outdoor air and 1486 L/s of return air."
-  expect cells(chain, :step(1), [:duty, :condensed]) == "-46.94|19.75"
+  expect row_text(chain, :step(1), [:duty, :condensed]) == "-46.94|19.75"
 
   wider = summer([box(2000, 30), :cool(12)])
   expect cell(wider, :step(0), :airflow) == "2000" and cell(wider, :outdoor, :airflow) == "616"
@@ -42,7 +43,7 @@ test "a box that needs just the return air that there is isn't short" {
   celsius = Amount.units(each(200..240))
   outdoor = inlet(celsius, 50, 500)
   expect cell(chain_of(outdoor, inlet(celsius, 50, 1500), [box(2000, 25)]), :step(0), :remark) == ""
-  expect cells(chain_of(outdoor, inlet(celsius, 50, 1499.9), [box(2000, 25)]), :step(0), [
+  expect row_text(chain_of(outdoor, inlet(celsius, 50, 1499.9), [box(2000, 25)]), :step(0), [
     :label,
     :remark,
   ]) == " 1 Box 25.1% OA|short"
@@ -100,13 +101,13 @@ test "a heater before a box works on just the outdoor air that the box draws" {
   expect summary(chain, 1) == " 2 Box 41.1% OA|13.0|2000|"
   expect cell(chain, :outdoor, :airflow) == "724"
   expect explanation(chain, :step(1)).contains("724 L/s of outdoor air")
-  expect cells(chain, :step(0), [:airflow, :duty]) == "781|+20.32"
+  expect row_text(chain, :step(0), [:airflow, :duty]) == "781|+20.32"
 }
 
 test "a box counts the warming by fog" {
   chain = chain_of(inlet(-10, 90, 500), inlet(28, 60, 3000), [box(3000, 20, target: 10)])
   expect summary(chain, 0) == " 1 Box 49.6% OA|10.0|3000|fog"
-  expect cells(chain, :step(0), [:humidity, :condensed]) == "100|3.47"
+  expect row_text(chain, :step(0), [:humidity, :condensed]) == "100|3.47"
 }
 
 test "the last column has what matters most, and the explanation has it all" {
@@ -129,7 +130,7 @@ test "a box that uses up the return air leaves nothing to fog the air from a wet
   steps = first + [:cool(5), :mix(10)]
   chain = chain_of(inlet(celsius, 50, 500), inlet(celsius, 50, 1500), steps)
   expect cell(chain, :step(steps.size - 3), :remark) == ""
-  expect cells(chain, :step(steps.size - 1), [:condensed, :remark]) == "0.00|short"
+  expect row_text(chain, :step(steps.size - 1), [:condensed, :remark]) == "0.00|short"
 }
 
 // The box leaves 34.596 %.

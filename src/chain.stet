@@ -133,6 +133,8 @@ fn Leg.added_enthalpy(self) -> i128 {
   if @added is some(added) { added.enthalpy } else { 0 }
 }
 
+pub fn Leg.makes_frost(self) -> Bool { @outcome.condensed > 0 and @outcome.air.temperature < 0 }
+
 // The duty, split by its sign.
 fn Leg.heating(self) -> i128 { max(@outcome.duty, 0) }
 fn Leg.cooling(self) -> i128 { min(@outcome.duty, 0) }
@@ -367,6 +369,10 @@ pub fn Chain.has_box(self) -> Bool { @legs.any(leg => leg.step is :box(_)) }
 // The share of the return air that one more mix could have, with none of them short.
 pub fn Chain.unused_share(self) -> Percent {
   nearest_percent(@return_air.share_within(@spare) - @taken)
+}
+
+pub fn Chain.is_short_mix(self, leg: Leg) -> Bool {
+  leg.step is :mix(share) and leg.added_dry() < @return_air.share(share)
 }
 
 fn Chain.add_box(edit self, take leg: Leg) {

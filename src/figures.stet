@@ -1,7 +1,7 @@
 // How numbers are written on the screen.
 import ./air { Air }
 import ./plan { Amount }
-import ./saturation { Curve, Temperature, degree }
+import ./saturation { Curve, Temperature, coldest, degree }
 
 // Never writes "-0.0".
 pub fn fixed(number: F64, places: Int) -> Text {
@@ -19,9 +19,18 @@ pub fn celsius(temperature: Temperature, places: Int = 1) -> Text {
   fixed(F64(temperature) / F64(degree), places)
 }
 
+// Air that's too dry for the curve is given its coldest end as a dew point.
+pub fn dew_point(temperature: Temperature, places: Int = 1) -> Text {
+  if temperature == coldest { "≤{celsius(coldest, 0)}" } else { celsius(temperature, places) }
+}
+
 pub fn entered(amount: Amount) -> Text { amount.text().without_trailing_zeros() }
 
 pub fn kilowatts(power: i128) -> Text { compact(air.kilowatts(power)) }
+
+pub fn signed_kilowatts(power: i128) -> Text {
+  if power > 0 { "+{kilowatts(power)}" } else { kilowatts(power) }
+}
 
 // Some water is never written as none.
 pub fn kilograms_an_hour(water: i128) -> Text {

@@ -17,6 +17,11 @@ pub fn Leg.outdoor_percent(self) -> Amount {
   Amount.units(@entering.dry * all_outdoor / @outcome.air.dry)
 }
 
+// Whether the air leaves more than 0.1 °C from a target.
+pub fn Leg.misses(self, target: Celsius) -> Bool {
+  (@outcome.air.temperature - temperature_of(target)).abs() > degree / 10
+}
+
 // Whether the air that leaves has this airflow, to 0.01 L/s.
 spec fn has_airflow(curve: Curve, leaving: Air, airflow: BoxAirflow) -> Bool {
   (leaving.liters_a_second(curve) - F64(airflow.units) / 10.0).abs() <= 0.01

@@ -1,7 +1,7 @@
 // The inlets, steps and chains that several files of tests start from, and a way to read a chain.
+import ./cells { Column, cell }
 import ./chain { Chain }
 import ./plan { Amount, Celsius, Inlet, MixingBox, Plan, Step }
-import ./report { Column, cell }
 import ./row { Row }
 
 pub fn inlet(celsius: Amount, relative_humidity: Amount, liters_a_second: Amount = 1000) -> Inlet {
@@ -23,7 +23,21 @@ pub const winter = Plan { ..Plan.new(), outdoor: inlet(-10, 90), return_air: inl
 // The plan in README.md's picture.
 pub const reheat = Plan { ..Plan.new(), steps: [:mix(100), :cool(12), :heat(17)] }
 
+// A plan that mixes these two airflows.
+pub fn mix_of(outdoor: Amount, return_air: Amount) -> Plan {
+  Plan {
+    altitude_meters: 0,
+    outdoor: Inlet { ..Plan.new().outdoor, liters_a_second: outdoor },
+    return_air: Inlet { ..Plan.new().return_air, liters_a_second: return_air },
+    steps: [:mix(100)],
+  }
+}
+
+pub fn smallest_box(outdoor_percent: Amount) -> Plan {
+  Plan { ..Plan.new(), steps: [box(10, outdoor_percent)] }
+}
+
 // A row of the table, with a bar between its cells.
-pub fn cells(chain: Chain, row: Row, columns: [Column] = Column.all) -> Text {
+pub fn row_text(chain: Chain, row: Row, columns: [Column] = Column.all) -> Text {
   columns.map(column => cell(chain, row, column)).join("|")
 }

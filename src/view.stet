@@ -4,11 +4,12 @@ import extra/tui { Run, Style }
 import ./app { App, Refusal }
 import ./assumptions
 import ./balances
+import ./cells { Column, cell }
 import ./chain { Chain }
 import ./chart
 import ./dialogs { Dialog }
+import ./explanations { explanation }
 import ./form { Form }
-import ./report { Column }
 import ./row { row_at }
 import ./shelf { Shelf }
 
@@ -60,7 +61,7 @@ pub fn show(edit screen: Screen, shelf: Shelf) {
       max_rows: if screen.is_zoomed { 2 } else { max(rows / 3, 2) },
     )
     if not screen.is_zoomed {
-      ui.text(report.explanation(chain, app.selected_row()), style: Style { italic: true })
+      ui.text(explanation(chain, app.selected_row()), style: Style { italic: true })
       balance_lines(chain)
     }
 
@@ -176,7 +177,7 @@ fn step_table(edit app: App, chain: Chain, columns: [Column], max_rows: Size) {
         color: if column is :label | :remark { chart.color_of(chain, row) } else { :usual },
       }
 
-      ui.label(report.cell(chain, row, column), style: style, align: alignment(column))
+      ui.label(cell(chain, row, column), style: style, align: alignment(column))
     },
   )
   app.select(selected)
