@@ -1,6 +1,6 @@
 // The sentence under the table, which explains the selected row.
 import ./chain { Chain, Leg, asks_for_too_much, is_sound, shortage_shows }
-import ./figures { celsius, entered, fixed }
+import ./figures { celsius, entered, fixed, never_as_none }
 import ./plan { Amount, MixingBox, Percent }
 import ./row { Row }
 import ./saturation { Curve, degree }
@@ -47,8 +47,7 @@ pub fn explanation(chain: Chain, row: Row) -> Text {
     :outdoor => "The chain starts with {dry_air(chain.outdoor.dry)}. Enter types its values."
     :return_air => {
       takers = if chain.has_box() { "The box and any mixes" } else { "Mix steps" }
-      dry = chain.supply.dry - chain.outdoor.dry
-      used = share_text(share_of_return(chain, dry), dry)
+      used = share_of_return(chain, chain.supply.dry - chain.outdoor.dry)
       "{takers} take {used} of the return's {dry_air(chain.return_air.dry)}."
     }
     :step(index) => step_explanation(chain, chain.legs[index])
@@ -86,8 +85,7 @@ fn mix_explanation(chain: Chain, leg: Leg, share: Percent) -> Text {
   is_foggy = leg.outcome.condensed > 0
   if chain.is_short_mix(leg) {
     // A box may leave so nearly enough that it would round to the mix's own share.
-    dry = leg.added_dry()
-    left = share_text(min(share_of_return(chain, dry), share - 0.1), dry)
+    left = share_of_return(chain, leg.added_dry(), at_most: share - 0.1)
     shortage = "Earlier steps leave only {left} of the return air for this one."
     return if is_foggy { "Fog condenses. {shortage}" } else { shortage }
   }
@@ -96,8 +94,7 @@ fn mix_explanation(chain: Chain, leg: Leg, share: Percent) -> Text {
     return "Fog: the mix is beyond saturation, so the excess condenses and warms it."
   }
 
-  added = percent_of(leg.added_dry(), leg.outcome.air.dry)
-  "No fog. By dry air mass, the return air added here is {added} of the mix."
+  "No fog. By dry air mass, the return air added here is {share_of_mix(leg)} of the mix."
 }
 
 fn box_explanation(chain: Chain, leg: Leg, box: MixingBox) -> Text {
@@ -123,25 +120,17 @@ fn box_explanation(chain: Chain, leg: Leg, box: MixingBox) -> Text {
   "{fog} It draws {outdoor} L/s of outdoor air and {returned} L/s of return air.{shortage}{aim}"
 }
 
-// Some air is never written as none, but as less than the least figure that could be written.
-fn figure_for(dry: Int, rounded: Str, least: Str) -> Text {
-  if dry > 0 and rounded.to_float() == 0.0 { "<{least}" } else { rounded }
-}
+fn dry_air(dry: Int) -> Text { "{figures.kilograms_a_second(dry)} kg/s of dry air" }
 
-fn dry_air(micrograms: Int) -> Text {
-  "{figure_for(micrograms, fixed(F64(micrograms) / 1e9, 3), least: "0.001")} kg/s of dry air"
-}
-
-fn share_text(share: Amount, dry: Int) -> Text {
-  "{figure_for(dry, entered(share), least: "0.1")} %"
-}
-
-// To a tenth, as shares are typed.
-fn share_of_return(chain: Chain, dry: Int) -> Amount {
+// How much of the return air this dry air is, to a tenth of a percent, as shares are typed.
+fn share_of_return(chain: Chain, dry: Int, at_most: Amount = 100) -> Text {
   whole = max(chain.return_air.dry, 1)
-  Amount.units((dry * 1000 + whole / 2) / whole)
+  share = min(Amount.units((dry * 1000 + whole / 2) / whole), at_most)
+  "{never_as_none(entered(share), is_some: dry > 0, least: "0.1")} %"
 }
 
-fn percent_of(part: Int, whole: Int) -> Text {
-  "{figure_for(part, fixed(F64(part) / F64(whole) * 100.0, 0), least: "1")} %"
+// How much of the air that leaves a mix was added there, to a whole percent.
+fn share_of_mix(leg: Leg) -> Text {
+  share = F64(leg.added_dry()) / F64(leg.outcome.air.dry) * 100.0
+  "{never_as_none(fixed(share, 0), is_some: leg.added_dry() > 0, least: "1")} %"
 }

@@ -3,10 +3,12 @@ import ./air { Air }
 import ./plan { Amount }
 import ./saturation { Curve, Temperature, coldest, degree }
 
+fn reads_as_zero(figure: Str) -> Bool { figure.bytes.all(letter => letter is '-' | '0' | '.') }
+
 // Never writes "-0.0".
 pub fn fixed(number: F64, places: Int) -> Text {
   text = number.to_fixed(places)
-  if text.trim_chars(ascii_set("-0.")).is_empty() { 0.0.to_fixed(places) } else { text }
+  if reads_as_zero(text) { 0.0.to_fixed(places) } else { text }
 }
 
 // Gives up decimal places as the number grows, so that it fits its column.
@@ -32,21 +34,28 @@ pub fn signed_kilowatts(power: i128) -> Text {
   if power > 0 { "+{kilowatts(power)}" } else { kilowatts(power) }
 }
 
-// Some water is never written as none.
+// Some air or water is never written as none, but as less than the least figure that could be.
+pub fn never_as_none(take rounded: Text, is_some: Bool, least: Str) -> Text {
+  if is_some and reads_as_zero(rounded) { "<{least}" } else { rounded }
+}
+
 pub fn kilograms_an_hour(water: i128) -> Text {
   claim if water > 0 { result != "0.00" }
 
-  text = compact(air.kilograms_an_hour(water))
-  if water > 0 and text == "0.00" { "<0.01" } else { text }
+  never_as_none(compact(air.kilograms_an_hour(water)), is_some: water > 0, least: "0.01")
 }
 
-// Nor is some air. A small flow is written to a tenth.
+pub fn kilograms_a_second(dry: Int) -> Text {
+  never_as_none(fixed(F64(dry) / 1e9, 3), is_some: dry > 0, least: "0.001")
+}
+
+// A small flow is written to a tenth.
 pub fn liters_a_second(stream: Air?, curve: Curve) -> Text {
   claim (result == "0") == (stream is none)
 
   liters = stream?.liters_a_second(curve) else return "0"
-  text = fixed(liters, if liters < 10.0 { 1 } else { 0 }).without_trailing_zeros()
-  if text == "0" { "<0.1" } else { text }
+  rounded = fixed(liters, if liters < 10.0 { 1 } else { 0 }).without_trailing_zeros()
+  never_as_none(rounded, is_some: true, least: "0.1")
 }
 
 expect fixed(-0.04, 1) == "0.0" and fixed(-0.06, 1) == "-0.1"
