@@ -119,6 +119,22 @@ pub fn Air.dew_point(self, curve: Curve) -> Temperature {
   warm_enough
 }
 
+// What air is like, apart from how much of it flows. It's a point on the chart.
+pub data State { temperature: Temperature, ratio: Ratio }
+
+// Its figures are rounded down, so a stream's own enthalpy and dew point are finer than its
+// state's.
+pub fn Air.state(self) -> State { State { temperature: @temperature, ratio: @ratio() } }
+
+// A stream of this air.
+pub fn State.draw(self, dry: DryFlow) -> Air { Air.new(dry, i128(dry) * @ratio, @temperature) }
+
+// These two don't depend on the flow, so they're worked out for one unit of it.
+pub fn State.specific_enthalpy(self) -> F64 { @draw(1).specific_enthalpy() }
+pub fn State.dew_point(self, curve: Curve) -> Temperature { @draw(1).dew_point(curve) }
+
+pub spec fn State.is_clear(self, curve: Curve) -> Bool { @ratio <= curve.limit(@temperature) }
+
 pub proof fn more_capacity(curve: Curve, dry: DryFlow, cooler: Temperature, warmer: Temperature) {
   require cooler <= warmer
 

@@ -2,8 +2,7 @@
 import ./air
 import ./chain { Chain, Leg, asks_for_too_much, shortage_shows, temperature_of }
 import ./figures { celsius, compact, entered, fixed, kilograms_an_hour, signed_kilowatts }
-import ./plan { Celsius }
-import ./row { Row }
+import ./row { Place, Row }
 import ./saturation { Curve }
 import ./verdicts { cools_without_condensing, is_off_target, is_short_box, must_condense }
 
@@ -62,39 +61,28 @@ pub fn cell(chain: Chain, row: Row, column: Column) -> Text {
   }
 
   // An inlet shows the dew point that it has, though the figure is worked out from its moisture.
-  claim if row is :outdoor
+  spec source = if row is :outdoor { chain.outdoor } else { chain.return_air }
+  claim if row is :outdoor | :return_air
       and column is :dew_point
-      and chain.outdoor_humidity is :dew_point(typed) {
+      and source.humidity is :dew_point(typed) {
     result == celsius(typed.units * 10_000)
   } by {
-    if chain.outdoor_humidity is :dew_point(typed) {
-      air.dew_point_reads_back(chain.curve, chain.outdoor, temperature_of(typed))
+    if source.humidity is :dew_point(typed) {
+      air.dew_point_reads_back(chain.curve, source.state.draw(1), temperature_of(typed))
     }
   }
 
-  claim if row is :return_air
-      and column is :dew_point
-      and chain.return_humidity is :dew_point(typed) {
-    result == celsius(typed.units * 10_000)
-  } by {
-    if chain.return_humidity is :dew_point(typed) {
-      air.dew_point_reads_back(chain.curve, Row.return_air.air_in(chain), temperature_of(typed))
-    }
-  }
-
-  air = row.air_in(chain)
-  leg: Leg? = if row is :step(index) { chain.legs[index] } else { none }
+  place = row.place_in(chain)
+  state = place.state()
+  leg: Leg? = if place is :step(found) { found } else { none }
   match column {
     :label => label(chain, row)
-    :temperature => celsius(air.temperature)
-    :humidity => fixed(chain.curve.humidity(air.temperature, air.ratio()) * 100.0, 0)
-    :moisture => compact(F64(air.ratio()) / 1e6)
-    // A typed dew point of -50 °C is the curve's very end, and not somewhere beyond it.
-    :dew_point if typed_dew_point(chain, row) is not none => celsius(air.dew_point(chain.curve))
-    :dew_point => figures.dew_point(air.dew_point(chain.curve))
-    :enthalpy => compact(air.specific_enthalpy(), 1)
-    :airflow if row is :return_air and chain.return_air.dry == 0 => "0"
-    :airflow => figures.liters_a_second(air, chain.curve)
+    :temperature => celsius(state.temperature)
+    :humidity => fixed(chain.curve.humidity(state.temperature, state.ratio) * 100.0, 0)
+    :moisture => compact(F64(state.ratio) / 1e6)
+    :dew_point => dew_point_at(place, chain.curve)
+    :enthalpy => compact(place.stream()?.specific_enthalpy() else state.specific_enthalpy(), 1)
+    :airflow => figures.liters_a_second(place.stream(), chain.curve)
     :duty => leg.map(found => signed_kilowatts(found.outcome.duty)) else ""
     :condensed => leg.map(found => kilograms_an_hour(found.outcome.condensed)) else ""
     :remark => leg.map(found => remark(chain, found)) else ""
@@ -123,11 +111,12 @@ fn description(chain: Chain, row: Row, is_brief: Bool) -> Text {
   }
 }
 
-fn typed_dew_point(chain: Chain, row: Row) -> Celsius? {
-  match row {
-    :outdoor if chain.outdoor_humidity is :dew_point(typed) => typed
-    :return_air if chain.return_humidity is :dew_point(typed) => typed
-    else => none
+fn dew_point_at(place: Place, curve: Curve) -> Text {
+  match place {
+    // A typed dew point of -50 °C is the curve's very end, and not somewhere beyond it.
+    :inlet(source) if source.humidity is :dew_point(_) => celsius(source.state.dew_point(curve))
+    :inlet(source) => figures.dew_point(source.state.dew_point(curve))
+    :step(leg) => figures.dew_point(leg.outcome.air.dew_point(curve))
   }
 }
 

@@ -1,4 +1,4 @@
-import ./plan { Amount, Inlet, Plan, Step }
+import ./plan { Amount, Celsius, Inlet, Plan, Step }
 import ./row { row_at }
 import ./samples { box, mix_of, reheat, row_text, smallest_box, winter }
 
@@ -32,7 +32,7 @@ test "every dew point is shown as it was typed, and its moisture is the same at 
     chain = Chain.new(Plan { altitude_meters, outdoor: saturated, return_air: hot, steps: [] })
     expect cell(chain, :outdoor, :dew_point) == "{typed}"
     expect cell(chain, :return_air, :dew_point) == "{typed}"
-    expect chain.outdoor.ratio() == chain.return_air.ratio
+    expect chain.outdoor.state.ratio == chain.return_air.state.ratio
   }
 }
 

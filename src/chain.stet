@@ -1,7 +1,7 @@
 // Follows the outdoor air through a plan's steps.
 part mixing_box
 
-import ./air { Air, Outcome, balances, is_clear, is_saturated, max_dry_flow }
+import ./air { Air, Outcome, State, balances, is_clear, is_saturated, max_dry_flow }
 import ./plan {
   Amount, BoxAirflow, Celsius, Humidity, Inlet, LitersASecond, MixingBox, Percent, Plan, Step,
   nearest_percent, to_float,
@@ -14,8 +14,21 @@ type InletFlow = Int where 0 <= it <= max_dry_flow / 2
 // Any airflow but 0 brings at least this much, so even 0.1 % of it isn't lost to rounding.
 const min_inlet_flow = 2000
 
-// An inlet's air. Unlike an Air, it still has a state when none of it flows.
-pub data Source { dry: InletFlow, ratio: Ratio, temperature: Temperature }
+// The air at an inlet, of which none may flow. Its humidity is as it was entered.
+pub data Source { humidity: Humidity, state: State, dry: InletFlow }
+
+pub fn Source.stream(self) -> Air? {
+  if @dry > 0 { @state.draw(@dry) } else { none }
+}
+
+// Whether a source that has a dew point has just the moisture that saturates air there.
+spec fn holds_its_dew_point(curve: Curve, source: Source) -> Bool {
+  if source.humidity is :dew_point(typed) {
+    source.state.ratio == curve.limit(typed.units * 10_000)
+  } else {
+    true
+  }
+}
 
 pub fn temperature_of(celsius: Celsius) -> Temperature {
   claim result == celsius.units * 10_000
@@ -23,20 +36,23 @@ pub fn temperature_of(celsius: Celsius) -> Temperature {
   celsius.units * (degree / 10)
 }
 
-// Whether a source has an inlet's temperature, and either its relative humidity to 0.01 % or just
-// the moisture that saturates air at its dew point.
+// Whether a source has an inlet's temperature, and its dew point or its relative humidity to 0.01
+// %.
 spec fn has_state_of(curve: Curve, source: Source, inlet: Inlet) -> Bool {
-  humidity = curve.humidity(source.temperature, source.ratio)
-  source.temperature == inlet.celsius.units * 10_000 and match inlet.humidity {
-    :relative(percent) => (humidity - F64(percent.units) / 1000.0).abs() <= 0.0001
-    :dew_point(celsius) => source.ratio == curve.limit(celsius.units * 10_000)
-  }
+  humidity = curve.humidity(source.state.temperature, source.state.ratio)
+  source.state.temperature == inlet.celsius.units * 10_000
+    and source.humidity == inlet.humidity
+    and match inlet.humidity {
+      :relative(percent) => (humidity - F64(percent.units) / 1000.0).abs() <= 0.0001
+      :dew_point(_) => holds_its_dew_point(curve, source)
+    }
 }
 
 // Whether it also has its airflow, to 0.00001 L/s. This converts in the other direction from
 // `Source.new`, as the table does.
 spec fn is_as_entered(curve: Curve, source: Source, inlet: Inlet) -> Bool {
-  liters = F64(source.dry) / 1e6 * curve.specific_volume(source.temperature, source.ratio)
+  liters =
+    F64(source.dry) / 1e6 * curve.specific_volume(source.state.temperature, source.state.ratio)
   has_state_of(curve, source, inlet)
     and (liters - F64(inlet.liters_a_second.units) / 10.0).abs() <= 0.00001
 }
@@ -46,7 +62,7 @@ fn Source.new(curve: Curve, inlet: Inlet) -> Source {
   claim if inlet.liters_a_second > 0 { result.dry > 0 }
   claim if inlet.liters_a_second == 0 { result.dry == 0 }
   claim is_as_entered(curve, result, inlet)
-  claim result.ratio <= curve.limit(result.temperature)
+  claim result.state.is_clear(curve)
 
   temperature = temperature_of(inlet.celsius)
   ratio: Ratio = match inlet.humidity {
@@ -60,7 +76,8 @@ fn Source.new(curve: Curve, inlet: Inlet) -> Source {
     temperature,
   )
 
-  Source { dry: dry_flow(curve, temperature, ratio, inlet.liters_a_second), ratio, temperature }
+  dry = dry_flow(curve, temperature, ratio, inlet.liters_a_second)
+  Source { humidity: inlet.humidity, state: State { temperature, ratio }, dry }
 }
 
 // The dry air in an airflow, which is measured at this temperature and moisture.
@@ -92,11 +109,8 @@ proof fn no_flow_is_faint(curve: Curve, source: Source, inlet: Inlet) {
   claim if inlet.liters_a_second > 0 { source.dry >= min_inlet_flow }
 
   // Even at 5 m³/kg, 0.1 L/s is 20,000 micrograms a second.
-  prove 0.5 <= curve.specific_volume(source.temperature, source.ratio) <= 5.0
+  prove 0.5 <= curve.specific_volume(source.state.temperature, source.state.ratio) <= 5.0
 }
-
-// A stream of this air.
-pub fn Source.draw(self, dry: air.DryFlow) -> Air { Air.new(dry, i128(dry) * @ratio, @temperature) }
 
 // The dry air in a share of the flow.
 pub fn Source.share(self, percent: Percent) -> InletFlow { @dry * percent.units / 1000 }
@@ -140,7 +154,7 @@ fn Leg.heating(self) -> i128 { max(@outcome.duty, 0) }
 fn Leg.cooling(self) -> i128 { min(@outcome.duty, 0) }
 
 spec fn is_from(source: Source, stream: Air) -> Bool {
-  stream.temperature == source.temperature and stream.vapor == stream.dry * source.ratio
+  stream.temperature == source.state.temperature and stream.vapor == stream.dry * source.state.ratio
 }
 
 // The share of the return air that a step asks for, in tenths of a percent.
@@ -203,11 +217,9 @@ pub spec fn is_sound(curve: Curve, leg: Leg) -> Bool {
 
 pub type Chain {
   pub readonly curve: Curve,
-  pub readonly outdoor: Air,
+  // With a box, its flow is what the box draws.
+  pub readonly outdoor: Source,
   pub readonly return_air: Source,
-  // Each inlet's humidity, as it was entered.
-  pub readonly outdoor_humidity: Humidity,
-  pub readonly return_humidity: Humidity,
   pub readonly legs: List<Leg>,
   // The air that leaves the last step.
   pub readonly supply: Air,
@@ -216,15 +228,11 @@ pub type Chain {
   // The share of the return air that the mixes have asked for, up to 100 %.
   taken: Percent = 0,
 }
-  claim is_clear(@curve, @outdoor) and is_clear(@curve, @supply)
-  claim @return_air.ratio <= @curve.limit(@return_air.temperature)
+  claim @outdoor.state.is_clear(@curve) and is_clear(@curve, @supply)
+  claim @return_air.state.is_clear(@curve)
   claim @return_air.dry == 0 or @return_air.dry >= min_inlet_flow
-  claim if @outdoor_humidity is :dew_point(typed) {
-    @outdoor.vapor == @outdoor.dry * @curve.limit(typed.units * 10_000)
-  }
-  claim if @return_humidity is :dew_point(typed) {
-    @return_air.ratio == @curve.limit(typed.units * 10_000)
-  }
+  claim @outdoor.dry > 0
+  claim holds_its_dew_point(@curve, @outdoor) and holds_its_dew_point(@curve, @return_air)
   claim every leg in @legs { is_sound(@curve, leg) }
   claim every leg in @legs {
     if leg.step is :box(box) { delivers(@curve, box, leg) }
@@ -237,14 +245,16 @@ pub type Chain {
 
   // Each step gets the air that left the one before it.
   claim every index, leg in @legs {
-    leg.entering == if index == 0 { @outdoor } else { @legs[index - 1].outcome.air }
+    leg.entering == if index == 0 { @intake() } else { @legs[index - 1].outcome.air }
   }
-  claim @supply == if @legs.is_empty() { @outdoor } else { @legs[@legs.size - 1].outcome.air }
+  claim @supply == if @legs.is_empty() { @intake() } else { @legs[@legs.size - 1].outcome.air }
 
   // Water and energy balance from end to end.
-  claim @outdoor.vapor + @legs.sum(leg => leg.added_vapor())
+  claim @intake().vapor + @legs.sum(leg => leg.added_vapor())
     == @supply.vapor + @legs.sum(leg => leg.outcome.condensed)
-  claim @outdoor.enthalpy + @legs.sum(leg => leg.added_enthalpy()) + @legs.sum(leg => leg.heating())
+  claim @intake().enthalpy
+      + @legs.sum(leg => leg.added_enthalpy())
+      + @legs.sum(leg => leg.heating())
     == @supply.enthalpy
       - @legs.sum(leg => leg.cooling())
       + @legs.sum(leg => leg.outcome.drained_enthalpy())
@@ -265,7 +275,6 @@ pub type Chain {
     == @outdoor.dry + boxed_by(@legs) + min(@return_air.dry * @taken.units / 1000, @spare)
 
   // No more return air is used than there is.
-  claim @outdoor.dry <= max_dry_flow / 2
   claim @supply.dry == @outdoor.dry + @legs.sum(leg => leg.added_dry())
   claim @outdoor.dry <= @supply.dry <= @outdoor.dry + @return_air.dry
 
@@ -278,18 +287,9 @@ pub fn Chain.new(plan: Plan) -> Chain {
   // It's at the plan's site, and starts from the plan's two inlets.
   claim result.curve == Curve.new(saturation.pressure_at(F64(plan.altitude_meters.units) / 10.0))
   claim is_as_entered(result.curve, result.return_air, plan.return_air)
-  claim result.outdoor_humidity == plan.outdoor.humidity
-  claim result.return_humidity == plan.return_air.humidity
-  spec outdoor_source = Source {
-    dry: result.outdoor.dry,
-    ratio: result.outdoor.ratio(),
-    temperature: result.outdoor.temperature,
-  }
-
-  claim is_from(outdoor_source, result.outdoor)
-  claim has_state_of(result.curve, outdoor_source, plan.outdoor)
+  claim has_state_of(result.curve, result.outdoor, plan.outdoor)
   claim if plan.steps.all(step => step is not :box(_)) {
-    is_as_entered(result.curve, outdoor_source, plan.outdoor)
+    is_as_entered(result.curve, result.outdoor, plan.outdoor)
   }
 
   // A box's leg is the one that its dampers pick.
@@ -298,7 +298,7 @@ pub fn Chain.new(plan: Plan) -> Chain {
       dampers_of(
         result.curve,
         plan.steps,
-        Source.new(result.curve, plan.outdoor),
+        Source.new(result.curve, plan.outdoor).state,
         result.return_air,
       ) is some(dampers) and leg == dampers.leg()
     }
@@ -310,17 +310,15 @@ pub fn Chain.new(plan: Plan) -> Chain {
   proof no_flow_is_faint(curve, return_air, plan.return_air)
 
   // The box is worked out first, since it decides how much outdoor air the chain starts with.
-  box_leg = dampers_of(curve, plan.steps, source, return_air)?.leg()
-  outdoor = source.draw(box_leg?.entering.dry else source.dry)
+  box_leg = dampers_of(curve, plan.steps, source.state, return_air)?.leg()
+  outdoor = Source { ..source, dry: box_leg?.entering.dry else source.dry }
   spec site = curve
   var chain = Chain {
     curve,
     outdoor,
     return_air,
-    outdoor_humidity: plan.outdoor.humidity,
-    return_humidity: plan.return_air.humidity,
     legs: [],
-    supply: outdoor,
+    supply: outdoor.state.draw(outdoor.dry),
     spare: return_air.dry,
   }
 
@@ -332,7 +330,7 @@ pub fn Chain.new(plan: Plan) -> Chain {
 
     // Up to the box, the air is what its dampers were set for.
     invariant if every earlier in 0..index { plan.steps[earlier] is :heat(_) | :cool(_) } {
-      chain.supply == delivered_by(site, plan.steps[..index], source).draw(outdoor.dry)
+      chain.supply == delivered_by(site, plan.steps[..index], source.state).draw(outdoor.dry)
         and chain.taken == 0
         and boxed_by(chain.legs) == 0
     }
@@ -341,7 +339,7 @@ pub fn Chain.new(plan: Plan) -> Chain {
       every earlier in 0..index { plan.steps[earlier] is :heat(_) | :cool(_) }
     }
 
-    spec delivered = delivered_by(site, plan.steps[..index], source)
+    spec delivered = delivered_by(site, plan.steps[..index], source.state)
     proof any_flow_ends_alike(site, step, delivered, outdoor.dry)
     if step is :box(_) and box_leg is some(leg) { chain.add_box(leg) } else { chain.add(step) }
   }
@@ -350,19 +348,23 @@ pub fn Chain.new(plan: Plan) -> Chain {
 }
 
 // At one site, an inlet's dew point fixes its moisture, whatever else differs between two chains.
-pub proof fn dew_point_fixes_the_moisture(before: Chain, after: Chain) {
+pub proof fn dew_point_fixes_the_moisture(
+  before: Chain,
+  after: Chain,
+  first: Source,
+  second: Source,
+) {
   require before.curve == after.curve
+  require first == before.outdoor or first == before.return_air
+  require second == after.outdoor or second == after.return_air
 
-  claim if before.outdoor_humidity is :dew_point(_)
-      and after.outdoor_humidity == before.outdoor_humidity {
-    after.outdoor.ratio() == before.outdoor.ratio()
-  }
-
-  claim if before.return_humidity is :dew_point(_)
-      and after.return_humidity == before.return_humidity {
-    after.return_air.ratio == before.return_air.ratio
+  claim if first.humidity is :dew_point(_) and second.humidity == first.humidity {
+    second.state.ratio == first.state.ratio
   }
 }
+
+// The outdoor air that the chain starts with, of which there is always some.
+pub fn Chain.intake(self) -> Air { @outdoor.state.draw(@outdoor.dry) }
 
 pub fn Chain.has_box(self) -> Bool { @legs.any(leg => leg.step is :box(_)) }
 
@@ -417,7 +419,7 @@ fn Chain.add(edit self, step: Step) {
 // `granted` is the dry air that a mix or a box gets from the return.
 fn follow(curve: Curve, step: Step, entering: Air, return_air: Source, granted: InletFlow) -> Leg {
   proved require is_clear(curve, entering)
-  proved require return_air.ratio <= curve.limit(return_air.temperature)
+  proved require return_air.state.is_clear(curve)
 
   claim result.step == step and result.entering == entering
   claim is_sound(curve, result)
@@ -436,7 +438,7 @@ fn follow(curve: Curve, step: Step, entering: Air, return_air: Source, granted: 
         return Leg { step, entering, outcome: Outcome { air: entering } }
       }
 
-      added = return_air.draw(granted)
+      added = return_air.state.draw(granted)
       Leg { step, entering, added, outcome: entering.mix(curve, added) }
     }
   }
@@ -521,12 +523,12 @@ pub fn Chain.balance(self) -> Balance {
   claim result.condensed == @legs.sum(leg => leg.outcome.condensed)
 
   Balance {
-    energy_in: @outdoor.enthalpy + @legs.sum(leg => leg.added_enthalpy()),
+    energy_in: @intake().enthalpy + @legs.sum(leg => leg.added_enthalpy()),
     heating: @legs.sum(leg => leg.heating()),
     energy_out: @supply.enthalpy,
     cooling: -@legs.sum(leg => leg.cooling()),
     drained: @legs.sum(leg => leg.outcome.drained_enthalpy()),
-    water_in: @outdoor.vapor + @legs.sum(leg => leg.added_vapor()),
+    water_in: @intake().vapor + @legs.sum(leg => leg.added_vapor()),
     water_out: @supply.vapor,
     condensed: @legs.sum(leg => leg.outcome.condensed),
   }

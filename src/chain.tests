@@ -3,7 +3,7 @@ import ./samples { inlet, summer }
 
 test "with no steps, the supply is the outdoor air" {
   chain = summer([])
-  expect chain.supply == chain.outdoor and chain.supply.temperature == 32 * degree
+  expect chain.supply == chain.intake() and chain.supply.temperature == 32 * degree
   expect (chain.supply.liters_a_second(chain.curve) - 500.0).abs() < 0.001
 }
 
@@ -41,13 +41,13 @@ test "shares that add up to 100 % leave nothing to fog the air from a wet coil" 
 
 test "with no return airflow, a mix does nothing" {
   chain = Chain.new(Plan { ..Plan.new(), return_air: inlet(24, 50, 0), steps: [:mix(100)] })
-  expect chain.supply == chain.outdoor
+  expect chain.supply == chain.intake()
 }
 
 test "higher up, the same airflow has less air, and each kilogram holds more water" {
   high = Chain.new(Plan { ..Plan.new(), altitude_meters: 1600 })
   expect high.outdoor.dry < summer([]).outdoor.dry * 83 / 100
-  expect high.outdoor.ratio() > summer([]).outdoor.ratio() * 120 / 100
+  expect high.outdoor.state.ratio > summer([]).outdoor.state.ratio * 120 / 100
 }
 
 test "every corner of the ranges can be worked out" {

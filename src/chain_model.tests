@@ -1,7 +1,7 @@
 // Compares chains with a plain model in floating point, which works for each kilogram of dry air as
 // a technician would. It has another formula for saturation (Buck's), and calls none of the code's.
 import ./air { Air, kilograms_an_hour, kilowatts }
-import ./chain { Chain, Leg }
+import ./chain { Chain, Leg, Source }
 import ./plan { Amount, Inlet, MixingBox, Plan, Step }
 import ./samples { inlet }
 
@@ -178,6 +178,13 @@ fn expect_same_air(actual: Air, expected: State, rounding: F64) {
   expect is_close(F64(actual.ratio()) / 1e9, expected.ratio, 1e-5 + rounding * 0.4)
 }
 
+fn expect_same_inlet(actual: Source, expected: State) {
+  expect (actual.dry == 0) == (expected.kilograms == 0.0)
+  if actual.dry > 0 {
+    expect_same_air(actual.state.draw(actual.dry), expected, rounding_in(expected, 1))
+  }
+}
+
 // `water_in` is in kilograms an hour, and scales the error that the two formulas can cause.
 fn expect_same_power(actual: i128, expected: F64, state: State, water_in: F64, rounding: F64) {
   scale = state.kilograms * (10.0 + rounding * 1000.0) + water_in
@@ -248,14 +255,8 @@ fn expect_agreement(plan: Plan) {
   }
 
   Model { outdoor, return_air, stages } = model(plan, setting)
-  expect_same_air(chain.outdoor, outdoor, rounding_in(outdoor, 1))
-  if return_air.kilograms == 0.0 {
-    expect chain.return_air.dry == 0
-  } else {
-    stream = chain.return_air.draw(chain.return_air.dry)
-    expect_same_air(stream, return_air, rounding_in(return_air, 1))
-  }
-
+  expect_same_inlet(chain.outdoor, outdoor)
+  expect_same_inlet(chain.return_air, return_air)
   for index, stage in stages {
     expect_same_step(chain.legs[index], stage, rounding_in(stage.state, index + 2))
   }

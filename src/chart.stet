@@ -1,20 +1,20 @@
 // The humidity chart: temperature along the bottom, moisture up the right side, and the curves of
 // relative humidity, with the chain drawn over them.
 import extra/tui { Frame, Style }
-import ./air { Air }
+import ./air { Air, State }
 import ./chain { Chain, Leg }
 import ./plot { Dot, Pen, Plot, dots_across, dots_down }
 import ./row { Row, inlet_count, row_at }
-import ./saturation { Curve, Ratio, Temperature, coldest, degree, hottest }
+import ./saturation { Curve, Temperature, coldest, degree, hottest }
 
 // In degrees Celsius, and grams of water for each kilogram of dry air.
 data Point { celsius: F64, grams: F64 }
 
-fn point_at(temperature: Temperature, ratio: Ratio) -> Point {
-  Point { celsius: F64(temperature) / F64(degree), grams: F64(ratio) / 1e6 }
+fn point_at(state: State) -> Point {
+  Point { celsius: F64(state.temperature) / F64(degree), grams: F64(state.ratio) / 1e6 }
 }
 
-fn point_of(air: Air) -> Point { point_at(air.temperature, air.ratio()) }
+fn point_of(air: Air) -> Point { point_at(air.state()) }
 
 // What the chart covers, in a Point's units. The moisture starts at 0.
 data Window { left: Int, right: Int, top: Int }
@@ -24,7 +24,7 @@ const tops = [10, 15, 20, 25, 30, 40, 50, 60, 80, 100, 150, 200, 300, 400]
 
 // The window holds every state of the chain. It moves in jumps, so that most nudges leave it alone.
 fn window_for(chain: Chain) -> Window {
-  inlets = [point_of(chain.outdoor), point_at(chain.return_air.temperature, chain.return_air.ratio)]
+  inlets = [point_at(chain.outdoor.state), point_at(chain.return_air.state)]
   var window = Window { left: 0, right: 30, top: tops[0] }
   for point in inlets + chain.legs.map(leg => point_of(leg.outcome.air)) {
     while F64(window.left) > point.celsius - 2.0 and window.left * degree > coldest {
@@ -98,7 +98,8 @@ fn Chart.humidity_curve(
   var dots = List<Dot>()
   for step in 0..=(to - from).ceil_div(stride) {
     temperature = min(from + step * stride, to)
-    dot = @dot(point_at(temperature, curve.ratio_at(temperature, F64(percent) / 100.0)))
+    ratio = curve.ratio_at(temperature, F64(percent) / 100.0)
+    dot = @dot(point_at(State { temperature, ratio }))
     dots.push(dot)
     if dot.y < 0 { break }
   }
@@ -192,7 +193,7 @@ fn Chart.mark_states(edit self, chain: Chain, selected: Row) {
   var rows_by_cell = Map<(Int, Int), List<Row>>()
   for position in 0..chain.legs.size + inlet_count {
     row = row_at(position)
-    rows_by_cell.get_or_insert(@dot(point_of(row.air_in(chain))).cell(), []).push(row)
+    rows_by_cell.get_or_insert(@dot(point_at(row.place_in(chain).state())).cell(), []).push(row)
   }
 
   for (column, line), rows in rows_by_cell {

@@ -103,7 +103,7 @@ fn box_explanation(chain: Chain, leg: Leg, box: MixingBox) -> Text {
   claim not result.starts_with("Dry coil") and not result.starts_with("Wet coil")
 
   fog = if leg.outcome.condensed > 0 { "Fog condenses." } else { "No fog." }
-  outdoor = figures.liters_a_second(chain.outdoor, chain.curve)
+  outdoor = figures.liters_a_second(chain.intake(), chain.curve)
   returned = figures.liters_a_second(leg.added, chain.curve)
   shortage = if leg.short_of is some(share) {
     " It's short of the return air for {entered(share)} %."

@@ -34,9 +34,9 @@ spec fn delivers(curve: Curve, box: MixingBox, leg: Leg) -> Bool {
 }
 
 // A box, with the outdoor air as it reaches the box, and the return air.
-type Dampers { curve: Curve, box: MixingBox, outdoor: Source, return_air: Source }
-  claim @outdoor.ratio <= @curve.limit(@outdoor.temperature)
-  claim @return_air.ratio <= @curve.limit(@return_air.temperature)
+type Dampers { curve: Curve, box: MixingBox, outdoor: State, return_air: Source }
+  claim @outdoor.is_clear(@curve)
+  claim @return_air.state.is_clear(@curve)
 
 // Whether a leg is a true mix of the box's two airs, with exactly this share of the outdoor one.
 spec fn Dampers.is_mix_at(self, leg: Leg, share: Int) -> Bool {
@@ -201,38 +201,36 @@ fn Dampers.leg(self) -> Leg {
 }
 
 // The state in which a heater or a coil leaves this air, which is the same at any airflow.
-fn Source.after(self, curve: Curve, step: Step) -> Source {
+fn state_after(curve: Curve, step: Step, state: State) -> State {
   match step {
-    :heat(target) => Source { ..self, temperature: max(@temperature, temperature_of(target)) }
-    :cool(target) if temperature_of(target) < @temperature => {
+    :heat(target) => State { ..state, temperature: max(state.temperature, temperature_of(target)) }
+    :cool(target) if temperature_of(target) < state.temperature => {
       temperature = temperature_of(target)
-      Source { ..self, temperature, ratio: min(@ratio, curve.limit(temperature)) }
+      State { ..state, temperature, ratio: min(state.ratio, curve.limit(temperature)) }
     }
-    else => self
+    else => state
   }
 }
 
 // So the box is set for just the air that then reaches it.
-proof fn any_flow_ends_alike(curve: Curve, step: Step, source: Source, dry: air.DryFlow) {
-  spec expected = source.after(curve, step).draw(dry)
-  claim if step is :heat(target) {
-    source.draw(dry).heat(temperature_of(target)).air == expected
-  }
+proof fn any_flow_ends_alike(curve: Curve, step: Step, state: State, dry: air.DryFlow) {
+  spec expected = state_after(curve, step, state).draw(dry)
+  claim if step is :heat(target) { state.draw(dry).heat(temperature_of(target)).air == expected }
 
   claim if step is :cool(target) {
-    source.draw(dry).cool(curve, temperature_of(target)).air == expected
+    state.draw(dry).cool(curve, temperature_of(target)).air == expected
   }
 }
 
-spec fn delivered_by(curve: Curve, steps: [Step], outdoor: Source) -> Source {
+spec fn delivered_by(curve: Curve, steps: [Step], outdoor: State) -> State {
   last = steps.last() else return outdoor
-  delivered_by(curve, steps[..steps.size - 1], outdoor).after(curve, last)
+  state_after(curve, last, delivered_by(curve, steps[..steps.size - 1], outdoor))
 }
 
 // The dampers of the box among these steps, if there is one.
-fn dampers_of(curve: Curve, steps: [Step], outdoor: Source, return_air: Source) -> Dampers? {
-  proved require outdoor.ratio <= curve.limit(outdoor.temperature)
-  proved require return_air.ratio <= curve.limit(return_air.temperature)
+fn dampers_of(curve: Curve, steps: [Step], outdoor: State, return_air: Source) -> Dampers? {
+  proved require outdoor.is_clear(curve)
+  proved require return_air.state.is_clear(curve)
 
   claim never panics
   claim terminates
@@ -254,7 +252,7 @@ fn dampers_of(curve: Curve, steps: [Step], outdoor: Source, return_air: Source) 
     }
 
     spec before = delivered
-    delivered = delivered.after(curve, step)
+    delivered = state_after(curve, step, delivered)
     prove if step is :heat(_) {
       curve.limit(before.temperature) <= curve.limit(delivered.temperature)
     } by {

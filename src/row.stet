@@ -1,6 +1,6 @@
 // The rows of the table, each of which is a point on the chart too.
-import ./air { Air }
-import ./chain { Chain }
+import ./air { Air, State }
+import ./chain { Chain, Leg, Source }
 
 // The table has the two inlets, and then the steps.
 pub type Row = outdoor | return_air | step(Size)
@@ -23,11 +23,28 @@ pub fn Row.tag(self) -> Text {
   }
 }
 
-// The air that a row stands for. The return air has a state even if none flows.
-pub fn Row.air_in(self, chain: Chain) -> Air {
+// What a row stands for in a chain.
+pub type Place = inlet(Source) | step(Leg)
+
+pub fn Row.place_in(self, chain: Chain) -> Place {
   match self {
-    :outdoor => chain.outdoor
-    :return_air => chain.return_air.draw(max(chain.return_air.dry, 1))
-    :step(index) => chain.legs[index].outcome.air
+    :outdoor => :inlet(chain.outdoor)
+    :return_air => :inlet(chain.return_air)
+    :step(index) => :step(chain.legs[index])
+  }
+}
+
+pub fn Place.state(self) -> State {
+  match self {
+    :inlet(source) => source.state
+    :step(leg) => leg.outcome.air.state()
+  }
+}
+
+// The air that flows there, if any does.
+pub fn Place.stream(self) -> Air? {
+  match self {
+    :inlet(source) => source.stream()
+    :step(leg) => leg.outcome.air
   }
 }
