@@ -113,12 +113,12 @@ proof fn no_flow_is_faint(curve: Curve, source: Source, inlet: Inlet) {
 }
 
 // The dry air in a share of the flow.
-pub fn Source.share(self, percent: Percent) -> InletFlow { @dry * percent.units / 1000 }
+pub fn Source.dry_in(self, percent: Percent) -> InletFlow { @dry * percent.units / 1000 }
 
 // The largest share of the flow that this much dry air is enough for.
 pub fn Source.share_within(self, dry: InletFlow) -> Percent {
   claim never panics
-  claim @share(result) <= dry
+  claim @dry_in(result) <= dry
   claim result == 100 or @dry * (result.units + 1) / 1000 > dry
 
   if dry >= @dry { 100 } else { Amount.units((dry * 1000 + 999) / @dry) }
@@ -158,15 +158,17 @@ spec fn is_from(source: Source, stream: Air) -> Bool {
 }
 
 // The share of the return air that a step asks for, in tenths of a percent.
-pub spec fn asked_by(step: Step) -> Int {
+pub spec fn tenths_asked_by(step: Step) -> Int {
   if step is :mix(share) { share.units } else { 0 }
 }
 
 // The share that these legs get between them, which is what they ask for until it's all gone.
-pub spec fn granted_to(legs: [Leg]) -> Int { min(legs.sum(leg => asked_by(leg.step)), 1000) }
+pub spec fn tenths_granted_to(legs: [Leg]) -> Int {
+  min(legs.sum(leg => tenths_asked_by(leg.step)), 1000)
+}
 
 // The return air that a box among these legs draws.
-pub spec fn boxed_by(legs: [Leg]) -> Int {
+pub spec fn dry_boxed_by(legs: [Leg]) -> Int {
   legs.sum(leg => if leg.step is :box(_) { leg.added_dry() } else { 0 })
 }
 
@@ -260,19 +262,19 @@ pub type Chain {
       + @legs.sum(leg => leg.outcome.drained_enthalpy())
 
   // The mixes may have all the return air that a box doesn't draw, to a milligram a second.
-  claim 0 <= boxed_by(@legs) and 0 <= @return_air.dry - boxed_by(@legs) - @spare < 1000
-  claim if boxed_by(@legs) == 0 { @spare == @return_air.dry }
+  claim 0 <= dry_boxed_by(@legs) and 0 <= @return_air.dry - dry_boxed_by(@legs) - @spare < 1000
+  claim if dry_boxed_by(@legs) == 0 { @spare == @return_air.dry }
 
   // After each step, the air has gained just what's been drawn or granted so far.
   claim every index, leg in @legs {
     leg.outcome.air.dry
       == @outdoor.dry
-        + boxed_by(@legs[..index + 1])
-        + min(@return_air.dry * granted_to(@legs[..index + 1]) / 1000, @spare)
+        + dry_boxed_by(@legs[..index + 1])
+        + min(@return_air.dry * tenths_granted_to(@legs[..index + 1]) / 1000, @spare)
   }
-  claim @taken.units == granted_to(@legs)
+  claim @taken.units == tenths_granted_to(@legs)
   claim @supply.dry
-    == @outdoor.dry + boxed_by(@legs) + min(@return_air.dry * @taken.units / 1000, @spare)
+    == @outdoor.dry + dry_boxed_by(@legs) + min(@return_air.dry * @taken.units / 1000, @spare)
 
   // No more return air is used than there is.
   claim @supply.dry == @outdoor.dry + @legs.sum(leg => leg.added_dry())
@@ -332,7 +334,7 @@ pub fn Chain.new(plan: Plan) -> Chain {
     invariant if every earlier in 0..index { plan.steps[earlier] is :heat(_) | :cool(_) } {
       chain.supply == delivered_by(site, plan.steps[..index], source.state).draw(outdoor.dry)
         and chain.taken == 0
-        and boxed_by(chain.legs) == 0
+        and dry_boxed_by(chain.legs) == 0
     }
 
     prove if step is :box(_) {
@@ -374,19 +376,19 @@ pub fn Chain.unused_share(self) -> Percent {
 }
 
 pub fn Chain.is_short_mix(self, leg: Leg) -> Bool {
-  leg.step is :mix(share) and leg.added_dry() < @return_air.share(share)
+  leg.step is :mix(share) and leg.added_dry() < @return_air.dry_in(share)
 }
 
 fn Chain.add_box(edit self, take leg: Leg) {
   proved require leg.step is :box(box) and delivers(@curve, box, leg)
   proved require leg.entering == @supply and is_sound(@curve, leg)
   proved require if leg.added is some(added) { is_from(@return_air, added) }
-  proved require @taken == 0 and boxed_by(@legs) == 0 and leg.added_dry() <= @return_air.dry
+  proved require @taken == 0 and dry_boxed_by(@legs) == 0 and leg.added_dry() <= @return_air.dry
 
   claim never panics
   claim @legs == old @legs + [leg]
 
-  prove every index in 0..@legs.size { granted_to(@legs[..index + 1]) == 0 }
+  prove every index in 0..@legs.size { tenths_granted_to(@legs[..index + 1]) == 0 }
   @spare = left_for_mixes(@return_air, leg.added_dry(), leg.outdoor_percent().units)
   @supply = leg.outcome.air
   @legs.push(leg)
@@ -397,7 +399,7 @@ fn Chain.add(edit self, step: Step) {
 
   claim never panics
   claim @legs.size == (old @legs).size + 1 and @legs[..@legs.size - 1] == old @legs
-  claim boxed_by(@legs) == boxed_by(old @legs)
+  claim dry_boxed_by(@legs) == dry_boxed_by(old @legs)
   claim if step is :heat(target) { @supply == (old @supply).heat(temperature_of(target)).air }
   claim if step is :cool(target) {
     @supply == (old @supply).cool(@curve, temperature_of(target)).air
@@ -408,9 +410,9 @@ fn Chain.add(edit self, step: Step) {
 
   // It's the running total that's rounded. If each share were, those that add up to 100 % could
   // leave a microgram for a later mix, which is enough to fog the air from a wet coil.
-  earlier = min(@return_air.share(@taken), @spare)
+  earlier = min(@return_air.dry_in(@taken), @spare)
   if step is :mix(share) { @taken = nearest_percent(@taken + share) }
-  granted = min(@return_air.share(@taken), @spare) - earlier
+  granted = min(@return_air.dry_in(@taken), @spare) - earlier
   leg = follow(@curve, step, @supply, @return_air, granted)
   @supply = leg.outcome.air
   @legs.push(leg)
@@ -445,8 +447,8 @@ fn follow(curve: Curve, step: Step, entering: Air, return_air: Source, granted: 
 }
 
 // The return air that the box and the mixes before this step leave.
-pub spec fn left_before(chain: Chain, index: Size) -> Int {
-  max(chain.spare - chain.return_air.dry * granted_to(chain.legs[..index]) / 1000, 0)
+pub spec fn dry_left_before(chain: Chain, index: Size) -> Int {
+  max(chain.spare - chain.return_air.dry * tenths_granted_to(chain.legs[..index]) / 1000, 0)
 }
 
 // A mix gets its share of the return air, to a microgram a second, unless the mixes ask for more
@@ -456,9 +458,9 @@ pub proof fn each_mix_gets_its_share(chain: Chain, index: Size) {
 
   spec leg = chain.legs[index]
   spec available = chain.return_air.dry
-  spec earlier = chain.legs[..index].sum(each => asked_by(each.step))
-  spec due = min(asked_by(leg.step), max(1000 - earlier, 0))
-  spec left = left_before(chain, index)
+  spec earlier = chain.legs[..index].sum(each => tenths_asked_by(each.step))
+  spec due = min(tenths_asked_by(leg.step), max(1000 - earlier, 0))
+  spec left = dry_left_before(chain, index)
   claim min(available * due / 1000, left)
     <= leg.added_dry()
     <= min(available * due / 1000 + 1, left)
@@ -466,10 +468,10 @@ pub proof fn each_mix_gets_its_share(chain: Chain, index: Size) {
   claim if due == 0 { leg.added is none }
 
   // What it adds is the difference between two running totals.
-  spec before = granted_to(chain.legs[..index])
-  prove granted_to(chain.legs[..index + 1]) == before + due
-  spec unmixed = chain.outdoor.dry + boxed_by(chain.legs[..index])
-  prove boxed_by(chain.legs[..index + 1]) == boxed_by(chain.legs[..index])
+  spec before = tenths_granted_to(chain.legs[..index])
+  prove tenths_granted_to(chain.legs[..index + 1]) == before + due
+  spec unmixed = chain.outdoor.dry + dry_boxed_by(chain.legs[..index])
+  prove dry_boxed_by(chain.legs[..index + 1]) == dry_boxed_by(chain.legs[..index])
   prove leg.entering.dry == unmixed + min(available * before / 1000, chain.spare)
   prove leg.outcome.air.dry == unmixed + min(available * (before + due) / 1000, chain.spare)
   prove leg.outcome.air.dry == leg.entering.dry + leg.added_dry()
@@ -478,13 +480,13 @@ pub proof fn each_mix_gets_its_share(chain: Chain, index: Size) {
 // Whether a mix asks for more return air than the earlier steps leave. Unless a box has drawn
 // some, that's judged from the shares alone.
 pub spec fn asks_for_too_much(chain: Chain, index: Size) -> Bool {
-  if boxed_by(chain.legs) > 0 {
-    return chain.return_air.dry * asked_by(chain.legs[index].step) / 1000
-      > left_before(chain, index)
+  if dry_boxed_by(chain.legs) > 0 {
+    return chain.return_air.dry * tenths_asked_by(chain.legs[index].step) / 1000
+      > dry_left_before(chain, index)
   }
 
-  left = max(1000 - chain.legs[..index].sum(leg => asked_by(leg.step)), 0)
-  chain.return_air.dry > 0 and asked_by(chain.legs[index].step) > left
+  left = max(1000 - chain.legs[..index].sum(leg => tenths_asked_by(leg.step)), 0)
+  chain.return_air.dry > 0 and tenths_asked_by(chain.legs[index].step) > left
 }
 
 // Rounding neither hides a shortage nor makes one up.
@@ -493,7 +495,7 @@ pub proof fn shortage_shows(chain: Chain, index: Size) {
 
   spec leg = chain.legs[index]
   claim asks_for_too_much(chain, index)
-    == (leg.added_dry() < chain.return_air.dry * asked_by(leg.step) / 1000)
+    == (leg.added_dry() < chain.return_air.dry * tenths_asked_by(leg.step) / 1000)
 
   if leg.step is not :box(_) { each_mix_gets_its_share(chain, index) }
 }

@@ -131,12 +131,12 @@ fn trial(plan: Plan, tenths: Int) -> Trial {
 // These are given to the model, and judged on their own. The two formulas may put a box's share a
 // step apart, and the part of the return air that it leaves may be a small difference of large
 // flows.
-data BoxSetting { share: Int, part_left: F64 }
+data BoxSetting { tenths: Int, part_left: F64 }
 
 fn model(plan: Plan, setting: BoxSetting? = none) -> Model {
   pascals = pascals_at(plan)
   var outdoor = state_of(pascals, plan.outdoor), boxed = 0.0
-  if setting?.share is some(tenths) {
+  if setting?.tenths is some(tenths) {
     Trial { outdoor: kilograms, returned, .. } = trial(plan, tenths)
     (outdoor.kilograms, boxed) = (kilograms, returned)
   }
@@ -215,10 +215,10 @@ fn expect_same_step(leg: Leg, stage: Stage, rounding: F64) {
 // The share wanted is the one set, or the best for the target. There's enough return air for the
 // share in use, and if that's higher, there isn't for the one below it.
 fn expect_right_share(plan: Plan, box: MixingBox, leg: Leg) {
-  share = leg.outdoor_percent().units
-  wanted = leg.short_of?.units else share
+  tenths = leg.outdoor_percent().units
+  wanted = leg.short_of?.units else tenths
   lowest = box.outdoor_percent.units
-  expect lowest <= wanted and (wanted < share) == (leg.short_of is not none)
+  expect lowest <= wanted and (wanted < tenths) == (leg.short_of is not none)
   if box.target_celsius is some(target) {
     // Its neighbors would show a slip, and the ends a search that went the wrong way.
     miss = (trial(plan, wanted).celsius - number(target)).abs()
@@ -230,16 +230,16 @@ fn expect_right_share(plan: Plan, box: MixingBox, leg: Leg) {
   }
 
   available = state_of(pascals_at(plan), plan.return_air).kilograms
-  expect trial(plan, share).returned <= available * 1.0005
-  if wanted < share { expect trial(plan, share - 1).returned > available * 0.9995 }
+  expect trial(plan, tenths).returned <= available * 1.0005
+  if wanted < tenths { expect trial(plan, tenths - 1).returned > available * 0.9995 }
 }
 
 // A box leaves what it doesn't draw. Its rounding is a microgram a second for each tenth of a
 // percent that's return air, and the inlet's and a share's are one more each.
-fn expect_right_remainder(plan: Plan, share: Int, micrograms: Int) {
+fn expect_right_remainder(plan: Plan, tenths: Int, micrograms: Int) {
   available = state_of(pascals_at(plan), plan.return_air).kilograms
-  error = F64(micrograms) / 1e9 - (available - trial(plan, share).returned)
-  expect error.abs() <= available * 0.0005 + F64(1000 - share + 2) * 1e-9
+  error = F64(micrograms) / 1e9 - (available - trial(plan, tenths).returned)
+  expect error.abs() <= available * 0.0005 + F64(1000 - tenths + 2) * 1e-9
 }
 
 fn expect_agreement(plan: Plan) {
@@ -248,7 +248,7 @@ fn expect_agreement(plan: Plan) {
   for leg in chain.legs {
     :box(box) = leg.step else continue
     part_left = F64(chain.spare) / F64(max(chain.return_air.dry, 1))
-    setting = BoxSetting { share: leg.outdoor_percent().units, part_left }
+    setting = BoxSetting { tenths: leg.outdoor_percent().units, part_left }
     expect_right_share(plan, box, leg)
     expect_right_remainder(plan, leg.outdoor_percent().units, chain.spare)
     expect (leg.outcome.air.liters_a_second(chain.curve) - number(box.liters_a_second)).abs() < 0.01

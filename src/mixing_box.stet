@@ -5,7 +5,7 @@
 part of chain
 
 // A box's outdoor share, in tenths of a percent. It's also the micrograms of that air in a sample.
-type Share = Int where 10 <= it <= all_outdoor
+type OutdoorTenths = Int where 10 <= it <= all_outdoor
 const all_outdoor = 1000
 const sample_dry = 1000
 
@@ -39,32 +39,32 @@ type Dampers { curve: Curve, box: MixingBox, outdoor: State, return_air: Source 
   claim @return_air.state.is_clear(@curve)
 
 // Whether a leg is a true mix of the box's two airs, with exactly this share of the outdoor one.
-spec fn Dampers.is_mix_at(self, leg: Leg, share: Int) -> Bool {
+spec fn Dampers.is_mix_at(self, leg: Leg, tenths: Int) -> Bool {
   leg.step == :box(@box)
     and is_sound(@curve, leg)
     and leg.entering == @outdoor.draw(leg.entering.dry)
     and (if leg.added is some(added) { is_from(@return_air, added) })
-    and leg.entering.dry * 1000 == leg.outcome.air.dry * share
+    and leg.entering.dry * 1000 == leg.outcome.air.dry * tenths
 }
 
-fn Dampers.sample(self, share: Share) -> Leg {
+fn Dampers.sample(self, tenths: OutdoorTenths) -> Leg {
   claim never panics
   claim terminates
-  claim @is_mix_at(result, share) and result.outcome.air.dry == sample_dry
+  claim @is_mix_at(result, tenths) and result.outcome.air.dry == sample_dry
 
-  follow(@curve, :box(@box), @outdoor.draw(share), @return_air, sample_dry - share)
+  follow(@curve, :box(@box), @outdoor.draw(tenths), @return_air, sample_dry - tenths)
 }
 
 // The box's leg at this share, whether or not there's enough return air for it.
-fn Dampers.leg_at(self, share: Share) -> Leg {
+fn Dampers.leg_at(self, tenths: OutdoorTenths) -> Leg {
   claim never panics
   claim terminates
-  claim @is_mix_at(result, share)
+  claim @is_mix_at(result, tenths)
   claim has_airflow(@curve, result.outcome.air, @box.liters_a_second)
   claim result.outcome.air.dry <= max_dry_flow / 2
-  claim result.outcome.air.temperature == @sample(share).outcome.air.temperature
+  claim result.outcome.air.temperature == @sample(tenths).outcome.air.temperature
 
-  sample = @sample(share)
+  sample = @sample(tenths)
   count = samples_in(@curve, sample.outcome.air, @box.liters_a_second)
   proof scaling_keeps_a_mix(@curve, sample, count)
   sample.times(count)
@@ -125,17 +125,17 @@ proof fn scaling_keeps_a_mix(curve: Curve, sample: Leg, count: SampleCount) {
 }
 
 // How far from a target the air would leave at this share.
-fn Dampers.miss(self, share: Share, target: Celsius) -> Int {
+fn Dampers.miss(self, tenths: OutdoorTenths, target: Celsius) -> Int {
   claim never panics
   claim terminates
-  claim result == (@leg_at(share).outcome.air.temperature - target.units * 10_000).abs()
+  claim result == (@leg_at(tenths).outcome.air.temperature - target.units * 10_000).abs()
 
-  (@sample(share).outcome.air.temperature - temperature_of(target)).abs()
+  (@sample(tenths).outcome.air.temperature - temperature_of(target)).abs()
 }
 
 // The share that the box takes if it has enough return air. Every share is tried, since fog bends
 // the line between the two temperatures, and many shares may be equally near.
-fn Dampers.wanted_share(self) -> Share {
+fn Dampers.wanted_tenths(self) -> OutdoorTenths {
   claim never panics
   claim terminates
   claim result >= @box.outdoor_percent.units
@@ -149,33 +149,33 @@ fn Dampers.wanted_share(self) -> Share {
     }
   }
 
-  lowest: Share = @box.outdoor_percent.units
+  lowest: OutdoorTenths = @box.outdoor_percent.units
   target = @box.target_celsius else return lowest
   var best = lowest, best_miss = @miss(lowest, target)
-  for share in lowest + 1..all_outdoor + 1 {
-    invariant lowest <= best < share and best_miss == @miss(best, target)
+  for tenths in lowest + 1..all_outdoor + 1 {
+    invariant lowest <= best < tenths and best_miss == @miss(best, target)
 
     // `best` is the lowest of the nearest so far, since a tie doesn't replace it.
-    invariant every other in lowest..share {
+    invariant every other in lowest..tenths {
       best_miss <= @miss(other, target) and (other >= best or best_miss < @miss(other, target))
     }
 
-    miss = @miss(share, target)
-    if miss < best_miss { (best, best_miss) = (share, miss) }
+    miss = @miss(tenths, target)
+    if miss < best_miss { (best, best_miss) = (tenths, miss) }
   }
 
   best
 }
 
 // The lowest share from the wanted one up for which there's enough return air.
-fn Dampers.share_with_enough(self, wanted: Share) -> Share {
+fn Dampers.tenths_with_enough(self, wanted: OutdoorTenths) -> OutdoorTenths {
   claim never panics
   claim terminates
   claim result >= wanted and @leg_at(result).added_dry() <= @return_air.dry
   claim every lower in wanted..result { @leg_at(lower).added_dry() > @return_air.dry }
 
-  for share in wanted..all_outdoor {
-    if @leg_at(share).added_dry() <= @return_air.dry { return share }
+  for tenths in wanted..all_outdoor {
+    if @leg_at(tenths).added_dry() <= @return_air.dry { return tenths }
   }
 
   all_outdoor
@@ -185,19 +185,19 @@ fn Dampers.share_with_enough(self, wanted: Share) -> Share {
 fn Dampers.leg(self) -> Leg {
   claim never panics
   claim terminates
-  claim @is_mix_at(result, @share_with_enough(@wanted_share()))
-  claim result.outdoor_percent().units == @share_with_enough(@wanted_share())
+  claim @is_mix_at(result, @tenths_with_enough(@wanted_tenths()))
+  claim result.outdoor_percent().units == @tenths_with_enough(@wanted_tenths())
   claim delivers(@curve, @box, result)
   claim result.added_dry() <= @return_air.dry and result.outcome.air.dry <= max_dry_flow / 2
 
   // It's short just when there's too little return air for the share that it wants.
-  claim (result.short_of is some(share) and share.units == @wanted_share())
-    == (@leg_at(@wanted_share()).added_dry() > @return_air.dry)
-  claim (result.short_of is none) == (@leg_at(@wanted_share()).added_dry() <= @return_air.dry)
+  claim (result.short_of is some(share) and share.units == @wanted_tenths())
+    == (@leg_at(@wanted_tenths()).added_dry() > @return_air.dry)
+  claim (result.short_of is none) == (@leg_at(@wanted_tenths()).added_dry() <= @return_air.dry)
 
-  wanted = @wanted_share()
-  share = @share_with_enough(wanted)
-  Leg { ..@leg_at(share), short_of: if share > wanted { Amount.units(wanted) } else { none } }
+  wanted = @wanted_tenths()
+  tenths = @tenths_with_enough(wanted)
+  Leg { ..@leg_at(tenths), short_of: if tenths > wanted { Amount.units(wanted) } else { none } }
 }
 
 // The state in which a heater or a coil leaves this air, which is the same at any airflow.
@@ -265,7 +265,7 @@ fn dampers_of(curve: Curve, steps: [Step], outdoor: State, return_air: Source) -
 
 // A box draws a whole number of samples, so it may leave a trace of return air that's only
 // rounding. If a mix got that once the rest had gone, it could fog the air from a wet coil.
-fn left_for_mixes(return_air: Source, drawn: InletFlow, share: Share) -> InletFlow {
+fn left_for_mixes(return_air: Source, drawn: InletFlow, tenths: OutdoorTenths) -> InletFlow {
   require drawn <= return_air.dry
 
   claim never panics
@@ -273,8 +273,8 @@ fn left_for_mixes(return_air: Source, drawn: InletFlow, share: Share) -> InletFl
   claim if drawn == 0 { result == return_air.dry }
 
   left = return_air.dry - drawn
-  whole_share = return_air.share(return_air.share_within(left))
+  rounded = return_air.dry_in(return_air.share_within(left))
 
   // The rounding is at most one sample's return air, and the share's own microgram.
-  if left - whole_share <= sample_dry - share + 1 { whole_share } else { left }
+  if left - rounded <= sample_dry - tenths + 1 { rounded } else { left }
 }
