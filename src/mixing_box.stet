@@ -262,19 +262,3 @@ fn dampers_of(curve: Curve, steps: [Step], outdoor: State, return_air: Source) -
 
   none
 }
-
-// A box draws a whole number of samples, so it may leave a trace of return air that's only
-// rounding. If a mix got that once the rest had gone, it could fog the air from a wet coil.
-fn left_for_mixes(return_air: Source, drawn: InletFlow, tenths: OutdoorTenths) -> InletFlow {
-  require drawn <= return_air.dry
-
-  claim never panics
-  claim 0 <= return_air.dry - drawn - result < sample_dry
-  claim if drawn == 0 { result == return_air.dry }
-
-  left = return_air.dry - drawn
-  rounded = return_air.dry_in(return_air.share_within(left))
-
-  // The rounding is at most one sample's return air, and the share's own microgram.
-  if left - rounded <= sample_dry - tenths + 1 { rounded } else { left }
-}
