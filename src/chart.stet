@@ -3,6 +3,7 @@
 import extra/tui { Frame, Style }
 import ./air { Air, State }
 import ./chain { Chain, Leg }
+import ./curve_labels { CurveLabel }
 import ./plot { Dot, Pen, Plot, dots_across, dots_down }
 import ./row { Row, inlet_count, row_at }
 import ./saturation { Curve, Temperature, coldest, degree, hottest }
@@ -61,12 +62,18 @@ pub fn draw(edit frame: Frame, chain: Chain, selected: Row, dialog_sides: [Int] 
     plot: Plot.new(frame.columns - axis_width, frame.rows - 1),
   }
 
-  labels = chart.draw_humidity_curves(chain.curve)
+  lines = chart.humidity_lines(chain.curve)
+  for line in lines { chart.plot.draw(line.dots, line.pen) }
+
+  labels =
+    lines.map(line => CurveLabel.new(line.percent, line.dots, line.pen.style, chart.plot.rows))
+  for label in labels { label.reserve(edit chart.plot) }
+
   chart.draw_legs(chain, selected)
   chart.mark_states(chain, selected)
 
   // These come last, so that nothing can cover a part of one. Saturation has the first choice.
-  for label in reverse labels { chart.label_curve(label, dialog_sides) }
+  for label in reverse labels { label.write(edit chart.plot, dialog_sides) }
 
   chart.plot.paint(edit frame)
   chart.draw_temperature_axis(edit frame)
@@ -107,50 +114,20 @@ fn Chart.humidity_curve(
   dots
 }
 
-// The places are the cells where the text may start, with the best first.
-data CurveLabel { text: Text, style: Style, places: List<(Int, Int)> }
+// A curve of relative humidity, across the whole chart.
+data HumidityLine { percent: Int, dots: List<Dot>, pen: Pen }
 
-// Returns the curves' labels, which have their best places reserved but aren't written yet.
-fn Chart.draw_humidity_curves(edit self, curve: Curve) -> List<CurveLabel> {
-  var labels = List<CurveLabel>()
+fn Chart.humidity_lines(self, curve: Curve) -> List<HumidityLine> {
   percents: List<Int> = if @plot.rows >= 18 { [20, 40, 60, 80, 100] } else { [25, 50, 75, 100] }
-  for percent in percents {
-    dots = @humidity_curve(curve, percent, @window.left * degree, @window.right * degree)
-    pen = if percent == 100 {
+  percents.map(percent => HumidityLine {
+    percent,
+    dots: @humidity_curve(curve, percent, @window.left * degree, @window.right * degree),
+    pen: if percent == 100 {
       Pen { layer: :boundary, style: Style { bold: true } }
     } else {
       Pen { layer: :guide, style: faint, spacing: 2 }
-    }
-
-    @plot.draw(dots, pen)
-
-    (text, gap) = if percent == 100 { ("saturation ", 3) } else { ("{percent}%", 0) }
-    places = @upper_half(dots).map(((column, row)) => (column + 1 - gap - text.size, row))
-    (column, row) = places.first() else continue
-    @plot.reserve(column, row, text)
-    labels.push(CurveLabel { text, style: pen.style, places })
-  }
-
-  labels
-}
-
-// A curve's cells, from where it leaves the chart to halfway down. Below that the curves run
-// together, so a label could be taken for another's.
-fn Chart.upper_half(self, dots: [Dot]) -> List<(Int, Int)> {
-  end = dots.last_where(dot => dot.y >= 0) else return []
-  halfway = (end.y + @plot.rows * dots_down) / 2
-  dots.filter(dot => 0 <= dot.y <= halfway).map(dot => dot.cell()).reversed()
-}
-
-// A part of a label would read as another figure, so it's left out if it has no place to be whole.
-fn Chart.label_curve(edit self, label: CurveLabel, dialog_sides: [Int]) {
-  width = label.text.size
-  for (column, row) in label.places {
-    if dialog_sides.any(side => column < side < column + width) { continue }
-    if @plot.has_room(column, row, width) {
-      return @plot.write(column, row, label.text, label.style)
-    }
-  }
+    },
+  })
 }
 
 // The way that the air goes through a step.

@@ -26,12 +26,8 @@ type Cell {
   style: Style = Style {},
   dots: u8 = 0,
   letter: Char = ' ',
-  // The letter isn't shown, but may be written later.
-  is_reserved: Bool = false,
-}
-
-fn Cell.clutter(self) -> Int {
-  if @is_reserved { Layer.text.clutter } else { @layer.clutter }
+  // A letter that may be written here later. It's never painted, and only `Plot.clutter` reads it.
+  reserved: Char? = none,
 }
 
 pub type Plot { pub readonly columns: Size, pub readonly rows: Size, cells: List<Cell> }
@@ -86,27 +82,13 @@ pub fn Plot.write(edit self, column: Int, row: Int, text: Str, style: Style) {
   }
 }
 
-// Has labels keep off a place as if this text were written there.
+// Has `label` keep off a place as if this text were written there. The letters are kept because
+// `clutter` asks whether a label would touch a digit.
 pub fn Plot.reserve(edit self, column: Int, row: Int, text: Str) {
   for offset, letter in text.char_list() {
     index = @index_of(column + offset, row) else continue
-    @cells[index] = Cell { ..@cells[index], letter, is_reserved: true }
+    @cells[index].reserved = letter
   }
-}
-
-// Whether text here would be inside the plot, cover no other, and not join a word or a number.
-pub fn Plot.has_room(self, column: Int, row: Int, width: Size) -> Bool {
-  for offset in 0..width {
-    index = @index_of(column + offset, row) else return false
-    if @cells[index].layer is :text { return false }
-  }
-
-  for side in [column - 1, column + width] {
-    index = @index_of(side, row) else continue
-    if @cells[index].layer is :text and @cells[index].letter is '!'..='~' { return false }
-  }
-
-  true
 }
 
 // Writes a label beside a cell, wherever it covers the least.
@@ -128,16 +110,50 @@ pub fn Plot.label(edit self, column: Int, row: Int, text: Str, style: Style) {
   @write(best.0, best.1, text, style)
 }
 
-// A label that's cut off, or that touches other text, is as bad as one that covers it.
+// How bad a place is for a label that has to be written somewhere, close to its marker. With so few
+// places to choose from, it may touch a word, but a digit would be read as part of a step's number.
 fn Plot.clutter(self, column: Int, row: Int, width: Size) -> Int {
+  @cost_of_text(
+    column,
+    row,
+    width,
+    to_cover: cell => if cell.reserved is none { cell.layer.clutter } else { Layer.text.clutter },
+    would_join: cell => (cell.reserved else cell.letter).is_digit(),
+  )
+}
+
+// Whether a place will do for text that can be left out, and so needn't touch any word or number.
+// It may touch a marker. It's written last, so it ignores the places that were reserved for it.
+pub fn Plot.has_room(self, column: Int, row: Int, width: Size) -> Bool {
+  cost = @cost_of_text(
+    column,
+    row,
+    width,
+    to_cover: cell => if cell.layer is :text { Layer.text.clutter } else { 0 },
+    would_join: cell => cell.letter is '!'..='~',
+  )
+
+  cost == 0
+}
+
+// Text that's cut off, or that joins what's on either side, is as bad as text that covers other
+// text.
+fn Plot.cost_of_text(
+  self,
+  column: Int,
+  row: Int,
+  width: Size,
+  to_cover: fn(Cell) -> Int,
+  would_join: fn(Cell) -> Bool,
+) -> Int {
   var total = 0
   for offset in 0..width {
     index = @index_of(column + offset, row)
-    total += if index is some(found) { @cells[found].clutter() } else { Layer.text.clutter }
+    total += if index is some(found) { to_cover(@cells[found]) } else { Layer.text.clutter }
   }
 
   for side in [column - 1, column + width] {
-    if @index_of(side, row) is some(found) and @cells[found].letter.is_digit() {
+    if @index_of(side, row) is some(found) and would_join(@cells[found]) {
       total += Layer.text.clutter
     }
   }

@@ -37,3 +37,19 @@ test "a label keeps off lines, edges and other labels" {
   plot.label(2, 1, "2", Style {})
   expect plot.lines() == ["  2", "⠉⠉⠉", "  1"]
 }
+
+test "a reserved place isn't painted, and a label keeps from touching its digits" {
+  (reserved, shown) = each(("5", " 1"), ("%", "   1"))
+  var plot = Plot.new(5, 1)
+  plot.reserve(4, 0, reserved)
+  plot.label(2, 0, "1", Style {})
+  expect plot.lines() == [shown]
+}
+
+test "there's room beside a marker or on a reserved place, but not beside a word" {
+  var plot = Plot.new(5, 1)
+  plot.write(0, 0, "●", Style {})
+  plot.reserve(1, 0, "25")
+  plot.write(4, 0, "A", Style {})
+  expect plot.has_room(1, 0, 2) and not plot.has_room(2, 0, 2)
+}
