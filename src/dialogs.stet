@@ -31,19 +31,44 @@ pub table Loss | warning: Str                                | what: Str {
 const hint = Style { dim: true }
 pub const alert = Style { color: :red, bold: true }
 
-const usual_width = 56
-const assumptions_width = 80
+// The box around a dialog. The library keeps a dialog's focus and cursors under its name.
+data Outline { name: Text, title: Text, width: Size = 56 }
 
-// The first column that the dialog covers, and the first one after it.
+fn Dialog.outline(self) -> Outline? {
+  match self {
+    :closed => none
+    :form(form) => Outline { name: "form", title: form.title() }
+    :assumptions => Outline {
+      name: "assumptions",
+      title: "Assumptions and their limits",
+      width: 80,
+    }
+    :save(_) => Outline { name: "save", title: "Save the chain as" }
+    :overwrite(_) => Outline { name: "overwrite", title: "Overwrite?" }
+    :open(_) => Outline { name: "open", title: "Open a chain" }
+    :discard(_, _) => Outline { name: "discard", title: "Discard changes?" }
+  }
+}
+
+// The first column that the dialog covers, and the first one after it. `ui.dialog` centers its box
+// but doesn't say where that is, so this works it out again, and a test checks that the two agree.
 pub fn Dialog.sides(self, screen_width: Size) -> List<Int> {
-  if self is :closed { return [] }
-  width = if self is :assumptions { assumptions_width } else { usual_width }
-  left = (screen_width - width) / 2
-  [left, left + width]
+  outline = @outline() else return []
+  left = (screen_width - outline.width) / 2
+  [left, left + outline.width]
 }
 
 pub fn show(edit dialog: Dialog, edit app: App, shelf: Shelf) {
-  next = match edit dialog {
+  outline = dialog.outline() else return
+  ui.dialog(outline.name, outline.title, width: :fixed(outline.width), () => {
+    if content(edit dialog, edit app, shelf) is some(next) { dialog = next }
+    if ui.is_pressed(:escape) { dialog = :closed }
+  })
+}
+
+// Draws the inside of a dialog, and returns what takes its place, or none if it stays.
+fn content(edit dialog: Dialog, edit app: App, shelf: Shelf) -> Dialog? {
+  match edit dialog {
     :closed => none
     :form(form) => value_form(edit form, edit app)
     :assumptions => assumption_list()
@@ -52,44 +77,29 @@ pub fn show(edit dialog: Dialog, edit app: App, shelf: Shelf) {
     :open(prompt) => open_prompt(edit prompt, edit app, shelf)
     :discard(departure, loss) => discard_question(departure, loss, edit app)
   }
-
-  if take next is some(opened) { dialog = opened }
-}
-
-// Draws a dialog, and returns what takes its place, or none if it stays.
-fn boxed(name: Str, title: Str, width: Size, content: fn() -> Dialog?) -> Dialog? {
-  var next: Dialog? = none
-  ui.dialog(name, title, width: :fixed(width), () => {
-    next = content()
-    if ui.is_pressed(:escape) { next = :closed }
-  })
-
-  next
 }
 
 fn value_form(edit form: Form, edit app: App) -> Dialog? {
-  boxed("form", form.title(), usual_width, () => {
-    var entered_at: Int? = none
-    for index, edit entry in form.entries {
-      ui.row(gap: 1, () => {
-        ui.label(entry.field.title, width: :fixed(18))
-        placeholder = entry.current.as_typed()
-        if ui.text_input("value {index}", edit entry.typed, placeholder: placeholder) {
-          entered_at = index
-        }
+  var entered_at: Int? = none
+  for index, edit entry in form.entries {
+    ui.row(gap: 1, () => {
+      ui.label(entry.field.title, width: :fixed(18))
+      placeholder = entry.current.as_typed()
+      if ui.text_input("value {index}", edit entry.typed, placeholder: placeholder) {
+        entered_at = index
+      }
 
-        ui.label(entry.field.hint(), style: hint, width: :fixed(18))
-      })
-    }
+      ui.label(entry.field.hint(), style: hint, width: :fixed(18))
+    })
+  }
 
-    for entry in form.entries {
-      if entry.field.note() is some(note) { ui.text(note, style: hint) }
-    }
+  for entry in form.entries {
+    if entry.field.note() is some(note) { ui.text(note, style: hint) }
+  }
 
-    if not form.problem.is_empty() { ui.text(form.problem, style: alert) }
-    ui.text("Enter goes on, and keeps a blank value. Esc cancels.", style: hint)
-    submit(edit form, try entered_at, edit app)
-  })
+  if not form.problem.is_empty() { ui.text(form.problem, style: alert) }
+  ui.text("Enter goes on, and keeps a blank value. Esc cancels.", style: hint)
+  submit(edit form, try entered_at, edit app)
 }
 
 // Enter moves to the next value, and at the last one it applies them all.
@@ -113,17 +123,15 @@ fn refuse(edit form: Form, index: Int) -> Dialog? {
 }
 
 fn assumption_list() -> Dialog? {
-  boxed("assumptions", "Assumptions and their limits", assumptions_width, () => {
-    for topic in assumptions.topics {
-      ui.row(() => {
-        ui.label(topic.title, style: Style { bold: true }, width: :fixed(8))
-        ui.text(topic.text, width: :fixed(68))
-      })
-    }
+  for topic in assumptions.topics {
+    ui.row(() => {
+      ui.label(topic.title, style: Style { bold: true }, width: :fixed(8))
+      ui.text(topic.text, width: :fixed(68))
+    })
+  }
 
-    ui.label("Esc closes this.", style: hint)
-    if ui.is_pressed(:char('?')) or ui.is_pressed(:enter) { :closed } else { none }
-  })
+  ui.label("Esc closes this.", style: hint)
+  if ui.is_pressed(:char('?')) or ui.is_pressed(:enter) { :closed } else { none }
 }
 
 // As in a form, a blank keeps what's there, which is the chain's present name.
@@ -134,19 +142,17 @@ fn save_prompt(edit prompt: SavePrompt, edit app: App, shelf: Shelf) -> Dialog? 
       or (overwrite is :only(seen) and saving.name == written and identical(seen, saving.saved))
   }
 
-  boxed("save", "Save the chain as", usual_width, () => {
-    is_entered = ui.text_input("name", edit prompt.typed, placeholder: app.name else "")
-    if not prompt.problem.is_empty() { ui.text(prompt.problem, style: alert) }
-    ui.text("Enter saves. Esc cancels.", style: hint)
-    if not is_entered { return none }
+  is_entered = ui.text_input("name", edit prompt.typed, placeholder: app.name else "")
+  if not prompt.problem.is_empty() { ui.text(prompt.problem, style: alert) }
+  ui.text("Enter saves. Esc cancels.", style: hint)
+  if not is_entered { return none }
 
-    name = (if prompt.typed.is_blank() { app.name } else { name_from(prompt.typed) }) else {
-      prompt.problem = "Type a name that has no slash, and doesn't start with a dot."
-      return none
-    }
+  name = (if prompt.typed.is_blank() { app.name } else { name_from(prompt.typed) }) else {
+    prompt.problem = "Type a name that has no slash, and doesn't start with a dot."
+    return none
+  }
 
-    save(name, if name == app.name { :only(app.saved) } else { :nothing }, edit app, shelf)
-  })
+  save(name, if name == app.name { :only(app.saved) } else { :nothing }, edit app, shelf)
 }
 
 fn overwrite_question(name: Name, edit app: App, shelf: Shelf) -> Dialog? {
@@ -154,18 +160,16 @@ fn overwrite_question(name: Name, edit app: App, shelf: Shelf) -> Dialog? {
     written == name and ui.is_pressed(:char('y')) returned true
   }
 
-  boxed("overwrite", "Overwrite?", usual_width, () => {
-    ui.text(
-      if name == app.name {
-        "{name} was changed by something else."
-      } else {
-        "There's already a chain called {name}."
-      }
-    )
-    ui.text("y overwrites it. n picks another name. Esc cancels.", style: hint)
-    if ui.is_pressed(:char('y')) { return save(name, :anything, edit app, shelf) }
-    if ui.is_pressed(:char('n')) { :save(SavePrompt {}) } else { none }
-  })
+  ui.text(
+    if name == app.name {
+      "{name} was changed by something else."
+    } else {
+      "There's already a chain called {name}."
+    }
+  )
+  ui.text("y overwrites it. n picks another name. Esc cancels.", style: hint)
+  if ui.is_pressed(:char('y')) { return save(name, :anything, edit app, shelf) }
+  if ui.is_pressed(:char('n')) { :save(SavePrompt {}) } else { none }
 }
 
 fn save(name: Name, overwrite: Overwrite, edit app: App, shelf: Shelf) -> Dialog {
@@ -202,31 +206,29 @@ pub fn list_chains(shelf: Shelf) -> Dialog {
 }
 
 fn open_prompt(edit prompt: OpenPrompt, edit app: App, shelf: Shelf) -> Dialog? {
-  boxed("open", "Open a chain", usual_width, () => {
-    count = prompt.names.size
-    prompt.selected = ui.list(
-      "chains",
-      count,
-      prompt.selected,
-      // That's enough for the longest name, however it wraps.
-      height: :at_most(12),
-      index => {
-        listed = prompt.names[index]
-        if index == prompt.selected { ui.text(listed) } else { ui.label(listed) }
-      },
-    )
-    if not prompt.problem.is_empty() { ui.text(prompt.problem, style: alert) }
-    ui.text("Enter opens. Esc cancels.", style: hint)
-    if count == 0 or not ui.is_pressed(:enter) { return none }
+  count = prompt.names.size
+  prompt.selected = ui.list(
+    "chains",
+    count,
+    prompt.selected,
+    // That's enough for the longest name, however it wraps.
+    height: :at_most(12),
+    index => {
+      listed = prompt.names[index]
+      if index == prompt.selected { ui.text(listed) } else { ui.label(listed) }
+    },
+  )
+  if not prompt.problem.is_empty() { ui.text(prompt.problem, style: alert) }
+  ui.text("Enter opens. Esc cancels.", style: hint)
+  if count == 0 or not ui.is_pressed(:enter) { return none }
 
-    name = prompt.names[prompt.selected]
-    plan = shelf.open(name) catch e {
-      prompt.problem = "Can't open {name}: {e}"
-      return none
-    }
+  name = prompt.names[prompt.selected]
+  plan = shelf.open(name) catch e {
+    prompt.problem = "Can't open {name}: {e}"
+    return none
+  }
 
-    ask_to_leave(:open(name, plan), edit app, shelf)
-  })
+  ask_to_leave(:open(name, plan), edit app, shelf)
 }
 
 // The file is read anew each time, since anything may have become of it. One that can't be opened,
@@ -260,13 +262,11 @@ pub fn ask_to_leave(departure: Departure, edit app: App, shelf: Shelf) -> Dialog
 fn discard_question(departure: Departure, loss: Loss, edit app: App) -> Dialog? {
   claim before leave(_, _) { ui.is_pressed(:char('y')) returned true }
 
-  boxed("discard", "Discard changes?", usual_width, () => {
-    ui.text(loss.warning)
-    ui.text("y discards {loss.what}. s goes to save. Esc cancels.", style: hint)
-    if ui.is_pressed(:char('y')) { return leave(departure, edit app) }
-    if ui.is_pressed(:char('s')) { return :save(SavePrompt {}) }
-    if ui.is_pressed(:char('n')) { :closed } else { none }
-  })
+  ui.text(loss.warning)
+  ui.text("y discards {loss.what}. s goes to save. Esc cancels.", style: hint)
+  if ui.is_pressed(:char('y')) { return leave(departure, edit app) }
+  if ui.is_pressed(:char('s')) { return :save(SavePrompt {}) }
+  if ui.is_pressed(:char('n')) { :closed } else { none }
 }
 
 fn leave(departure: Departure, edit app: App) -> Dialog {
