@@ -233,11 +233,17 @@ fn open_prompt(edit prompt: OpenPrompt, edit app: App, shelf: Shelf) -> Dialog? 
 
 // The file is read anew each time, since anything may have become of it. One that can't be opened,
 // for whatever reason, wouldn't bring the chain back.
-pub fn loss_by_leaving(app: App, shelf: Shelf) -> Loss? {
+fn loss_by_leaving(app: App, shelf: Shelf) -> Loss? {
   if app.has_unsaved_changes() { return :changes }
   name = try app.name
   found = shelf.open(name) catch _ { return :only_copy }
   if found == app.plan { none } else { :only_copy }
+}
+
+// The question that has to be answered before the chain is left, if leaving would lose anything.
+pub fn question_before(departure: Departure, app: App, shelf: Shelf) -> Dialog? {
+  loss = try loss_by_leaving(app, shelf)
+  :discard(departure, loss)
 }
 
 // Leaves the chain, or asks first if that would lose anything.
@@ -255,8 +261,7 @@ pub fn ask_to_leave(departure: Departure, edit app: App, shelf: Shelf) -> Dialog
       }
   }
 
-  loss = loss_by_leaving(app, shelf) else return leave(departure, edit app)
-  :discard(departure, loss)
+  question_before(departure, app, shelf) else leave(departure, edit app)
 }
 
 fn discard_question(departure: Departure, loss: Loss, edit app: App) -> Dialog? {

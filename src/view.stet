@@ -48,6 +48,22 @@ pub fn show(edit screen: Screen, shelf: Shelf) {
   claim never uses App.mark_saved except [dialogs.save]
   claim never uses dialogs.save except [dialogs.save_prompt, dialogs.overwrite_question]
 
+  lay_out(edit screen)
+  editing_keys(edit screen.app) catch refusal { screen.refusal = refusal }
+  if is_typed('z') { screen.is_zoomed = not screen.is_zoomed }
+  if dialog_keys(edit screen.app, shelf) is some(opened) { screen.dialog = opened }
+
+  // This sees each key first. A second handler would cost another pass of the whole view.
+  ui.intercept_keys(event => {
+    // A refusal is shown until the next key, which then does what it usually does.
+    screen.refusal = none
+    event is :key(:char('c'), :ctrl) and ask_before_interrupt(edit screen, shelf)
+  })
+
+  dialogs.show(edit screen.dialog, edit screen.app, shelf)
+}
+
+fn lay_out(edit screen: Screen) {
   edit app = screen.app
   chain = Chain.new(app.plan)
   ui.with_size((width, rows) => {
@@ -68,35 +84,31 @@ pub fn show(edit screen: Screen, shelf: Shelf) {
     if screen.refusal is some(refusal) { ui.text(refusal.reason, style: dialogs.alert) }
     key_lines()
   })
+}
 
-  editing_keys(edit app) catch refusal { screen.refusal = refusal }
-  if ui.is_pressed(:enter) {
-    screen.dialog = :form(Form.new(app.plan, :row(app.selected_row())))
-  }
-
-  if is_typed('a') { screen.dialog = :form(Form.new(app.plan, :site)) }
-  if is_typed('?') { screen.dialog = :assumptions }
-  if is_typed('z') { screen.is_zoomed = not screen.is_zoomed }
-  if is_typed('s') { screen.dialog = :save(dialogs.SavePrompt {}) }
-  if is_typed('o') { screen.dialog = dialogs.list_chains(shelf) }
-  if is_typed('q') { screen.dialog = dialogs.ask_to_leave(:quit, edit app, shelf) }
-
-  // This sees each key first. A second handler would cost another pass of the whole view.
-  ui.intercept_keys(event => {
-    // A refusal is shown until the next key, which then does what it usually does.
-    screen.refusal = none
-
-    // Ctrl-C asks as q does, even from a dialog. A second one ends the program.
-    if event is not :key(:char('c'), :ctrl) or screen.dialog is :discard(:quit, _) { return false }
-    loss = dialogs.loss_by_leaving(app, shelf) else return false
-    screen.dialog = :discard(:quit, loss)
-    true
-  })
-
-  dialogs.show(edit screen.dialog, edit app, shelf)
+// Ctrl-C asks as q does, even from a dialog. If there's nothing to ask, or the question is already
+// showing, this returns false, and the library takes the key and ends the program.
+fn ask_before_interrupt(edit screen: Screen, shelf: Shelf) -> Bool {
+  if screen.dialog is :discard(:quit, _) { return false }
+  question = dialogs.question_before(:quit, screen.app, shelf) else return false
+  screen.dialog = question
+  true
 }
 
 fn is_typed(letter: Char) -> Bool { ui.is_pressed(:char(letter)) }
+
+// Returns the dialog that a key opens.
+fn dialog_keys(edit app: App, shelf: Shelf) -> Dialog? {
+  var opened: Dialog? = none
+  if ui.is_pressed(:enter) { opened = :form(Form.new(app.plan, :row(app.selected_row()))) }
+
+  if is_typed('a') { opened = :form(Form.new(app.plan, :site)) }
+  if is_typed('?') { opened = :assumptions }
+  if is_typed('s') { opened = :save(dialogs.SavePrompt {}) }
+  if is_typed('o') { opened = dialogs.list_chains(shelf) }
+  if is_typed('q') { opened = dialogs.ask_to_leave(:quit, edit app, shelf) }
+  opened
+}
 
 fn editing_keys(edit app: App) {
   if is_typed('h') { app.add_step(:heat) }
