@@ -173,7 +173,7 @@ pub proof fn dew_point_reads_back(curve: Curve, air: Air, dew_point: Temperature
   }
 }
 
-// What a heater, a coil or a mixing box does to the air.
+// What a heater, a coil or any mixing of two streams does to the air.
 pub data Outcome {
   air: Air,
   // The heat that was put in, which is negative for cooling.

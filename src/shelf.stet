@@ -27,7 +27,7 @@ pub fn Shelf.check_folder(self) {
   if found.kind is not :folder { fail io.error(@folder, :not_folder) }
 }
 
-fn Shelf.path_of(self, name: Name) -> Path { "{@folder}/{name}.air.json" }
+fn Shelf.path_of(self, name: Name) -> Path { "{@folder}/{name}{suffix}" }
 
 pub fn Shelf.names(self) -> List<Name> {
   claim never uses files except [files.read]
