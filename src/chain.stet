@@ -105,6 +105,7 @@ pub type Chain {
   claim @return_air.state.is_clear(@curve)
   claim @return_air.dry == 0 or @return_air.dry >= min_inlet_flow
   claim @outdoor.dry > 0
+  claim is_from(@outdoor, @intake()) and @intake().dry == @outdoor.dry
   claim holds_its_dew_point(@curve, @outdoor) and holds_its_dew_point(@curve, @return_air)
   claim every leg in @legs { is_sound(@curve, leg) }
   claim every leg in @legs {

@@ -7,7 +7,7 @@ type InletFlow = Int where 0 <= it <= max_dry_flow / 2
 // Any airflow but 0 brings at least this much, so even 0.1 % of it isn't lost to rounding.
 const min_inlet_flow = 2000
 
-// The air at an inlet, of which none may flow. Its humidity is as it was entered.
+// The air at an inlet, whose flow may be 0. Its humidity is as it was entered.
 pub data Source { humidity: Humidity, state: State, dry: InletFlow }
 
 pub fn Source.stream(self) -> Air? {
@@ -23,8 +23,7 @@ spec fn holds_its_dew_point(curve: Curve, source: Source) -> Bool {
   }
 }
 
-// Whether a source has an inlet's temperature, and its dew point or its relative humidity to 0.01
-// %.
+// Whether a source has an inlet's temperature and humidity. A relative one is right to 0.01 %.
 spec fn has_state_of(curve: Curve, source: Source, inlet: Inlet) -> Bool {
   humidity = curve.humidity(source.state.temperature, source.state.ratio)
   source.state.temperature == inlet.celsius.units * 10_000
@@ -104,6 +103,7 @@ spec fn is_from(source: Source, stream: Air) -> Bool {
 }
 
 // At one site, an inlet's dew point fixes its moisture, whatever else differs between two chains.
+// `first` and `second` may each be either inlet of its chain.
 pub proof fn dew_point_fixes_the_moisture(
   before: Chain,
   after: Chain,
