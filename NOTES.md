@@ -50,6 +50,7 @@ None.
   `-50.0`.
 - A coil's explanation rounds the dew point up to 0.01 °C, so the coil is wet just when it's set
   below that figure. The table rounds it to the nearest tenth, so a coil set to that may be wet.
+- A box is never marked `idle`, even if it takes no return air.
 - A short mix's explanation gives what's left to the nearest tenth, but never as its own share.
 - A curve's label moves along the upper half of its curve to keep clear of markers, other labels and
   the columns of a dialog's sides, and is left out if it can't. Crowded rows may cover each other.
