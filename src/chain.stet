@@ -105,7 +105,6 @@ pub type Chain {
   claim @return_air.state.is_clear(@curve)
   claim @return_air.dry == 0 or @return_air.dry >= min_inlet_flow
   claim @outdoor.dry > 0
-  claim is_from(@outdoor, @intake()) and @intake().dry == @outdoor.dry
   claim holds_its_dew_point(@curve, @outdoor) and holds_its_dew_point(@curve, @return_air)
   claim every leg in @legs { is_sound(@curve, leg) }
   claim every leg in @legs {
@@ -210,7 +209,11 @@ pub fn Chain.new(plan: Plan) -> Chain {
 }
 
 // The outdoor air that the chain starts with, of which there is always some.
-pub fn Chain.intake(self) -> Air { @outdoor.state.draw(@outdoor.dry) }
+pub fn Chain.intake(self) -> Air {
+  claim is_from(@outdoor, result) and result.dry == @outdoor.dry
+
+  @outdoor.state.draw(@outdoor.dry)
+}
 
 pub fn Chain.has_box(self) -> Bool { @legs.any(leg => leg.step is :box(_)) }
 
